@@ -1,0 +1,15 @@
+# Notes
+
+## Open questions about the spec
+- **Does a volume have to outlive its program?** The spec speaks of simulated blocks, and not of mounting or crashes. So the disk and both trees are in memory, and nothing is saved. The trees take no blocks, which is why every free block is usable.
+- **Does "wherever there is room" allow a group to start at any block?** Here it starts at a multiple of its own size, so that a number alone says which group and block a record is in. A free run that straddles such a boundary is used for two partial groups.
+- **Should a group that's nearly empty give back some of its blocks?** The spec only says that a wholly empty one does. So one record keeps all of its group's blocks, and a request for data blocks can be refused while there are free records.
+
+## Rules that must always hold
+1. I can always make a record while the disk has a free record or a free block, however scattered the space is.
+2. No more blocks are taken for records while a free record exists.
+3. When I remove a group's last record, I get all of its blocks back.
+4. A number in an unbacked gap is always rejected, whatever bytes are stored there. So is any other number that isn't a live record's.
+5. Finding a record by its number takes one read.
+6. I read back what I wrote: no record or block has two owners, and none shows its last owner's bytes.
+7. A call that's refused changes nothing.

@@ -1,0 +1,64 @@
+// Masks of up to 64 things, in which bit i stands for thing i.
+
+pub type Position = Int where 0 <= it < 64
+pub type Count = Int where 0 <= it <= 64
+
+// A mask can be seen as runs of 2^shift bits, each of which starts at a multiple of its length.
+pub type RunShift = Int where 0 <= it <= 6
+
+pub fn bit(position: Position) -> u64 { u64(1) << position }
+
+pub fn has(mask: u64, position: Position) -> Bool { (mask >> position) & 1 == 1 }
+
+pub fn lowest(mask: u64) -> Position {
+  require mask != 0
+
+  mask.trailing_zeros()
+}
+
+// The mask of the first `count` positions.
+pub fn first(count: Count) -> u64 {
+  claim every position in 0..64 { has(result, position) == (position < count) }
+
+  if count == 64 { u64.max_value() } else { bit(count) - 1 }
+}
+
+// The first bit of each run, for each RunShift.
+const run_starts: [u64; 7] = [
+  0xffff_ffff_ffff_ffff,
+  0x5555_5555_5555_5555,
+  0x1111_1111_1111_1111,
+  0x0101_0101_0101_0101,
+  0x0001_0001_0001_0001,
+  0x0000_0001_0000_0001,
+  0x0000_0000_0000_0001,
+]
+
+// Returns the first bit of each run whose bits are all set.
+pub fn full_runs(mask: u64, shift: RunShift) -> u64 {
+  var folded = mask
+  for step in 0..shift { folded &= folded >> (1 << step) }
+  folded & run_starts[shift]
+}
+
+// Turns bit i into all of run i, as from a mask of blocks to a mask of the records in them.
+pub fn widen(mask: u64, shift: RunShift) -> u64 {
+  require mask <= first(64 >> shift)
+
+  var wide: u64 = 0, left = mask
+  while left != 0 {
+    decreases left
+
+    wide |= first(1 << shift) << (lowest(left) << shift)
+    left &= left - 1
+  }
+
+  wide
+}
+
+// Undoes `widen`.
+pub fn narrow(wide: u64, shift: RunShift) -> u64 {
+  var mask: u64 = 0
+  for run in 0..(64 >> shift) { mask |= ((wide >> (run << shift)) & 1) << run }
+  mask
+}

@@ -1,0 +1,90 @@
+// The sizes of a volume, and how a record's number encodes its location.
+//
+// A number is the record's position if the whole disk were records. Its low bits are its place in
+// its block, and the rest are the block. Read another way, its low six bits are its slot in its
+// group, and the rest are the group.
+import ./bits { RunShift }
+
+// A group has a slot for each bit of its masks.
+pub const records_per_group = 64
+
+// Block addresses have 32 bits.
+pub const max_blocks = 1 << 32
+
+pub type BlockCount = Int where 0 <= it <= max_blocks
+pub type RecordNumber = distinct Int
+
+// The offset is in bytes, from the start of the block.
+pub data Location { block: Int, offset: Int }
+
+pub type BadGeometry = block_count | block_size | record_size
+
+BadGeometry is Shown {
+  fn text(self) -> Text {
+    match self {
+      :block_count => "a volume has from 0 to 2^32 blocks"
+      :block_size => "the block size has to be a power of two"
+      :record_size => "a block has to hold exactly 1, 2, 4, 8, 16, 32 or 64 records"
+    }
+  }
+}
+
+pub type Geometry {
+  pub readonly block_count: BlockCount,
+  pub readonly block_size: Int,
+  pub readonly record_size: Int,
+  // A block holds 2^record_shift records.
+  pub readonly record_shift: RunShift,
+}
+  claim @record_size > 0 and @record_size * (1 << @record_shift) == @block_size
+
+pub fn Geometry.new(block_count: Int, block_size: Int, record_size: Int) -> Geometry {
+  claim if succeeds {
+    result.block_count == block_count
+      and result.block_size == block_size
+      and result.record_size == record_size
+  }
+
+  count = BlockCount.of(block_count) else fail BadGeometry.block_count
+  if not block_size.is_power_of_two() { fail BadGeometry.block_size }
+  for record_shift in 0..=6 {
+    if record_size > 0 and record_size.checked_mul(1 << record_shift) == block_size {
+      return Geometry { block_count: count, block_size, record_size, record_shift }
+    }
+  }
+
+  fail BadGeometry.record_size
+}
+
+pub fn Geometry.records_per_block(self) -> Int { 1 << @record_shift }
+
+// A whole group has 2^group_shift blocks.
+pub fn Geometry.group_shift(self) -> RunShift { 6 - @record_shift }
+
+// The last group is counted even if the end of the disk cuts it short.
+pub fn Geometry.group_count(self) -> Size { @block_count.ceil_div(1 << @group_shift()) }
+
+pub fn Geometry.covers(self, number: RecordNumber) -> Bool {
+  0 <= Int(number) < @block_count << @record_shift
+}
+
+pub fn Geometry.locate(self, number: RecordNumber) -> Location {
+  require @covers(number)
+
+  claim result.block == Int(number) / @records_per_block()
+  claim result.offset == Int(number) % @records_per_block() * @record_size
+  claim 0 <= result.block < @block_count and 0 <= result.offset <= @block_size - @record_size
+
+  Location {
+    block: Int(number) >> @record_shift,
+    offset: (Int(number) & (@records_per_block() - 1)) * @record_size,
+  }
+}
+
+// Two numbers never share a byte of the disk.
+pub proof fn records_never_overlap(geometry: Geometry, a: RecordNumber, b: RecordNumber) {
+  require geometry.covers(a), geometry.covers(b), a != b
+
+  claim geometry.locate(a).block != geometry.locate(b).block
+    or (geometry.locate(a).offset - geometry.locate(b).offset).abs() >= geometry.record_size
+}

@@ -16,6 +16,9 @@ pub fn lowest(mask: u64) -> Position {
   mask.trailing_zeros()
 }
 
+// The number of set bits in a row, starting at `position`.
+pub fn ones_from(mask: u64, position: Position) -> Count { (~(mask >> position)).trailing_zeros() }
+
 // The mask of the first `count` positions.
 pub fn first(count: Count) -> u64 {
   claim every position in 0..64 { has(result, position) == (position < count) }

@@ -28,6 +28,8 @@ pub fn Group.has_free(self) -> Bool {
   @used != @backed
 }
 
+pub fn Group.is_whole(self) -> Bool { @backed == u64.max_value() }
+
 pub fn Group.is_empty(self) -> Bool {
   claim result == every slot in 0..64 { @state(slot) != :used }
 

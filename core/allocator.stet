@@ -1,7 +1,7 @@
 // Decides who owns each record and block. It never touches the disk.
 import ./bit_tree { BitTree }
 import ./bits
-import ./free_space { FreeSpace, GroupBlocks }
+import ./free_space { Extent, FreeSpace, GroupBlocks }
 import ./geometry { Geometry, Location, RecordNumber }
 import ./group { Group }
 import ./radix_tree { RadixTree }
@@ -23,6 +23,19 @@ BadNumber is Shown {
       :no_group => "there's no group at that record number"
       :gap => "the record number is in a part of its group that has no blocks"
       :not_in_use => "the record is free"
+    }
+  }
+}
+
+// Why some blocks aren't a file's data.
+pub type BadBlock = out_of_range | not_in_use | holds_records
+
+BadBlock is Shown {
+  fn text(self) -> Text {
+    match self {
+      :out_of_range => "the block is outside the volume"
+      :not_in_use => "the block is free"
+      :holds_records => "the block holds records"
     }
   }
 }
@@ -138,6 +151,42 @@ fn Allocator.release_group(edit self, index: Size, group: Group) {
   @group_count -= 1
   if group.is_whole() { @whole_group_count -= 1 }
   @record_block_count -= mask.count_ones()
+}
+
+pub fn Allocator.allocate_blocks(edit self, count: Size) -> List<Extent> fails Full {
+  claim fails == (count > old @space.count)
+  claim if fails { identical(self, old self) }
+
+  if count > @space.count { fail Full {} }
+  @space.take_extents(count)
+}
+
+pub fn Allocator.release_blocks(edit self, extent: Extent) fails BadBlock {
+  claim if fails { identical(self, old self) }
+
+  @check_is_data(extent)
+  @space.return_extent(extent)
+}
+
+// A block holds data if it's neither free nor a group's.
+pub fn Allocator.check_is_data(self, extent: Extent) fails BadBlock {
+  if extent.count < 0 or not 0 <= extent.start <= @geometry.block_count - extent.count {
+    fail :out_of_range
+  }
+
+  if @space.overlaps(extent) { fail :not_in_use }
+  if @overlaps_records(extent) { fail :holds_records }
+}
+
+fn Allocator.overlaps_records(self, extent: Extent) -> Bool {
+  shift = @geometry.record_shift
+  slots = Extent { start: extent.start << shift, count: extent.count << shift }
+  for index in (slots.start >> 6)..(slots.start + slots.count).ceil_div(64) {
+    group = @groups.get(index) else continue
+    if group.backed & slots.mask_within(index * 64, 64) != 0 { return true }
+  }
+
+  false
 }
 
 // The claims are written in these terms.

@@ -54,3 +54,56 @@ test "a number that isn't a record's is rejected, with the reason" {
   allocator.release_record(RecordNumber(1))
   expect allocator.release_record(RecordNumber(1)) fails :not_in_use
 }
+
+// A disk that's full of data, apart from these blocks.
+fn allocator_with_free(blocks: [Int]) -> Allocator {
+  var allocator = allocator_of(100)
+  _ = allocator.allocate_blocks(100)
+  for start in blocks { allocator.release_blocks(Extent { start, count: 1 }) }
+  allocator
+}
+
+test "scattered blocks make a partial group, whose gaps are rejected" {
+  var allocator = allocator_with_free([9, 14])
+  numbers = allocator.allocate_many(16)
+  expect numbers == List.filled_by(8, i => 72 + i) + List.filled_by(8, i => 112 + i)
+  expect allocator.allocate_record() fails Full {}
+
+  in_gap = RecordNumber(each(64, 71, 80, 111, 120, 127))
+  expect allocator.locate(in_gap) fails :gap
+  expect allocator.release_record(in_gap) fails :gap
+}
+
+test "blocks that come free in a group's gaps join it, until it's whole" {
+  var allocator = allocator_with_free([9])
+  _ = allocator.allocate_many(8)
+  allocator.release_blocks(Extent { start: 8, count: 1 })
+  expect allocator.locate(RecordNumber(64)) fails :gap
+  expect allocator.allocate_many(1) == [64]
+  expect allocator.usage().groups == 1 and allocator.usage().partial_groups == 1
+
+  allocator.release_blocks(Extent { start: 10, count: 6 })
+  _ = allocator.allocate_many(8)
+  expect allocator.usage().groups == 1 and allocator.usage().partial_groups == 0
+}
+
+test "an empty partial group returns its own blocks, and not the data in its gaps" {
+  var allocator = allocator_with_free([9, 14])
+  allocator.release_record(allocator.allocate_record())
+  expect allocator.allocate_blocks(3) fails Full {}
+  expect allocator.allocate_blocks(2).map(extent => extent.start) == [9, 14]
+}
+
+test "only data blocks can be released" {
+  var allocator = allocator_with_free([9, 50])
+  _ = allocator.allocate_record()
+  expect allocator.release_blocks(Extent { start: 0, count: 10 }) fails :holds_records
+  expect allocator.release_blocks(Extent { start: 10, count: 41 }) fails :not_in_use
+  expect allocator.release_blocks(Extent { start: 10, count: 40 }) succeeds
+}
+
+test "an extent that isn't on the disk is refused" {
+  var allocator = allocator_with_free([])
+  (start, count) = each((-1, 2), (99, 2), (5, -1), (101, 0), (Int.max_value(), Int.max_value()))
+  expect allocator.release_blocks(Extent { start, count }) fails :out_of_range
+}

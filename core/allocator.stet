@@ -130,7 +130,9 @@ fn Allocator.add_records(edit self) -> Int fails Full {
   blocks.group
 }
 
-pub fn Allocator.release_record(edit self, number: RecordNumber) fails BadNumber {
+// If that empties the group, returns the blocks that are now free.
+pub fn Allocator.release_record(edit self, number: RecordNumber) -> ignorable GroupBlocks?
+    fails BadNumber {
   claim succeeds == (old self).is_live(number)
   claim if (old self).is_in_gap(number) { fails BadNumber.gap }
   claim if fails { identical(self, old self) }
@@ -140,17 +142,20 @@ pub fn Allocator.release_record(edit self, number: RecordNumber) fails BadNumber
   edit group = @groups.get(index) else panic("a record that was located has a group")
   group.release(Int(number) & 63)
   @record_count -= 1
-  if group.is_empty() { @release_group(index, copy group) } else { @groups_with_free.add(index) }
+  if group.is_empty() { return @release_group(index, copy group) }
+  @groups_with_free.add(index)
+  none
 }
 
-fn Allocator.release_group(edit self, index: Size, group: Group) {
-  mask = bits.narrow(group.backed, @geometry.record_shift)
-  @space.return_from_group(GroupBlocks { group: index, mask })
+fn Allocator.release_group(edit self, index: Size, group: Group) -> GroupBlocks {
+  blocks = GroupBlocks { group: index, mask: bits.narrow(group.backed, @geometry.record_shift) }
+  @space.return_from_group(blocks)
   @groups.remove(index)
   @groups_with_free.remove(index)
   @group_count -= 1
   if group.is_whole() { @whole_group_count -= 1 }
-  @record_block_count -= mask.count_ones()
+  @record_block_count -= blocks.mask.count_ones()
+  blocks
 }
 
 pub fn Allocator.allocate_blocks(edit self, count: Size) -> List<Extent> fails Full {
@@ -183,7 +188,7 @@ fn Allocator.overlaps_records(self, extent: Extent) -> Bool {
   slots = Extent { start: extent.start << shift, count: extent.count << shift }
   for index in (slots.start >> 6)..(slots.start + slots.count).ceil_div(64) {
     group = @groups.get(index) else continue
-    if group.backed & slots.mask_within(index * 64, 64) != 0 { return true }
+    if group.backed & free_space.mask_within(slots, index * 64, 64) != 0 { return true }
   }
 
   false

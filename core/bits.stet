@@ -16,6 +16,17 @@ pub fn lowest(mask: u64) -> Position {
   mask.trailing_zeros()
 }
 
+// Visits each set bit, lowest first.
+pub fn each_position(mask: u64, visit: fn(Position)) {
+  var left = mask
+  while left != 0 {
+    decreases left
+
+    visit(lowest(left))
+    left &= left - 1
+  }
+}
+
 // The number of set bits in a row, starting at `position`.
 pub fn ones_from(mask: u64, position: Position) -> Count { (~(mask >> position)).trailing_zeros() }
 
@@ -48,14 +59,8 @@ pub fn full_runs(mask: u64, shift: RunShift) -> u64 {
 pub fn widen(mask: u64, shift: RunShift) -> u64 {
   require mask <= first(64 >> shift)
 
-  var wide: u64 = 0, left = mask
-  while left != 0 {
-    decreases left
-
-    wide |= first(1 << shift) << (lowest(left) << shift)
-    left &= left - 1
-  }
-
+  var wide: u64 = 0
+  each_position(mask, run => { wide |= first(1 << shift) << (run << shift) })
   wide
 }
 

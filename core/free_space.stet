@@ -10,8 +10,9 @@ pub data GroupBlocks { group: Size, mask: u64 }
 pub data Extent { start: Int, count: Int }
 
 // The extent's blocks among the `size` that begin at `start`. The two have to overlap.
-pub fn Extent.mask_within(self, start: Int, size: bits.Count) -> u64 {
-  bits.first(min(@start + @count - start, size)) & ~bits.first(max(@start - start, 0))
+pub fn mask_within(extent: Extent, start: Int, size: bits.Count) -> u64 {
+  bits.first(min(extent.start + extent.count - start, size))
+    & ~bits.first(max(extent.start - start, 0))
 }
 
 pub type FreeSpace {
@@ -82,14 +83,14 @@ pub fn FreeSpace.take_extents(edit self, count: Size) -> List<Extent> {
 
 pub fn FreeSpace.return_extent(edit self, extent: Extent) {
   for leaf in (extent.start >> 6)..(extent.start + extent.count).ceil_div(64) {
-    @return_to_leaf(leaf, extent.mask_within(leaf * 64, 64))
+    @return_to_leaf(leaf, mask_within(extent, leaf * 64, 64))
   }
 }
 
 // Whether any of an extent's blocks is free. It has to be on the disk.
 pub fn FreeSpace.overlaps(self, extent: Extent) -> Bool {
   for leaf in (extent.start >> 6)..(extent.start + extent.count).ceil_div(64) {
-    if @blocks.leaf(leaf) & extent.mask_within(leaf * 64, 64) != 0 { return true }
+    if @blocks.leaf(leaf) & mask_within(extent, leaf * 64, 64) != 0 { return true }
   }
 
   false

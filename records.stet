@@ -105,6 +105,38 @@ pub fn Volume.remove(edit self, number: RecordNumber) fails BadNumber {
   bits.each_position(returned.mask, position => @disk.discard(start + position))
 }
 
+// Takes the lowest `count` free blocks for a file's data. They read as zeros until they're written.
+pub fn Volume.allocate_blocks(edit self, count: Size) -> List<Extent> fails Full {
+  claim fails == (count > (old self).usage().free_blocks)
+  claim if fails { identical(self, old self) }
+
+  @allocator.allocate_blocks(count)
+}
+
+// Frees any run of data blocks, even if it's only part of what was allocated.
+pub fn Volume.release_blocks(edit self, extent: Extent) fails BadBlock {
+  claim if fails { identical(self, old self) }
+
+  @allocator.release_blocks(extent)
+  for block in extent.start..extent.start + extent.count { @disk.discard(block) }
+}
+
+pub fn Volume.read_block(edit self, block: Int) -> List<u8> fails BadBlock {
+  claim if fails { identical(self, old self) }
+
+  @allocator.check_is_data(Extent { start: block, count: 1 })
+  @disk.read(block, 0, @block_size())
+}
+
+// Replaces all of a data block's bytes, and pads them with zeros.
+pub fn Volume.write_block(edit self, block: Int, contents: [u8]) fails BadBlock | TooLarge {
+  claim if fails { identical(self, old self) }
+
+  @allocator.check_is_data(Extent { start: block, count: 1 })
+  check_fits(contents, @block_size())
+  @disk.write(block, 0, @block_size(), contents)
+}
+
 fn Volume.write_at(edit self, location: Location, contents: [u8]) {
   @disk.write(location.block, location.offset, @record_size(), contents)
 }

@@ -42,3 +42,48 @@ test "a volume with no blocks is full" {
   var volume = small_volume(0)
   expect volume.create("") fails Full {}
 }
+
+test "a number in a gap is rejected, even if the data there imitates records" {
+  var volume = small_volume(8)
+  _ = volume.allocate_blocks(7)
+  oak = volume.create("oak!")
+  for block in 0..7 { volume.write_block(block, "oak!".repeat(8)) }
+  expect volume.locate(oak) == Location { block: 7, offset: 0 }
+
+  before = copy volume
+  for n in 0..56 {
+    expect volume.find(RecordNumber(n)) fails BadNumber.gap
+    expect volume.update(RecordNumber(n), "") fails BadNumber.gap
+    expect volume.remove(RecordNumber(n)) fails BadNumber.gap
+  }
+
+  expect volume == before
+}
+
+test "a block of records can't be used as data" {
+  var volume = small_volume(9)
+  _ = volume.create("oak")
+  expect volume.read_block(0) fails BadBlock.holds_records
+  expect volume.write_block(7, "") fails BadBlock.holds_records
+  expect volume.write_block(8, "") fails BadBlock.not_in_use
+  expect volume.read_block(each(-1, 9)) fails BadBlock.out_of_range
+}
+
+test "a new data block shows nothing of its last owner" {
+  var volume = small_volume(1)
+  volume.remove(volume.create("oak"))
+  extent = volume.allocate_blocks(1)[0]
+  expect volume.read_block(0) == List.filled(32, u8(0))
+
+  volume.write_block(0, "a map")
+  expect volume.read_block(0).starts_with("a map\0")
+  volume.release_blocks(extent)
+  _ = volume.allocate_blocks(1)
+  expect volume.read_block(0) == List.filled(32, u8(0))
+}
+
+test "data that's too large for a block is refused" {
+  var volume = small_volume(1)
+  _ = volume.allocate_blocks(1)
+  expect volume.write_block(0, "x".repeat(33)) fails TooLarge { size: 33, limit: 32 }
+}

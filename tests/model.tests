@@ -1,0 +1,238 @@
+// Compares a Volume with a plain version, which lists the owner of every block and searches from
+// the start for everything. It has no trees, masks or counters, and calls nothing of the package's.
+import random
+import records { BadBlock, BadNumber, Extent, Full, RecordNumber, Usage, Volume }
+
+const record_size = 2
+
+// A block holds a record or none for each of its slots, or else one byte of data and then zeros.
+type Block = free | file(u8) | slots(List<u8?>)
+
+type Model { per_block: Int, blocks: List<Block> }
+
+fn Model.span(self, group: Int) -> List<Int> {
+  size = 64 / @per_block
+  List.filled_by(size, i => group * size + i).filter(block => block < @blocks.size)
+}
+
+fn Model.groups(self) -> List<Int> {
+  List.filled_by((@blocks.size * @per_block).ceil_div(64), group => group)
+}
+
+fn Model.record_blocks(self, group: Int) -> List<Int> {
+  @span(group).filter(block => @blocks[block] is :slots(_))
+}
+
+fn Model.free_blocks(self, group: Int) -> List<Int> {
+  @span(group).filter(block => @blocks[block] is :free)
+}
+
+fn Model.numbers(self, are_in_use: Bool) -> List<Int> {
+  var numbers = List<Int>()
+  for at, block in @blocks {
+    :slots(slots) = block else continue
+    for i, slot in slots {
+      if (slot is not none) == are_in_use { numbers.push(at * @per_block + i) }
+    }
+  }
+
+  numbers
+}
+
+fn Model.set(edit self, number: Int, value: u8?) {
+  if edit @blocks[number / @per_block] is :slots(slots) { slots[number % @per_block] = value }
+}
+
+fn Model.create(edit self, value: u8) -> Int? {
+  if @numbers(false).is_empty() {
+    whole = @groups().find_where(group => @free_blocks(group).size * @per_block == 64)
+    group = whole else try @groups().find_where(each => @free_blocks(each).size > 0)
+    for block in @free_blocks(group) { @blocks[block] = :slots(List<u8?>.filled(@per_block, none)) }
+  }
+
+  number = @numbers(false)[0]
+  @set(number, value)
+  number
+}
+
+type Answer = found(u8) | rejected(BadNumber)
+
+fn Model.find(self, number: Int) -> Answer {
+  if not 0 <= number < @blocks.size * @per_block { return :rejected(:out_of_range) }
+  :slots(slots) = @blocks[number / @per_block]
+    else return :rejected(if @record_blocks(number / 64).is_empty() { :no_group } else { :gap })
+
+  if slots[number % @per_block] is some(value) { :found(value) } else { :rejected(:not_in_use) }
+}
+
+fn Model.remove(edit self, number: Int) {
+  @set(number, none)
+  if @numbers(true).any(other => other / 64 == number / 64) { return }
+  for block in @record_blocks(number / 64) { @blocks[block] = :free }
+}
+
+fn Model.refusal(self, start: Int, count: Int) -> BadBlock? {
+  if start < 0 or start + count > @blocks.size { return :out_of_range }
+  blocks = @blocks[start..start + count]
+  if blocks.any(block => block is :free) { return :not_in_use }
+  if blocks.any(block => block is :slots(_)) { :holds_records } else { none }
+}
+
+fn Model.usage(self) -> Usage {
+  sizes = @groups().map(group => @record_blocks(group).size * @per_block)
+  Usage {
+    records: @numbers(true).size,
+    free_records: @numbers(false).size,
+    groups: sizes.count(size => size > 0),
+    partial_groups: sizes.count(size => 0 < size < 64),
+    record_blocks: @blocks.count(block => block is :slots(_)),
+    data_blocks: @blocks.count(block => block is :file(_)),
+    free_blocks: @blocks.count(block => block is :free),
+  }
+}
+
+// Each method takes a step in both, and compares what they answer.
+type Pair { volume: Volume, model: Model }
+
+fn Pair.new(block_count: Int, per_block: Int) -> Pair {
+  Pair {
+    volume: Volume.new(block_count, per_block * record_size, record_size),
+    model: Model { per_block, blocks: List.filled(block_count, Block.free) },
+  }
+}
+
+fn Pair.create(edit self, value: u8) {
+  before = @model.usage()
+  number = @model.create(value) else {
+    expect before.free_records == 0 and before.free_blocks == 0
+    expect @volume.create([value, value]) fails Full {}
+    return
+  }
+
+  expect @volume.create([value, value]) == RecordNumber(number)
+  if before.free_records > 0 { expect @volume.usage().free_blocks == before.free_blocks }
+}
+
+// Removes the record if there's no value.
+fn Pair.change(edit self, number: Int, value: u8?) {
+  if @model.find(number) is :rejected(reason) {
+    expect @volume.update(RecordNumber(number), []) fails BadNumber(why) and why == reason
+    expect @volume.remove(RecordNumber(number)) fails reason
+  } else if value is some(byte) {
+    @volume.update(RecordNumber(number), [byte, byte])
+    @model.set(number, byte)
+  } else {
+    @volume.remove(RecordNumber(number))
+    @model.remove(number)
+  }
+}
+
+fn Pair.allocate_blocks(edit self, count: Size) {
+  if count > @model.blocks.count(block => block is :free) {
+    expect @volume.allocate_blocks(count) fails Full {}
+    return
+  }
+
+  extents = @volume.allocate_blocks(count)
+  expect extents.sum(extent => extent.count) == count
+  for extent in extents {
+    for block in extent.start..extent.start + extent.count {
+      expect @model.blocks.find(:free) == block
+      @model.blocks[block] = :file(0)
+    }
+  }
+}
+
+fn Pair.release_blocks(edit self, start: Int, count: Int) {
+  if @model.refusal(start, count) is some(reason) {
+    expect @volume.release_blocks(Extent { start, count }) fails reason
+  } else {
+    @volume.release_blocks(Extent { start, count })
+    for block in start..start + count { @model.blocks[block] = :free }
+  }
+}
+
+fn Pair.write_block(edit self, block: Int, value: u8) {
+  if @model.refusal(block, 1) is some(reason) {
+    expect @volume.write_block(block, [value]) fails BadBlock(why) and why == reason
+  } else {
+    @volume.write_block(block, [value])
+    @model.blocks[block] = :file(value)
+  }
+}
+
+// Looks up every number and block, and one past each end.
+fn Pair.compare_everything(edit self) {
+  expect @volume.usage() == @model.usage()
+  for number in -1..=@model.blocks.size * @model.per_block {
+    reads = @volume.reads()
+    match @model.find(number) {
+      :found(value) => {
+        expect @volume.find(RecordNumber(number)) == [value, value]
+        expect @volume.reads() == reads + 1
+      }
+      :rejected(reason) => {
+        expect @volume.find(RecordNumber(number)) fails reason
+        expect @volume.reads() == reads
+      }
+    }
+  }
+
+  for block in -1..=@model.blocks.size {
+    if @model.refusal(block, 1) is some(reason) {
+      expect @volume.read_block(block) fails reason
+    } else {
+      bytes = @volume.read_block(block)
+      expect @model.blocks[block] == :file(bytes[0]) and bytes[1..].all(byte => byte == 0)
+    }
+  }
+}
+
+// Most steps come in bursts, so that groups fill up and empty out.
+fn Pair.take_random_step(edit self, edit rng: random.Rng) {
+  block_count = @model.blocks.size
+  value = u8(1 + rng.below(255))
+  match rng.below(7) {
+    0 => for _ in 0..rng.below(80) { @create(value) }
+    1 => {
+      live = @model.numbers(true)
+      for number in live[rng.below(live.size + 1)..].first_items(100) { @change(number, none) }
+    }
+    2 => @change(rng.below(block_count * @model.per_block + 2) - 1, none)
+    3 => @change(rng.below(block_count * @model.per_block + 2) - 1, value)
+    4 => @allocate_blocks(rng.below(@model.usage().free_blocks + 2))
+    5 => for _ in 0..8 {
+      @release_blocks(rng.below(block_count + 2) - 1, rng.below(1 << rng.below(8)))
+    }
+    else => for _ in 0..8 { @write_block(rng.below(block_count + 2) - 1, value) }
+  }
+}
+
+test "a volume agrees with the plain version through random steps" (seed: u32) {
+  var rng = random.new(seed)
+  per_block = 1 << rng.below(7)
+  var pair = Pair.new(rng.below(400 / per_block + 8), per_block)
+  for _ in 0..40 {
+    pair.take_random_step(edit rng)
+    pair.compare_everything()
+  }
+}
+
+// Nine blocks are two spans of four, and one that's cut short.
+test "however the free blocks are scattered, each is used for records and then returned" {
+  free = each(0..1 << 9)
+  var volume = Volume.new(9, 32, 2), numbers = List<RecordNumber>()
+  _ = volume.allocate_blocks(9)
+  blocks = List.filled_by(9, i => i).filter(block => (free >> block) & 1 == 1)
+  for start in blocks { volume.release_blocks(Extent { start, count: 1 }) }
+  before = volume.usage()
+
+  for _ in 0..blocks.size * 16 { numbers.push(volume.create("r")) }
+  expect volume.create("r") fails Full {}
+  for number in 0..9 * 16 {
+    expect (volume.locate(RecordNumber(number)) succeeds) == blocks.has(number / 16)
+  }
+
+  for number in numbers { volume.remove(number) }
+  expect volume.usage() == before
+}

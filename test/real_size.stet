@@ -1,0 +1,96 @@
+// Runs the package at a real site's size, checks its answers, and prints how long each part took.
+import random
+import records { Extent, RecordNumber, Volume }
+
+const comment_count = 4_000_000
+
+fn verify(is_true: Bool, rule: Str) {
+  if not is_true { panic("broken: {rule}") }
+}
+
+fn timed<E>(title: Str, count: Int, work: fn() fails E) fails E {
+  start = Clock.monotonic()
+  work()
+  elapsed = Clock.monotonic() - start
+  ns_each = elapsed.float_seconds() * 1e9 / F64(count)
+  Console.print("{title}: {elapsed.ms()} ms, {ns_each.to_fixed(1)} ns each")
+}
+
+// The volume has room for exactly comment_count records.
+fn fill_and_empty(edit volume: Volume) {
+  before = volume.usage()
+  var numbers = List<RecordNumber>(), rng = random.new(1)
+  timed("  create", comment_count, () => {
+    for i in 0..comment_count { numbers.push(volume.create(u64(i).le_bytes())) }
+  })
+
+  verify(volume.usage().free_blocks == 0 and volume.usage().free_records == 0, "all space is used")
+
+  var order = List.filled_by(comment_count, i => i)
+  rng.shuffle(edit order)
+  shuffled = order.map(i => numbers[i])
+  timed("  find, in random order", comment_count, () => {
+    for at, number in shuffled {
+      verify(volume.find(number).load_le64(0) == u64(order[at]), "a record keeps its contents")
+    }
+  })
+
+  verify(volume.reads() == comment_count, "a find takes one read")
+
+  timed("  remove and create on the full volume", comment_count, () => {
+    for number in shuffled {
+      volume.remove(number)
+      verify(volume.create("again") == number, "a free record is used again")
+    }
+  })
+
+  timed("  remove, in random order", comment_count, () => {
+    for number in shuffled { volume.remove(number) }
+  })
+
+  verify(volume.usage() == before, "empty groups return their blocks")
+
+  timed("  make and release a group", comment_count, () => {
+    for _ in 0..comment_count { volume.remove(volume.create("alone")) }
+  })
+}
+
+fn comments_on_an_empty_disk() {
+  Console.print("{comment_count} comments in whole groups")
+  var volume = Volume.new(comment_count / 16)
+  fill_and_empty(edit volume)
+}
+
+fn comments_between_maps() {
+  Console.print("{comment_count} comments, with only one block in four free")
+  block_count = comment_count / 4
+  var volume = Volume.new(block_count)
+  _ = volume.allocate_blocks(block_count)
+  for start in 1..block_count by 4 { volume.release_blocks(Extent { start, count: 1 }) }
+  fill_and_empty(edit volume)
+}
+
+fn largest_volume() {
+  Console.print("2^32 blocks, of which only the last is left for records")
+  map_size = (1 << 32) - 1
+  var volume = Volume.new(map_size + 1)
+  timed("  allocate the map's blocks", map_size, () => { _ = volume.allocate_blocks(map_size) })
+
+  number = volume.create("last")
+  verify(volume.locate(number).block == map_size, "the last block is used")
+  verify(volume.find(number).starts_with("last"), "a record keeps its contents")
+
+  timed("  release them", map_size, () => volume.release_blocks(Extent {
+    start: 0,
+    count: map_size,
+  }))
+
+  volume.remove(number)
+  verify(volume.usage().free_blocks == map_size + 1, "every block comes back")
+}
+
+fn main() {
+  comments_on_an_empty_disk()
+  comments_between_maps()
+  largest_volume()
+}

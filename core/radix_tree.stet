@@ -5,9 +5,17 @@
 const leaf_shift = 8
 const leaf_size = 1 << leaf_shift
 
-type Leaf<T: Owned> { count: Int, values: List<T?> }
+type Leaf<T: Owned> { count: Int, values: List<T?> } where values.size == leaf_size
 
-pub type RadixTree<T: Owned> { leaves: List<Leaf<T>?> }
+fn Leaf.new() -> Leaf<T> {
+  Leaf { count: 0, values: List<T?>.filled_by(leaf_size, _ => none) }
+}
+
+pub type RadixTree<T: Owned> {
+  leaves: List<Leaf<T>?>,
+  // The last leaf to be emptied, so that a value that comes and goes doesn't build one each time.
+  spare: Leaf<T>? = none,
+}
 
 pub fn RadixTree.new() -> RadixTree<T> { RadixTree { leaves: [] } }
 
@@ -26,10 +34,7 @@ pub fn RadixTree.put(edit self, key: Size, take value: T) {
   }
 
   edit place = @leaves[index]
-  if place is none {
-    place = Leaf { count: 0, values: List<T?>.filled_by(leaf_size, _ => none) }
-  }
-
+  if place is none { place = @spare.take() else Leaf<T>.new() }
   edit leaf = place else panic("the leaf was just made")
   if replace(edit leaf.values[key & (leaf_size - 1)], value) is none { leaf.count += 1 }
 }
@@ -39,5 +44,5 @@ pub fn RadixTree.remove(edit self, key: Int) {
   edit leaf = place else return
   if leaf.values[key & (leaf_size - 1)].take() is none { return }
   leaf.count -= 1
-  if leaf.count == 0 { place = none }
+  if leaf.count == 0 { @spare = place.take() }
 }

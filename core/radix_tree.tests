@@ -4,7 +4,7 @@ const keys: List<Size> = [0, 1, 255, 256, 511, 70_000]
 type Pick = Int where 0 <= it < 6
 type Step = put(Pick, u8) | remove(Pick)
 
-test "it behaves like a Map, and keeps no empty leaf" (steps: List<Step>) {
+test "it behaves like a Map, and no empty leaf stays in the tree" (steps: List<Step>) {
   var tree = RadixTree<u8>.new(), model = Map<Int, u8>()
   for step in steps {
     match step {

@@ -104,6 +104,16 @@ pub fn Allocator.allocate_record(edit self) -> RecordNumber fails Full {
     succeeds and identical(@space, old @space)
   }
 
+  // No number is handed out twice, and no other record comes or goes.
+  claim if succeeds { not (old self).is_used(result) and @is_used(result) }
+  claim if succeeds {
+    every other: RecordNumber {
+      other == result or @is_used(other) == (old self).is_used(other)
+    }
+  }
+
+  claim if fails { identical(self, old self) }
+
   index = @groups_with_free.lowest() else { @add_records() }
   edit group = @groups.get(index) else panic("a group with free records is in the first tree")
   slot = group.allocate()
@@ -136,6 +146,16 @@ pub fn Allocator.release_record(edit self, number: RecordNumber) -> ignorable Gr
   claim succeeds == (old self).is_live(number)
   claim if (old self).is_in_gap(number) { fails BadNumber.gap }
   claim if fails { identical(self, old self) }
+  claim if succeeds { not @is_used(number) }
+  claim every other: RecordNumber {
+    other == number or @is_used(other) == (old self).is_used(other)
+  }
+
+  // A group goes with its last record, and never before.
+  claim if succeeds {
+    (result is not none)
+      == every slot in 0..64 { not @is_used(RecordNumber(Int(number) / 64 * 64 + slot)) }
+  }
 
   _ = @locate(number)
   index = Int(number) >> 6
@@ -197,7 +217,11 @@ fn Allocator.overlaps_records(self, extent: Extent) -> Bool {
 // The claims are written in these terms.
 
 pub spec fn Allocator.is_live(self, number: RecordNumber) -> Bool {
-  @geometry.covers(number)
+  @geometry.covers(number) and @is_used(number)
+}
+
+pub spec fn Allocator.is_used(self, number: RecordNumber) -> Bool {
+  Int(number) >= 0
     and @groups.get(Int(number) / 64) is some(group)
     and group.state(Int(number) % 64) == :used
 }

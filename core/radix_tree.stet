@@ -6,6 +6,7 @@ const leaf_shift = 8
 const leaf_size = 1 << leaf_shift
 
 type Leaf<T: Owned> { count: Int, values: List<T?> } where values.size == leaf_size
+  claim @count == @values.count(value => value is not none)
 
 fn Leaf.new() -> Leaf<T> {
   Leaf { count: 0, values: List<T?>.filled_by(leaf_size, _ => none) }
@@ -16,6 +17,7 @@ pub type RadixTree<T: Owned> {
   // The last leaf to be emptied, so that a value that comes and goes doesn't build one each time.
   spare: Leaf<T>? = none,
 }
+  claim if @spare is some(leaf) { leaf.count == 0 }
 
 pub fn RadixTree.new() -> RadixTree<T> { RadixTree { leaves: [] } }
 
@@ -26,6 +28,11 @@ pub fn RadixTree.get(self, key: Int) -> edit T? {
 }
 
 pub fn RadixTree.put(edit self, key: Size, take value: T) {
+  claim identical(@get(key), some(old value))
+  claim every other: Int {
+    other == key or identical(@get(other), (old self).get(other))
+  }
+
   index = key >> leaf_shift
   while @leaves.size <= index {
     decreases index - @leaves.size
@@ -40,6 +47,11 @@ pub fn RadixTree.put(edit self, key: Size, take value: T) {
 }
 
 pub fn RadixTree.remove(edit self, key: Int) {
+  claim @get(key) is none
+  claim every other: Int {
+    other == key or identical(@get(other), (old self).get(other))
+  }
+
   edit place = @leaves.get(key >> leaf_shift) else return
   edit leaf = place else return
   if leaf.values[key & (leaf_size - 1)].take() is none { return }

@@ -87,3 +87,7 @@ test "data that's too large for a block is refused" {
   _ = volume.allocate_blocks(1)
   expect volume.write_block(0, "x".repeat(33)) fails TooLarge { size: 33, limit: 32 }
 }
+
+test "a block size that no list of bytes could have is refused" {
+  expect Volume.new(1, 1 << 62, 1 << 62) fails BadGeometry.block_size
+}

@@ -23,7 +23,7 @@ BadGeometry is Shown {
   fn text(self) -> Text {
     match self {
       :block_count => "a volume has from 0 to 2^32 blocks"
-      :block_size => "the block size has to be a power of two"
+      :block_size => "the block size has to be a power of two, up to 2^56"
       :record_size => "a block has to hold exactly 1, 2, 4, 8, 16, 32 or 64 records"
     }
   }
@@ -31,7 +31,7 @@ BadGeometry is Shown {
 
 pub type Geometry {
   pub readonly block_count: BlockCount,
-  pub readonly block_size: Int,
+  pub readonly block_size: Size,
   pub readonly record_size: Int,
   // A block holds 2^record_shift records.
   pub readonly record_shift: RunShift,
@@ -46,7 +46,7 @@ pub fn Geometry.new(block_count: Int, block_size: Int, record_size: Int) -> Geom
   }
 
   count = BlockCount.of(block_count) else fail BadGeometry.block_count
-  if not block_size.is_power_of_two() { fail BadGeometry.block_size }
+  if Size.of(block_size) is none or not block_size.is_power_of_two() { fail BadGeometry.block_size }
   for record_shift in 0..=6 {
     if record_size > 0 and record_size.checked_mul(1 << record_shift) == block_size {
       return Geometry { block_count: count, block_size, record_size, record_shift }

@@ -55,6 +55,16 @@ pub fn Volume.writes(self) -> Int { @disk.writes }
 
 // Stores a new record, padded with zeros. The number may be one that a removed record had.
 pub fn Volume.create(edit self, contents: [u8]) -> RecordNumber fails TooLarge | Full {
+  claim if succeeds {
+    not (old @allocator).is_live(result) and @allocator.is_live(result)
+  }
+
+  claim every other: RecordNumber {
+    (succeeds and other == result) or @allocator.is_live(other) == (old @allocator).is_live(other)
+  }
+
+  claim if fails { identical(self, old self) }
+
   check_fits(contents, @record_size())
   number = @allocator.allocate_record()
   @write_at(@allocator.geometry.locate(number), contents)
@@ -98,6 +108,9 @@ pub fn Volume.remove(edit self, number: RecordNumber) fails BadNumber {
   claim succeeds == (old @allocator).is_live(number)
   claim if (old @allocator).is_in_gap(number) { fails BadNumber.gap }
   claim if fails { identical(self, old self) }
+  claim every other: RecordNumber {
+    @allocator.is_live(other) == (other != number and (old @allocator).is_live(other))
+  }
 
   // The next owner of these blocks mustn't see the old records.
   returned = @allocator.release_record(number) else return

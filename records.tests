@@ -4,7 +4,7 @@ fn small_volume(block_count: Int) -> Volume { Volume.new(block_count, 32, 4) }
 test "a record is found with one read" {
   var volume = small_volume(1000)
   for n in 0..5000 { expect volume.create("{n}") == RecordNumber(n) }
-  expect volume.reads() == 0
+  expect volume.reads() == 0 and volume.writes() == 5000
   expect volume.find(RecordNumber(4321)) == "4321".bytes
   expect volume.reads() == 1
 }

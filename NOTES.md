@@ -13,3 +13,11 @@
 5. Finding a record by its number takes one read.
 6. I read back what I wrote: no record or block has two owners, and none shows its last owner's bytes.
 7. A call that's refused changes nothing.
+
+## Other rules
+- The lowest comes first: the lowest free record, the lowest wholly free span, the lowest span with any free block, and the lowest blocks for data. So a large file is spread over the holes that come before a run that would fit it.
+- A whole group is made in preference to filling a partial group's gaps.
+- A block that comes free in a gap stays a gap until the volume needs more records.
+- Record 0 and block 0 are ordinary, and nothing on the disk is reserved.
+- A block is at most 2^56 bytes, and one that's written takes its full size in memory.
+- Allocating no blocks, or releasing an empty extent that's on the disk, succeeds and does nothing.

@@ -153,6 +153,10 @@ pub fn Allocator.release_record(edit self, number: RecordNumber) -> ignorable Gr
 
   // A group goes with its last record, and never before.
   claim if succeeds {
+    (result is not none) == (@groups.get(Int(number) / 64) is none)
+  }
+
+  claim if succeeds {
     (result is not none)
       == every slot in 0..64 { not @is_used(RecordNumber(Int(number) / 64 * 64 + slot)) }
   }

@@ -119,7 +119,9 @@ pub fn Volume.remove(edit self, number: RecordNumber) fails BadNumber {
 }
 
 // Takes the lowest `count` free blocks for a file's data. They read as zeros until they're written.
-pub fn Volume.allocate_blocks(edit self, count: Size) -> List<Extent> fails Full {
+pub fn Volume.allocate_blocks(edit self, count: Int) -> List<Extent> fails Full {
+  require count >= 0
+
   claim fails == (count > (old self).usage().free_blocks)
   claim if fails { identical(self, old self) }
 

@@ -91,3 +91,9 @@ test "data that's too large for a block is refused" {
 test "a block size that no list of bytes could have is refused" {
   expect Volume.new(1, 1 << 62, 1 << 62) fails BadGeometry.block_size
 }
+
+test "a count of blocks that no disk could have is refused" {
+  var volume = small_volume(8)
+  expect volume.allocate_blocks(each(9, 1 << 56, (1 << 56) + 1, Int.max_value())) fails Full {}
+  expect volume == small_volume(8)
+}

@@ -182,7 +182,9 @@ fn Allocator.release_group(edit self, index: Size, group: Group) -> GroupBlocks 
   blocks
 }
 
-pub fn Allocator.allocate_blocks(edit self, count: Size) -> List<Extent> fails Full {
+pub fn Allocator.allocate_blocks(edit self, count: Int) -> List<Extent> fails Full {
+  require count >= 0
+
   claim fails == (count > old @space.count)
   claim if fails { identical(self, old self) }
 

@@ -97,3 +97,38 @@ test "a count of blocks that no disk could have is refused" {
   expect volume.allocate_blocks(each(9, 1 << 56, (1 << 56) + 1, Int.max_value())) fails Full {}
   expect volume == small_volume(8)
 }
+
+test "none of a long extent's blocks shows its last owner's bytes" {
+  var volume = small_volume(1000)
+  _ = volume.allocate_blocks(1000)
+  for block in 0..1000 { volume.write_block(block, "map!".repeat(8)) }
+  volume.release_blocks(Extent { start: 3, count: 990 })
+  _ = volume.allocate_blocks(990)
+  for block in 0..1000 {
+    expected = if 3 <= block < 993 { "\0".repeat(32) } else { "map!".repeat(8) }
+    expect volume.read_block(block) == expected.bytes
+  }
+}
+
+test "an extent is refused for one block of records or one free block, wherever that lies" {
+  start = each(0..600)
+  var volume = small_volume(600)
+  everything = volume.allocate_blocks(600)[0]
+  volume.release_blocks(Extent { start, count: 1 })
+  expect volume.release_blocks(everything) fails BadBlock.not_in_use
+
+  oak = volume.create("oak!")
+  expect volume.release_blocks(everything) fails BadBlock.holds_records
+  volume.release_blocks(Extent { start: 0, count: start })
+  volume.release_blocks(Extent { start: start + 1, count: 599 - start })
+  expect volume.find(oak) == "oak!".bytes
+}
+
+test "a short write to a block leaves nothing of a longer one" {
+  size = each(0..=32)
+  var volume = small_volume(1)
+  _ = volume.allocate_blocks(1)
+  volume.write_block(0, "x".repeat(32))
+  volume.write_block(0, "y".repeat(size))
+  expect volume.read_block(0) == ("y".repeat(size) + "\0".repeat(32 - size)).bytes
+}

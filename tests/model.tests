@@ -1,14 +1,18 @@
 // Compares a Volume with a plain version, which lists the owner of every block and searches from
 // the start for everything. It has no trees, masks or counters, and calls nothing of the package's.
 import random
-import records { BadBlock, BadNumber, Extent, Full, RecordNumber, Usage, Volume }
+import records { BadBlock, BadNumber, Extent, Full, RecordNumber, TooLarge, Usage, Volume }
 
-const record_size = 2
+// A block holds a record or none for each of its slots, or else a file's data.
+type Block = free | file(List<u8>) | slots(List<List<u8>?>)
 
-// A block holds a record or none for each of its slots, or else one byte of data and then zeros.
-type Block = free | file(u8) | slots(List<u8?>)
+type Model { record_size: Int, per_block: Int, blocks: List<Block> }
 
-type Model { per_block: Int, blocks: List<Block> }
+fn padded(contents: [u8], size: Int) -> List<u8> {
+  List.filled_by(size, at => contents.get(at) else 0)
+}
+
+fn Model.block_size(self) -> Int { @record_size * @per_block }
 
 fn Model.span(self, group: Int) -> List<Int> {
   size = 64 / @per_block
@@ -39,23 +43,25 @@ fn Model.numbers(self, are_in_use: Bool) -> List<Int> {
   numbers
 }
 
-fn Model.set(edit self, number: Int, value: u8?) {
+fn Model.set(edit self, number: Int, take value: List<u8>?) {
   if edit @blocks[number / @per_block] is :slots(slots) { slots[number % @per_block] = value }
 }
 
-fn Model.create(edit self, value: u8) -> Int? {
+fn Model.create(edit self, contents: [u8]) -> Int? {
   if @numbers(false).is_empty() {
     whole = @groups().find_where(group => @free_blocks(group).size * @per_block == 64)
     group = whole else try @groups().find_where(each => @free_blocks(each).size > 0)
-    for block in @free_blocks(group) { @blocks[block] = :slots(List<u8?>.filled(@per_block, none)) }
+    for block in @free_blocks(group) {
+      @blocks[block] = :slots(List<List<u8>?>.filled(@per_block, none))
+    }
   }
 
   number = @numbers(false)[0]
-  @set(number, value)
+  @set(number, padded(contents, @record_size))
   number
 }
 
-type Answer = found(u8) | rejected(BadNumber)
+type Answer = found(List<u8>) | rejected(BadNumber)
 
 fn Model.find(self, number: Int) -> Answer {
   if not 0 <= number < @blocks.size * @per_block { return :rejected(:out_of_range) }
@@ -92,35 +98,50 @@ fn Model.usage(self) -> Usage {
 }
 
 // Each method takes a step in both, and compares what they answer.
-type Pair { volume: Volume, model: Model }
+// It also counts the reads and writes that the steps should have taken.
+type Pair { volume: Volume, model: Model, reads: Int = 0, writes: Int = 0 }
 
-fn Pair.new(block_count: Int, per_block: Int) -> Pair {
+fn Pair.new(block_count: Int, per_block: Int, record_size: Int) -> Pair {
   Pair {
     volume: Volume.new(block_count, per_block * record_size, record_size),
-    model: Model { per_block, blocks: List.filled(block_count, Block.free) },
+    model: Model { record_size, per_block, blocks: List.filled(block_count, Block.free) },
   }
 }
 
-fn Pair.create(edit self, value: u8) {
-  before = @model.usage()
-  number = @model.create(value) else {
-    expect before.free_records == 0 and before.free_blocks == 0
-    expect @volume.create([value, value]) fails Full {}
+fn Pair.create(edit self, contents: [u8]) {
+  if contents.size > @model.record_size {
+    expect @volume.create(contents) fails TooLarge(_)
     return
   }
 
-  expect @volume.create([value, value]) == RecordNumber(number)
+  before = @model.usage()
+  number = @model.create(contents) else {
+    expect before.free_records == 0 and before.free_blocks == 0
+    expect @volume.create(contents) fails Full {}
+    return
+  }
+
+  expect @volume.create(contents) == RecordNumber(number)
+  @writes += 1
   if before.free_records > 0 { expect @volume.usage().free_blocks == before.free_blocks }
 }
 
-// Removes the record if there's no value.
-fn Pair.change(edit self, number: Int, value: u8?) {
+fn Pair.update(edit self, number: Int, contents: [u8]) {
+  if @model.find(number) is :rejected(reason) {
+    expect @volume.update(RecordNumber(number), contents) fails BadNumber(why) and why == reason
+  } else if contents.size > @model.record_size {
+    expect @volume.update(RecordNumber(number), contents) fails TooLarge(_)
+  } else {
+    @volume.update(RecordNumber(number), contents)
+    @model.set(number, padded(contents, @model.record_size))
+    @writes += 1
+  }
+}
+
+fn Pair.remove(edit self, number: Int) {
   if @model.find(number) is :rejected(reason) {
     expect @volume.update(RecordNumber(number), []) fails BadNumber(why) and why == reason
     expect @volume.remove(RecordNumber(number)) fails reason
-  } else if value is some(byte) {
-    @volume.update(RecordNumber(number), [byte, byte])
-    @model.set(number, byte)
   } else {
     @volume.remove(RecordNumber(number))
     @model.remove(number)
@@ -138,7 +159,7 @@ fn Pair.allocate_blocks(edit self, count: Size) {
   for extent in extents {
     for block in extent.start..extent.start + extent.count {
       expect @model.blocks.find(:free) == block
-      @model.blocks[block] = :file(0)
+      @model.blocks[block] = :file(padded([], @model.block_size()))
     }
   }
 }
@@ -152,12 +173,15 @@ fn Pair.release_blocks(edit self, start: Int, count: Int) {
   }
 }
 
-fn Pair.write_block(edit self, block: Int, value: u8) {
+fn Pair.write_block(edit self, block: Int, contents: [u8]) {
   if @model.refusal(block, 1) is some(reason) {
-    expect @volume.write_block(block, [value]) fails BadBlock(why) and why == reason
+    expect @volume.write_block(block, contents) fails BadBlock(why) and why == reason
+  } else if contents.size > @model.block_size() {
+    expect @volume.write_block(block, contents) fails TooLarge(_)
   } else {
-    @volume.write_block(block, [value])
-    @model.blocks[block] = :file(value)
+    @volume.write_block(block, contents)
+    @model.blocks[block] = :file(padded(contents, @model.block_size()))
+    @writes += 1
   }
 }
 
@@ -165,54 +189,64 @@ fn Pair.write_block(edit self, block: Int, value: u8) {
 fn Pair.compare_everything(edit self) {
   expect @volume.usage() == @model.usage()
   for number in -1..=@model.blocks.size * @model.per_block {
-    reads = @volume.reads()
     match @model.find(number) {
-      :found(value) => {
-        expect @volume.find(RecordNumber(number)) == [value, value]
-        expect @volume.reads() == reads + 1
+      :found(bytes) => {
+        expect @volume.find(RecordNumber(number)) == bytes
+        @reads += 1
       }
-      :rejected(reason) => {
-        expect @volume.find(RecordNumber(number)) fails reason
-        expect @volume.reads() == reads
-      }
+      :rejected(reason) => { expect @volume.find(RecordNumber(number)) fails reason }
     }
+
+    expect @volume.reads() == @reads
   }
 
   for block in -1..=@model.blocks.size {
     if @model.refusal(block, 1) is some(reason) {
       expect @volume.read_block(block) fails reason
     } else {
-      bytes = @volume.read_block(block)
-      expect @model.blocks[block] == :file(bytes[0]) and bytes[1..].all(byte => byte == 0)
+      expect @model.blocks[block] == :file(@volume.read_block(block))
+      @reads += 1
     }
   }
+
+  expect @volume.reads() == @reads and @volume.writes() == @writes
+}
+
+// Bytes that can't be mistaken for padding, from none to one more than fits.
+fn random_contents(edit rng: random.Rng, limit: Int) -> List<u8> {
+  List.filled_by(rng.below(limit + 2), _ => u8(1 + rng.below(255)))
 }
 
 // Most steps come in bursts, so that groups fill up and empty out.
 fn Pair.take_random_step(edit self, edit rng: random.Rng) {
   block_count = @model.blocks.size
-  value = u8(1 + rng.below(255))
-  match rng.below(7) {
-    0 => for _ in 0..rng.below(80) { @create(value) }
-    1 => {
-      live = @model.numbers(true)
-      for number in live[rng.below(live.size + 1)..].first_items(100) { @change(number, none) }
+  number_count = block_count * @model.per_block
+  record_size = @model.record_size
+  live = @model.numbers(true)
+  run = live[rng.below(live.size + 1)..].first_items(100)
+  match rng.below(8) {
+    0 => for _ in 0..rng.below(100) { @create(random_contents(edit rng, record_size)) }
+    1 => for number in run { @remove(number) }
+    2 => for number in run { @update(number, random_contents(edit rng, record_size)) }
+    3 => @remove(rng.below(number_count + 2) - 1)
+    4 => @update(rng.below(number_count + 2) - 1, random_contents(edit rng, record_size))
+    5 => @allocate_blocks(rng.below(@model.usage().free_blocks + 2))
+    6 => for _ in 0..8 {
+      @release_blocks(rng.below(block_count + 2) - 1, rng.below(1 << rng.below(10)))
     }
-    2 => @change(rng.below(block_count * @model.per_block + 2) - 1, none)
-    3 => @change(rng.below(block_count * @model.per_block + 2) - 1, value)
-    4 => @allocate_blocks(rng.below(@model.usage().free_blocks + 2))
-    5 => for _ in 0..8 {
-      @release_blocks(rng.below(block_count + 2) - 1, rng.below(1 << rng.below(8)))
+    else => for block in -1..=block_count {
+      if rng.below(2) == 0 {
+        @write_block(block, random_contents(edit rng, @model.block_size()))
+      }
     }
-    else => for _ in 0..8 { @write_block(rng.below(block_count + 2) - 1, value) }
   }
 }
 
 test "a volume agrees with the plain version through random steps" (seed: u32) {
   var rng = random.new(seed)
   per_block = 1 << rng.below(7)
-  var pair = Pair.new(rng.below(400 / per_block + 8), per_block)
-  for _ in 0..40 {
+  var pair = Pair.new(rng.below(400 / per_block + 8), per_block, 1 << rng.below(4))
+  for _ in 0..45 {
     pair.take_random_step(edit rng)
     pair.compare_everything()
   }

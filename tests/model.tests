@@ -47,18 +47,17 @@ fn Model.set(edit self, number: Int, take value: List<u8>?) {
   if edit @blocks[number / @per_block] is :slots(slots) { slots[number % @per_block] = value }
 }
 
-fn Model.create(edit self, contents: [u8]) -> Int? {
+// The numbers that the next records will get. It takes blocks for more if none is free.
+fn Model.next_numbers(edit self) -> List<Int> {
   if @numbers(false).is_empty() {
     whole = @groups().find_where(group => @free_blocks(group).size * @per_block == 64)
-    group = whole else try @groups().find_where(each => @free_blocks(each).size > 0)
+    group = whole else @groups().find_where(each => @free_blocks(each).size > 0) else return []
     for block in @free_blocks(group) {
       @blocks[block] = :slots(List<List<u8>?>.filled(@per_block, none))
     }
   }
 
-  number = @numbers(false)[0]
-  @set(number, padded(contents, @record_size))
-  number
+  @numbers(false)
 }
 
 type Answer = found(List<u8>) | rejected(BadNumber)
@@ -73,7 +72,11 @@ fn Model.find(self, number: Int) -> Answer {
 
 fn Model.remove(edit self, number: Int) {
   @set(number, none)
-  if @numbers(true).any(other => other / 64 == number / 64) { return }
+  first = number / 64 * 64
+  for other in first..first + 64 {
+    if @find(other) is :found(_) { return }
+  }
+
   for block in @record_blocks(number / 64) { @blocks[block] = :free }
 }
 
@@ -108,22 +111,30 @@ fn Pair.new(block_count: Int, per_block: Int, record_size: Int) -> Pair {
   }
 }
 
-fn Pair.create(edit self, contents: [u8]) {
-  if contents.size > @model.record_size {
-    expect @volume.create(contents) fails TooLarge(_)
-    return
-  }
+// Creates `count` records, or as many as there's room for.
+fn Pair.create(edit self, count: Int, edit rng: random.Rng) {
+  size = @model.record_size
+  expect @volume.create(List.filled(size + 1, u8(1))) fails TooLarge(_)
 
-  before = @model.usage()
-  number = @model.create(contents) else {
-    expect before.free_records == 0 and before.free_blocks == 0
-    expect @volume.create(contents) fails Full {}
-    return
-  }
+  var left = count
+  while left > 0 {
+    before = @volume.usage()
+    numbers = @model.next_numbers()
+    if numbers.is_empty() {
+      expect before.free_records == 0 and before.free_blocks == 0
+      expect @volume.create([]) fails Full {}
+      return
+    }
 
-  expect @volume.create(contents) == RecordNumber(number)
-  @writes += 1
-  if before.free_records > 0 { expect @volume.usage().free_blocks == before.free_blocks }
+    for number in numbers.first_items(left) {
+      contents = random_contents(edit rng, size).first_items(size)
+      expect @volume.create(contents) == RecordNumber(number)
+      @model.set(number, padded(contents, size))
+      @writes += 1
+      left -= 1
+      if before.free_records > 0 { expect @volume.usage().free_blocks == before.free_blocks }
+    }
+  }
 }
 
 fn Pair.update(edit self, number: Int, contents: [u8]) {
@@ -156,11 +167,11 @@ fn Pair.allocate_blocks(edit self, count: Size) {
 
   extents = @volume.allocate_blocks(count)
   expect extents.sum(extent => extent.count) == count
-  for extent in extents {
-    for block in extent.start..extent.start + extent.count {
-      expect @model.blocks.find(:free) == block
-      @model.blocks[block] = :file(padded([], @model.block_size()))
-    }
+  taken = extents.flat_map(extent => List.filled_by(extent.count, i => extent.start + i))
+  free = @model.groups().flat_map(group => @model.free_blocks(group))
+  expect taken == free[..count]
+  for block in taken {
+    @model.blocks[block] = :file(padded([], @model.block_size()))
   }
 }
 
@@ -225,7 +236,7 @@ fn Pair.take_random_step(edit self, edit rng: random.Rng) {
   live = @model.numbers(true)
   run = live[rng.below(live.size + 1)..].first_items(100)
   match rng.below(8) {
-    0 => for _ in 0..rng.below(100) { @create(random_contents(edit rng, record_size)) }
+    0 => @create(rng.below(100), edit rng)
     1 => for number in run { @remove(number) }
     2 => for number in run { @update(number, random_contents(edit rng, record_size)) }
     3 => @remove(rng.below(number_count + 2) - 1)
@@ -248,6 +259,39 @@ test "a volume agrees with the plain version through random steps" (seed: u32) {
   var pair = Pair.new(rng.below(400 / per_block + 8), per_block, 1 << rng.below(4))
   for _ in 0..45 {
     pair.take_random_step(edit rng)
+    pair.compare_everything()
+  }
+}
+
+// The free blocks take three levels of their tree, and the groups more than one leaf of theirs.
+test "a large, scattered volume agrees with the plain version" {
+  set_time_limit(120s)
+  (block_count, per_block) = each((20_000, 1), (9000, 4), (4200, 16))
+  var rng = random.new(per_block), pair = Pair.new(block_count, per_block, 2)
+  pair.allocate_blocks(block_count)
+  for _ in 0..2 {
+    for block in 0..block_count {
+      pair.write_block(block, random_contents(edit rng, pair.model.block_size()))
+    }
+
+    // Records take holes all over the disk, and a few runs that are long enough for whole groups.
+    for _ in 0..3 { pair.release_blocks(rng.below(block_count), 200) }
+    for _ in 0..700 { pair.release_blocks(rng.below(block_count), 1) }
+    pair.create(block_count * per_block, edit rng)
+    expect pair.volume.usage().groups > 256
+    pair.compare_everything()
+
+    // Some groups are emptied and others thinned, and long extents are freed where they can be.
+    for number in pair.model.numbers(true) {
+      if number / 1000 % 2 == 0 or rng.below(3) == 0 { pair.remove(number) }
+    }
+
+    for _ in 0..50 {
+      pair.release_blocks(rng.below(block_count), rng.below(1 << rng.below(14)))
+    }
+
+    for _ in 0..8 { pair.take_random_step(edit rng) }
+    pair.allocate_blocks(pair.model.usage().free_blocks)
     pair.compare_everything()
   }
 }

@@ -115,7 +115,7 @@ pub fn Volume.remove(edit self, number: RecordNumber) fails BadNumber {
   // The next owner of these blocks mustn't see the old records.
   returned = @allocator.release_record(number) else return
   start = returned.group << @allocator.geometry.group_shift()
-  bits.each_position(returned.mask, position => @disk.discard(start + position))
+  for position in bits.positions(returned.mask) { @disk.discard(start + position) }
 }
 
 // Takes the lowest `count` free blocks for a file's data. They read as zeros until they're written.

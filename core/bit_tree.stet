@@ -5,23 +5,41 @@
 // numbers take six levels.
 import ./bits
 
+part proofs/bit_tree
+
 // The leaves come first, and the last level is the root alone.
 pub type BitTree { levels: List<List<u64>> } where levels.size > 0
+  claim @levels[@levels.size - 1].size == 1
+  claim every height in 1..@levels.size { summarizes(@levels[height], @levels[height - 1]) }
 
 pub fn BitTree.empty(limit: Size) -> BitTree {
+  claim result.leaves().size == max(limit.ceil_div(64), 1)
+  claim every leaf in result.leaves() { leaf == 0 }
+
   BitTree { levels: level_sizes(limit).map(size => List.filled(word_count(size), u64(0))) }
 }
 
 pub fn BitTree.full(limit: Size) -> BitTree {
+  claim result.leaves().size == max(limit.ceil_div(64), 1)
+  claim every number: Int { result.has(number) == (0 <= number < limit) }
+
   BitTree { levels: level_sizes(limit).map(size => full_level(size)) }
 }
 
 // The number of bits that each level uses.
 fn level_sizes(limit: Size) -> List<Size> {
-  claim result.size > 0
+  claim result.size > 0 and result[0] == limit and result[result.size - 1] <= 64
+  claim every height in 1..result.size {
+    result[height - 1] > 64 and result[height] == result[height - 1].ceil_div(64)
+  }
 
   var sizes: List<Size> = [limit], size = limit
   while size > 64 {
+    invariant sizes.size > 0 and sizes[0] == limit and sizes[sizes.size - 1] == size
+    invariant every height in 1..sizes.size {
+      sizes[height - 1] > 64 and sizes[height] == sizes[height - 1].ceil_div(64)
+    }
+
     decreases size
 
     size = size.ceil_div(64)
@@ -35,14 +53,28 @@ fn level_sizes(limit: Size) -> List<Size> {
 fn word_count(bit_count: Size) -> Size { max(bit_count.ceil_div(64), 1) }
 
 fn full_level(bit_count: Size) -> List<u64> {
+  claim result.size == word_count(bit_count)
+  claim every at, word in result { word == bits.first(min(bit_count - at * 64, 64)) }
+
   List.filled_by(word_count(bit_count), word => bits.first(min(bit_count - word * 64, 64)))
 }
 
 pub fn BitTree.lowest(self) -> Int? {
+  claim if result is some(lowest) { @has(lowest) }
+  claim every number: Int {
+    if @has(number) { result is some(lowest) and lowest <= number }
+  }
+
   var at = 0
-  for level in reverse @levels {
+  for height, level in reverse @levels {
+    invariant if height == @levels.size { at == 0 } else { is_lowest(@levels[height], at) }
+
     word = level[at]
-    if word == 0 { return none }
+    if word == 0 {
+      proof empty_below(self, height)
+      return none
+    }
+
     at = at * 64 + bits.lowest(word)
   }
 
@@ -53,6 +85,8 @@ pub fn BitTree.lowest(self) -> Int? {
 pub fn BitTree.leaf(self, index: Int) -> u64 { @levels[0][index] }
 
 pub fn BitTree.set_leaf(edit self, index: Int, members: u64) {
+  claim @leaves() == (old self).leaves().with_item_at(index, members)
+
   var at = index
   edit leaf = @levels[0][at]
   was_empty = leaf == 0
@@ -61,18 +95,50 @@ pub fn BitTree.set_leaf(edit self, index: Int, members: u64) {
 
   // A parent changes only when its child has become empty, or has stopped being so.
   for height in 1..@levels.size {
+    invariant @levels.size == (old @levels).size
+    invariant every h in 0..@levels.size { @levels[h].size == (old @levels)[h].size }
+    invariant @levels[0] == (old @levels)[0].with_item_at(index, members)
+    invariant 0 <= at < @levels[height - 1].size
+    invariant every h in 1..@levels.size { h == height or summarizes(@levels[h], @levels[h - 1]) }
+    invariant if height < @levels.size { is_stale_at(@levels[height], @levels[height - 1], at) }
+
+    proof flip_mends(@levels[height], @levels[height - 1], at)
     child = bits.bit(at & 63)
     at >>= 6
     edit node = @levels[height][at]
     node ^= child
+    prove (node & ~child != 0) == ((node != 0) == (node ^ child != 0))
     if node & ~child != 0 { return }
   }
 }
 
 pub fn BitTree.add(edit self, number: Int) {
+  claim @leaves().size == (old self).leaves().size
+  claim every other: Int { @has(other) == (other == number or (old self).has(other)) }
+
   @set_leaf(number >> 6, @leaf(number >> 6) | bits.bit(number & 63))
 }
 
 pub fn BitTree.remove(edit self, number: Int) {
+  claim @leaves().size == (old self).leaves().size
+  claim every other: Int { @has(other) == (other != number and (old self).has(other)) }
+
   @set_leaf(number >> 6, @leaf(number >> 6) & ~bits.bit(number & 63))
+}
+
+// The claims are written in these terms.
+
+pub spec fn BitTree.leaves(self) -> [u64] { @levels[0] }
+
+pub spec fn BitTree.has(self, number: Int) -> Bool { level_has(@levels[0], number) }
+
+spec fn level_has(level: [u64], number: Int) -> Bool {
+  0 <= number < level.size * 64 and has_bit(level[number / 64], number % 64)
+}
+
+// There's a bit for each child, which is set exactly if that child isn't empty.
+spec fn summarizes(parents: [u64], children: [u64]) -> Bool {
+  children.size <= parents.size * 64 and every child in 0..parents.size * 64 {
+    level_has(parents, child) == (child < children.size and children[child] != 0)
+  }
 }

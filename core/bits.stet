@@ -13,22 +13,40 @@ pub fn has(mask: u64, position: Position) -> Bool { (mask >> position) & 1 == 1 
 pub fn lowest(mask: u64) -> Position {
   require mask != 0
 
+  claim has_bit(mask, result) and every lower in 0..result { not has_bit(mask, lower) }
+
   mask.trailing_zeros()
 }
 
-// Visits each set bit, lowest first.
-pub fn each_position(mask: u64, visit: fn(Position)) {
-  var left = mask
-  while left != 0 {
-    decreases left
+// Visits each set bit, lowest first. A loop's invariant can name those that are left.
+pub data Positions { left: u64 }
 
-    visit(lowest(left))
-    left &= left - 1
+pub Positions is Iterator {
+  fn next(edit self) -> Position? {
+    claim (result is none) == (old @left == 0)
+    claim if result is some(at) { has_bit(old @left, at) and @left < old @left }
+    claim every at in 0..64 {
+      has_bit(@left, at) == (has_bit(old @left, at) and result != at)
+    }
+
+    if @left == 0 { return none }
+    position = lowest(@left)
+    @left &= @left - 1
+    position
   }
 }
 
+pub fn positions(mask: u64) -> Positions { Positions { left: mask } }
+
 // The number of set bits in a row, starting at `position`.
-pub fn ones_from(mask: u64, position: Position) -> Count { (~(mask >> position)).trailing_zeros() }
+pub fn ones_from(mask: u64, position: Position) -> Count {
+  claim position + result <= 64 and not has_bit(mask, position + result)
+  claim every at in 0..64 {
+    if position <= at < position + result { has_bit(mask, at) }
+  }
+
+  (~(mask >> position)).trailing_zeros()
+}
 
 // The mask of the first `count` positions.
 pub fn first(count: Count) -> u64 {
@@ -50,6 +68,11 @@ const run_starts: [u64; 7] = [
 
 // Returns the first bit of each run whose bits are all set.
 pub fn full_runs(mask: u64, shift: RunShift) -> u64 {
+  claim every at in 0..64 {
+    has_bit(result, at)
+      == (at % (1 << shift) == 0 and (mask >> at) & first(1 << shift) == first(1 << shift))
+  }
+
   var folded = mask
   for step in 0..shift { folded &= folded >> (1 << step) }
   folded & run_starts[shift]
@@ -59,14 +82,33 @@ pub fn full_runs(mask: u64, shift: RunShift) -> u64 {
 pub fn widen(mask: u64, shift: RunShift) -> u64 {
   require mask <= first(64 >> shift)
 
+  claim every at in 0..64 { has_bit(result, at) == has_bit(mask, at >> shift) }
+
   var wide: u64 = 0
-  each_position(mask, run => { wide |= first(1 << shift) << (run << shift) })
+  for run in positions(mask) {
+    invariant _rest.left & ~mask == 0
+    invariant every at in 0..64 {
+      has_bit(wide, at) == has_bit(mask & ~_rest.left, at >> shift)
+    }
+
+    wide |= first(1 << shift) << (run << shift)
+  }
+
   wide
 }
 
 // Undoes `widen`.
 pub fn narrow(wide: u64, shift: RunShift) -> u64 {
+  claim every run in 0..64 { has_bit(result, run) == has_bit(wide, run << shift) }
+
   var mask: u64 = 0
-  for run in 0..(64 >> shift) { mask |= ((wide >> (run << shift)) & 1) << run }
+  for run in 0..(64 >> shift) {
+    invariant every at in 0..64 {
+      has_bit(mask, at) == (at < run and has_bit(wide, at << shift))
+    }
+
+    mask |= ((wide >> (run << shift)) & 1) << run
+  }
+
   mask
 }

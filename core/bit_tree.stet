@@ -21,6 +21,7 @@ pub fn BitTree.empty(limit: Size) -> BitTree {
 
 pub fn BitTree.full(limit: Size) -> BitTree {
   claim result.leaves().size == max(limit.ceil_div(64), 1)
+  claim every at, leaf in result.leaves() { leaf == bits.first(min(limit - at * 64, 64)) }
   claim every number: Int { result.has(number) == (0 <= number < limit) }
 
   BitTree { levels: level_sizes(limit).map(size => full_level(size)) }

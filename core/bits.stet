@@ -51,6 +51,7 @@ pub fn ones_from(mask: u64, position: Position) -> Count {
 // The mask of the first `count` positions.
 pub fn first(count: Count) -> u64 {
   claim every position in 0..64 { has(result, position) == (position < count) }
+  claim result.count_ones() == count
 
   if count == 64 { u64.max_value() } else { bit(count) - 1 }
 }

@@ -1,7 +1,9 @@
 // Which blocks are free, and where there's room for a whole group.
 import ./bit_tree { BitTree }
 import ./bits { RunShift }
-import ./geometry { Geometry }
+import ./geometry { BlockCount, Geometry }
+
+part proofs/free_space
 
 // Some of the blocks in the span of the disk that a group covers. Bit 0 is the span's first block.
 pub data GroupBlocks { group: Size, mask: u64 }
@@ -11,6 +13,10 @@ pub data Extent { start: Int, count: Int }
 
 // The extent's blocks among the `size` that begin at `start`. The two have to overlap.
 pub fn mask_within(extent: Extent, start: Int, size: bits.Count) -> u64 {
+  claim every at in 0..64 {
+    has_bit(result, at) == (at < size and extent.has(start + at))
+  }
+
   bits.first(min(extent.start + extent.count - start, size))
     & ~bits.first(max(extent.start - start, 0))
 }
@@ -19,43 +25,112 @@ pub type FreeSpace {
   blocks: BitTree,
   // The leaves of `blocks` that have room for a whole group. A span never crosses two leaves.
   roomy_leaves: BitTree,
-  group_shift: RunShift,
+  pub readonly block_count: BlockCount,
+  pub readonly group_shift: RunShift,
   pub readonly count: Int,
 }
+  claim @blocks.leaves().size == max(@block_count.ceil_div(64), 1)
+  claim @roomy_leaves.leaves().size * 64 >= @blocks.leaves().size
+  claim every block: Int {
+    if @blocks.has(block) { block < @block_count }
+  }
+  claim @count == @blocks.leaves().sum(leaf => leaf.count_ones())
+  claim every leaf: Int {
+    @roomy_leaves.has(leaf) == has_room(@blocks.leaves(), leaf, @group_shift)
+  }
 
 pub fn FreeSpace.new(geometry: Geometry) -> FreeSpace {
+  claim result.block_count == geometry.block_count and result.group_shift == geometry.group_shift()
+  claim every block: Int { result.is_free(block) == (0 <= block < geometry.block_count) }
+
   count = geometry.block_count
   leaf_count = count.ceil_div(64)
   var space = FreeSpace {
     blocks: BitTree.full(count),
     roomy_leaves: BitTree.full(leaf_count),
+    block_count: count,
     group_shift: geometry.group_shift(),
     count,
   }
 
   // The end of the disk may leave the last leaf with less than a span.
   if 0 < count % 64 < 1 << space.group_shift { space.roomy_leaves.remove(leaf_count - 1) }
+  proof count_of_full_leaves(space.blocks.leaves(), count)
+  proof room_in_first_blocks(64, space.group_shift)
+  proof room_in_first_blocks(count % 64, space.group_shift)
   space
 }
 
 // Takes the lowest span that's wholly free, or else all that's free of the lowest span that has
 // anything. Returns none only if no block is free.
 pub fn FreeSpace.take_for_group(edit self) -> GroupBlocks? {
+  claim (result is none) == (old @count == 0)
+  claim if result is none { identical(self, old self) }
+  claim if result is some(taken) {
+    0 < taken.mask <= bits.first(1 << @group_shift)
+      and @count == old @count - taken.mask.count_ones()
+      and every block: Int {
+        taken.has(block, @group_shift)
+            == ((old self).is_free(block) and block >> @group_shift == taken.group)
+          and @is_free(block)
+            == ((old self).is_free(block) and block >> @group_shift != taken.group)
+      }
+  }
+
+  claim every group: Int {
+    if (old self).is_wholly_free(group) {
+      result is some(taken) and (old self).is_wholly_free(taken.group)
+    }
+  }
+
+  proof count_is_zero(self)
   block = @lowest_whole_span() else try @blocks.lowest()
   group = block >> @group_shift
   start = group << @group_shift
   mask = (@blocks.leaf(start >> 6) >> (start & 63)) & bits.first(1 << @group_shift)
+  proof span_is_aligned(group, @group_shift)
+  proof shift_keeps_bits(mask, 1 << @group_shift, start & 63)
+  prove every at in 0..64 {
+    has_bit(mask, at)
+      == (at < 1 << @group_shift and has_bit(@blocks.leaf(start >> 6), (start & 63) + at))
+  } by bits
+
+  prove every at in 0..64 {
+    has_bit(mask, at) == (at < 1 << @group_shift and @is_free(start + at))
+  }
+
+  prove has_bit(mask, block - start)
   @take_from_leaf(start >> 6, mask << (start & 63))
   GroupBlocks { group, mask }
 }
 
 fn FreeSpace.lowest_whole_span(self) -> Int? {
+  claim if result is some(block) { @is_free(block) and @is_wholly_free(block >> @group_shift) }
+  claim every group: Int {
+    if @is_wholly_free(group) { result is not none }
+  } by {
+    whole_span_is_full_run(self, group)
+  }
+
   leaf = try @roomy_leaves.lowest()
-  leaf * 64 + bits.lowest(bits.full_runs(@blocks.leaf(leaf), @group_shift))
+  block = leaf * 64 + bits.lowest(bits.full_runs(@blocks.leaf(leaf), @group_shift))
+  prove (block >> @group_shift) << @group_shift == block by { cases @group_shift }
+  proof whole_span_is_full_run(self, block >> @group_shift)
+  block
 }
 
 pub fn FreeSpace.return_from_group(edit self, blocks: GroupBlocks) {
+  require blocks.mask
+    <= bits.first(min(1 << @group_shift, @block_count - (blocks.group << @group_shift)))
+
+  claim @count == old @count + blocks.mask.count_ones()
+  claim every block: Int {
+    @is_free(block) == ((old self).is_free(block) or blocks.has(block, @group_shift))
+  }
+
   start = blocks.group << @group_shift
+  proof span_is_aligned(blocks.group, @group_shift)
+  proof shift_keeps_bits(blocks.mask, min(1 << @group_shift, @block_count - start), start & 63)
   @return_to_leaf(start >> 6, blocks.mask << (start & 63))
 }
 
@@ -63,8 +138,29 @@ pub fn FreeSpace.return_from_group(edit self, blocks: GroupBlocks) {
 pub fn FreeSpace.take_extents(edit self, count: Size) -> List<Extent> {
   require count <= @count
 
+  claim @count == old @count - count and result.sum(extent => extent.count) == count
+  claim every block: Int {
+    if result.any(extent => extent.has(block)) {
+      (old self).is_free(block) and not @is_free(block)
+    } else {
+      @is_free(block) == (old self).is_free(block)
+    }
+  }
+
   var extents = List<Extent>(), left = count
   while left > 0 {
+    invariant @block_count == old @block_count and @group_shift == old @group_shift
+    invariant 0 <= left <= @count and @count == old @count - (count - left)
+    invariant extents.sum(extent => extent.count) == count - left
+    invariant every extent in extents { extent.count > 0 }
+    invariant every block: Int {
+      if extents.any(extent => extent.has(block)) {
+        (old self).is_free(block) and not @is_free(block)
+      } else {
+        @is_free(block) == (old self).is_free(block)
+      }
+    }
+
     decreases left
 
     start = @blocks.lowest() else panic("the count of free blocks matches the tree")
@@ -82,14 +178,33 @@ pub fn FreeSpace.take_extents(edit self, count: Size) -> List<Extent> {
 }
 
 pub fn FreeSpace.return_extent(edit self, extent: Extent) {
+  require extent.count >= 0 and 0 <= extent.start <= @block_count - extent.count
+
+  claim @count == old @count + extent.count
+  claim every block: Int {
+    @is_free(block) == ((old self).is_free(block) or extent.has(block))
+  }
+
   for leaf in (extent.start >> 6)..(extent.start + extent.count).ceil_div(64) {
+    invariant @block_count == old @block_count and @group_shift == old @group_shift
+    invariant @count == old @count + (leaf * 64 - extent.start).clamp(0, extent.count)
+    invariant every block: Int {
+      @is_free(block) == ((old self).is_free(block) or (extent.has(block) and block < leaf * 64))
+    }
+
     @return_to_leaf(leaf, mask_within(extent, leaf * 64, 64))
   }
 }
 
 // Whether any of an extent's blocks is free. It has to be on the disk.
 pub fn FreeSpace.overlaps(self, extent: Extent) -> Bool {
+  claim result == any block: Int { extent.has(block) and @is_free(block) }
+
   for leaf in (extent.start >> 6)..(extent.start + extent.count).ceil_div(64) {
+    invariant every block: Int {
+      if extent.has(block) and block < leaf * 64 { not @is_free(block) }
+    }
+
     if @blocks.leaf(leaf) & mask_within(extent, leaf * 64, 64) != 0 { return true }
   }
 
@@ -99,7 +214,13 @@ pub fn FreeSpace.overlaps(self, extent: Extent) -> Bool {
 fn FreeSpace.take_from_leaf(edit self, leaf: Int, mask: u64) {
   require @blocks.leaf(leaf) & mask == mask
 
+  claim @count == old @count - mask.count_ones()
+  claim every block: Int {
+    @is_free(block) == ((old self).is_free(block) and not has_bit(mask, block - leaf * 64))
+  }
+
   free = @blocks.leaf(leaf) & ~mask
+  proof fewer_blocks_have_less_room(free, @blocks.leaf(leaf), @group_shift)
   @blocks.set_leaf(leaf, free)
   @count -= mask.count_ones()
   if bits.full_runs(free, @group_shift) == 0 { @roomy_leaves.remove(leaf) }
@@ -107,9 +228,36 @@ fn FreeSpace.take_from_leaf(edit self, leaf: Int, mask: u64) {
 
 fn FreeSpace.return_to_leaf(edit self, leaf: Int, mask: u64) {
   require @blocks.leaf(leaf) & mask == 0
+  proved require every at in 0..64 {
+    if has_bit(mask, at) { leaf * 64 + at < @block_count }
+  }
+
+  claim @count == old @count + mask.count_ones()
+  claim every block: Int {
+    @is_free(block) == ((old self).is_free(block) or has_bit(mask, block - leaf * 64))
+  }
 
   free = @blocks.leaf(leaf) | mask
+  proof fewer_blocks_have_less_room(@blocks.leaf(leaf), free, @group_shift)
   @blocks.set_leaf(leaf, free)
   @count += mask.count_ones()
   if bits.full_runs(free, @group_shift) != 0 { @roomy_leaves.add(leaf) }
+}
+
+// The claims are written in these terms.
+
+pub spec fn FreeSpace.is_free(self, block: Int) -> Bool { @blocks.has(block) }
+
+pub spec fn FreeSpace.is_wholly_free(self, group: Int) -> Bool {
+  every block in group << @group_shift..(group + 1) << @group_shift { @is_free(block) }
+}
+
+pub spec fn Extent.has(self, block: Int) -> Bool { @start <= block < @start + @count }
+
+pub spec fn GroupBlocks.has(self, block: Int, group_shift: RunShift) -> Bool {
+  has_bit(@mask, block - (@group << group_shift))
+}
+
+spec fn has_room(leaves: [u64], leaf: Int, group_shift: RunShift) -> Bool {
+  0 <= leaf < leaves.size and bits.full_runs(leaves[leaf], group_shift) != 0
 }

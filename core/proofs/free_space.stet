@@ -1,0 +1,145 @@
+// Lemmas about the leaves of a FreeSpace.
+part of free_space
+
+proof fn fewer_blocks_have_less_room(fewer: u64, more: u64, group_shift: RunShift) {
+  require fewer & ~more == 0
+
+  claim if bits.full_runs(more, group_shift) == 0 {
+    bits.full_runs(fewer, group_shift) == 0
+  } by bits
+}
+
+// The leaves of a disk on which every block is free.
+proof fn count_of_full_leaves(leaves: [u64], block_count: Int) {
+  require block_count >= 0
+  require every at, leaf in leaves { leaf == bits.first((block_count - at * 64).clamp(0, 64)) }
+  decreases leaves.size
+
+  claim leaves.sum(leaf => leaf.count_ones()) == min(block_count, leaves.size * 64)
+
+  if leaves.size > 0 { count_of_full_leaves(leaves[..leaves.size - 1], block_count) }
+}
+
+// A last leaf has room unless the end of the disk leaves it less than a span.
+proof fn room_in_first_blocks(count: bits.Count, group_shift: RunShift) {
+  claim (bits.full_runs(bits.first(count), group_shift) != 0) == (count >= 1 << group_shift) by bits
+}
+
+// A span lies within one leaf.
+proof fn span_is_aligned(group: Int, group_shift: RunShift) {
+  spec start = group << group_shift
+
+  claim start % 64 + (1 << group_shift) <= 64 by { cases group_shift }
+  claim every block: Int {
+    (block >> group_shift == group) == (start <= block < start + (1 << group_shift))
+  } by {
+    cases group_shift
+  }
+}
+
+// Moves a span's mask to its place in a leaf.
+proof fn shift_keeps_bits(mask: u64, size: bits.Count, offset: Int) {
+  require mask <= bits.first(size), 0 <= offset < 64, offset + size <= 64
+  decreases offset
+
+  claim mask << offset == mask <<% offset
+  claim (mask <<% offset).count_ones() == mask.count_ones()
+  claim every at: Int { has_bit(mask <<% offset, at) == has_bit(mask, at - offset) }
+  claim every at: Int {
+    if has_bit(mask, at) { at < size }
+  }
+
+  if offset > 0 {
+    shift_keeps_bits(mask, size, offset - 1)
+    prove mask <<% offset == (mask <<% (offset - 1)) <<% 1
+      and mask <<% (offset - 1) < 1 << 63 by bits
+    doubling_keeps_count(mask <<% (offset - 1))
+  }
+}
+
+proof fn doubling_keeps_count(mask: u64) {
+  claim if mask < 1 << 63 { (mask <<% 1).count_ones() == mask.count_ones() } by bits
+}
+
+pub proof fn count_is_zero(space: FreeSpace) {
+  claim space.count >= 0
+  claim (space.count == 0) == every block: Int { not space.is_free(block) }
+
+  spec leaves = space.blocks.leaves()
+  if leaves.find_where(leaf => leaf != 0) is some(at) {
+    prove space.is_free(at * 64 + bits.lowest(leaves[at]))
+    prove leaves[at].count_ones() > 0
+    sum_without(leaves, at, leaf => leaf.count_ones())
+  } else {
+    prove every leaf in leaves { leaf.count_ones() == 0 }
+  }
+}
+
+// The count is of the blocks that are free.
+pub proof fn count_is_exact(space: FreeSpace) {
+  claim space.count == range_list(0, space.block_count).count(block => space.is_free(block))
+
+  spec size = space.blocks.leaves().size
+  count_in_leaves(space, size)
+  range_list_join(0, space.block_count, size * 64)
+  prove range_list(space.block_count, size * 64).count(block => space.is_free(block)) == 0
+}
+
+proof fn count_in_leaves(space: FreeSpace, size: Int) {
+  require 0 <= size <= space.blocks.leaves().size
+  decreases size
+
+  claim space.blocks.leaves()[..size].sum(leaf => leaf.count_ones())
+    == range_list(0, size * 64).count(block => space.is_free(block))
+
+  if size > 0 {
+    count_in_leaves(space, size - 1)
+    count_in_leaf(space, size - 1, 64)
+    range_list_join(0, size * 64 - 64, size * 64)
+  }
+}
+
+proof fn count_in_leaf(space: FreeSpace, leaf: Int, size: Int) {
+  require 0 <= leaf < space.blocks.leaves().size, 0 <= size <= 64
+  decreases size
+
+  claim (space.blocks.leaves()[leaf] & bits.first(size)).count_ones()
+    == range_list(leaf * 64, leaf * 64 + size).count(block => space.is_free(block))
+
+  if size > 0 {
+    count_in_leaf(space, leaf, size - 1)
+    count_one_more(space.blocks.leaves()[leaf], size - 1)
+  }
+}
+
+proof fn count_one_more(word: u64, at: bits.Position) {
+  claim (word & bits.first(at + 1)).count_ones()
+    == (word & bits.first(at)).count_ones() + Int(has_bit(word, at)) by bits
+}
+
+// A span is wholly free exactly if its leaf has a full run there.
+proof fn whole_span_is_full_run(space: FreeSpace, group: Int) {
+  spec start = group << space.group_shift
+
+  claim space.is_wholly_free(group)
+    == (0 <= start < space.blocks.leaves().size * 64
+      and has_bit(bits.full_runs(space.blocks.leaves()[start / 64], space.group_shift), start % 64))
+
+  span_is_aligned(group, space.group_shift)
+  if 0 <= start < space.blocks.leaves().size * 64 {
+    spec word = space.blocks.leaves()[start / 64]
+    prove start % 64 % (1 << space.group_shift) == 0 by { cases space.group_shift }
+    run_is_full(word, start % 64, 1 << space.group_shift)
+    prove every at in 0..64 { has_bit(word, at) == space.is_free(start / 64 * 64 + at) }
+  } else {
+    prove not space.is_free(start)
+  }
+}
+
+proof fn run_is_full(word: u64, offset: bits.Position, size: bits.Count) {
+  require offset + size <= 64
+
+  claim ((word >> offset) & bits.first(size) == bits.first(size)) == every at in 0..64 {
+    if offset <= at < offset + size { has_bit(word, at) }
+  } by bits
+}

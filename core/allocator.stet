@@ -6,6 +6,8 @@ import ./geometry { Geometry, Location, RecordNumber }
 import ./group { Group }
 import ./radix_tree { RadixTree }
 
+part proofs/allocator
+
 // There's no room for what was asked.
 pub data Full {}
 
@@ -61,8 +63,30 @@ pub type Allocator {
   whole_group_count: Int = 0,
   record_block_count: Int = 0,
 }
+  claim @space.block_count == @geometry.block_count
+    and @space.group_shift == @geometry.group_shift()
+  claim @groups_with_free.leaves().size * 64 >= @geometry.group_count()
+  // The second tree is up to date.
+  claim every index: Int {
+    @groups_with_free.has(index)
+      == (@groups.get(index) is some(group) and group.used != group.backed)
+  }
+  // No empty group is kept.
+  claim every index: Int {
+    if @groups.get(index) is some(group) {
+      group.used != 0 and group.is_in_whole_blocks(@geometry.record_shift)
+    }
+  }
+  // A group's blocks are on the disk, and nobody else can be given them.
+  claim every block: Int {
+    if @holds_records(block) { 0 <= block < @geometry.block_count and not @is_free(block) }
+  }
 
 pub fn Allocator.new(geometry: Geometry) -> Allocator {
+  claim result.geometry == geometry
+  claim every block: Int { result.is_free(block) == (0 <= block < geometry.block_count) }
+  claim every number: RecordNumber { not result.is_backed(number) }
+
   Allocator {
     geometry,
     space: FreeSpace.new(geometry),
@@ -88,6 +112,7 @@ pub fn Allocator.locate(self, number: RecordNumber) -> Location fails BadNumber 
   claim succeeds == @is_live(number)
   claim if @is_in_gap(number) { fails BadNumber.gap }
   claim if succeeds { result == @geometry.locate(number) }
+  claim if succeeds { @holds_records(result.block) } by { backed_by_its_block(self, number) }
 
   if not @geometry.covers(number) { fail :out_of_range }
   group = @groups.get(Int(number) >> 6) else fail :no_group
@@ -100,8 +125,14 @@ pub fn Allocator.locate(self, number: RecordNumber) -> Location fails BadNumber 
 
 // Takes the lowest free record, and makes more only if there's none.
 pub fn Allocator.allocate_record(edit self) -> RecordNumber fails Full {
-  claim if (old @groups_with_free).lowest() is not none {
-    succeeds and identical(@space, old @space)
+  claim succeeds == ((old self).has_free_record() or (old self).has_free_block())
+  claim if (old self).has_free_record() {
+    succeeds and (old self).is_backed(result) and @has_same_owners(old self)
+  }
+
+  claim every block: Int { @holds_data(block) == (old self).holds_data(block) }
+  claim every block: Int {
+    if @is_free(block) { (old self).is_free(block) }
   }
 
   // No number is handed out twice, and no other record comes or goes.
@@ -114,30 +145,61 @@ pub fn Allocator.allocate_record(edit self) -> RecordNumber fails Full {
 
   claim if fails { identical(self, old self) }
 
-  index = @groups_with_free.lowest() else { @add_records() }
+  index = @groups_with_free.lowest() else return @allocate_in_new_blocks()
   edit group = @groups.get(index) else panic("a group with free records is in the first tree")
+  prove (old self).is_free_record(
+    RecordNumber(index * 64 + bits.lowest(group.backed & ~group.used))
+  )
   slot = group.allocate()
   if not group.has_free() { @groups_with_free.remove(index) }
   @record_count += 1
   RecordNumber(index * 64 + slot)
 }
 
-// Turns free blocks into free records, and returns the index of their group. If the blocks lie in
-// the gaps of a partial group, they join it.
-fn Allocator.add_records(edit self) -> Int fails Full {
-  blocks = @space.take_for_group() else fail Full {}
-  slots = bits.widen(blocks.mask, @geometry.record_shift)
-  if @groups.get(blocks.group) is none {
-    @groups.put(blocks.group, Group.new(0))
-    @group_count += 1
+// Turns free blocks into records, and takes the first of them. If the blocks lie in the gaps of a
+// partial group, they join it.
+fn Allocator.allocate_in_new_blocks(edit self) -> RecordNumber fails Full {
+  proved require every index: Int { not @groups_with_free.has(index) }
+
+  claim succeeds == (old self).has_free_block()
+  claim if fails { identical(self, old self) }
+  claim if succeeds { not (old self).is_used(result) and @is_used(result) }
+  claim if succeeds {
+    every other: RecordNumber {
+      other == result or @is_used(other) == (old self).is_used(other)
+    }
   }
 
-  edit group = @groups.get(blocks.group) else panic("the group was just made")
-  group.back(slots)
+  claim every block: Int { @holds_data(block) == (old self).holds_data(block) }
+  claim every block: Int {
+    if @is_free(block) { (old self).is_free(block) }
+  }
+
+  proof free_space.count_is_zero(@space)
+  blocks = @space.take_for_group() else fail Full {}
+  var group = @groups.get(blocks.group) else Group.new(0)
+  if group.is_empty() { @group_count += 1 }
+  spec before = group
+  spec shift = @geometry.record_shift
+  group.back(bits.widen(blocks.mask, @geometry.record_shift))
+  slot = group.allocate()
+  proof grows_by_blocks(before, group, blocks.mask, shift)
+  @groups.put(blocks.group, group)
+  proof free_space.span_is_aligned(blocks.group, @geometry.group_shift())
+  prove every block: Int {
+    @holds_records(block)
+      == ((old self).holds_records(block) or blocks.has(block, @geometry.group_shift()))
+  }
+
+  prove every other in 0..64 {
+    other == slot or (group.state(other) == :used) == (before.state(other) == :used)
+  }
+
+  if group.has_free() { @groups_with_free.add(blocks.group) }
   if group.is_whole() { @whole_group_count += 1 }
   @record_block_count += blocks.mask.count_ones()
-  @groups_with_free.add(blocks.group)
-  blocks.group
+  @record_count += 1
+  RecordNumber(blocks.group * 64 + slot)
 }
 
 // If that empties the group, returns the blocks that are now free.
@@ -161,21 +223,50 @@ pub fn Allocator.release_record(edit self, number: RecordNumber) -> ignorable Gr
       == every slot in 0..64 { not @is_used(RecordNumber(Int(number) / 64 * 64 + slot)) }
   }
 
+  // Exactly the group's own blocks come free, and the data in its gaps stays.
+  claim if succeeds and result is none { @has_same_owners(old self) }
+  claim if succeeds and result is some(returned) {
+    every block: Int {
+      returned.has(block, @geometry.group_shift())
+          == ((old self).holds_records(block)
+            and block >> @geometry.group_shift() == Int(number) / 64)
+        and @is_free(block)
+          == ((old self).is_free(block) or returned.has(block, @geometry.group_shift()))
+        and @holds_data(block) == (old self).holds_data(block)
+    }
+  }
+
   _ = @locate(number)
   index = Int(number) >> 6
   edit group = @groups.get(index) else panic("a record that was located has a group")
+  if group.used == bits.bit(Int(number) & 63) { return @release_group(index) }
   group.release(Int(number) & 63)
   @record_count -= 1
-  if group.is_empty() { return @release_group(index, copy group) }
   @groups_with_free.add(index)
   none
 }
 
-fn Allocator.release_group(edit self, index: Size, group: Group) -> GroupBlocks {
+// Frees a group together with its last record.
+fn Allocator.release_group(edit self, index: Size) -> GroupBlocks {
+  claim @groups.get(index) is none
+  claim every other: Int {
+    other == index or @groups.get(other) == (old @groups).get(other)
+  }
+
+  claim every block: Int {
+    result.has(block, @geometry.group_shift())
+        == ((old self).holds_records(block) and block >> @geometry.group_shift() == index)
+      and @is_free(block)
+        == ((old self).is_free(block) or result.has(block, @geometry.group_shift()))
+      and @holds_data(block) == (old self).holds_data(block)
+  }
+
+  group = @groups.get(index) else panic("a record that was located has a group")
   blocks = GroupBlocks { group: index, mask: bits.narrow(group.backed, @geometry.record_shift) }
   @space.return_from_group(blocks)
   @groups.remove(index)
   @groups_with_free.remove(index)
+  @record_count -= 1
   @group_count -= 1
   if group.is_whole() { @whole_group_count -= 1 }
   @record_block_count -= blocks.mask.count_ones()
@@ -187,13 +278,30 @@ pub fn Allocator.allocate_blocks(edit self, count: Int) -> List<Extent> fails Fu
 
   claim fails == (count > old @space.count)
   claim if fails { identical(self, old self) }
+  claim identical(@groups, old @groups)
+  claim if succeeds {
+    result.sum(extent => extent.count) == count and every block: Int {
+      if result.any(extent => extent.has(block)) {
+        (old self).is_free(block) and @holds_data(block)
+      } else {
+        @is_free(block) == (old self).is_free(block)
+      }
+    }
+  }
 
   if count > @space.count { fail Full {} }
   @space.take_extents(count)
 }
 
 pub fn Allocator.release_blocks(edit self, extent: Extent) fails BadBlock {
+  claim succeeds == (old self).is_all_data(extent)
   claim if fails { identical(self, old self) }
+  claim identical(@groups, old @groups)
+  claim if succeeds {
+    every block: Int {
+      @is_free(block) == ((old self).is_free(block) or extent.has(block))
+    }
+  }
 
   @check_is_data(extent)
   @space.return_extent(extent)
@@ -201,6 +309,8 @@ pub fn Allocator.release_blocks(edit self, extent: Extent) fails BadBlock {
 
 // A block holds data if it's neither free nor a group's.
 pub fn Allocator.check_is_data(self, extent: Extent) fails BadBlock {
+  claim succeeds == @is_all_data(extent)
+
   if extent.count < 0 or not 0 <= extent.start <= @geometry.block_count - extent.count {
     fail :out_of_range
   }
@@ -210,11 +320,26 @@ pub fn Allocator.check_is_data(self, extent: Extent) fails BadBlock {
 }
 
 fn Allocator.overlaps_records(self, extent: Extent) -> Bool {
+  claim result == any block: Int { extent.has(block) and @holds_records(block) }
+
   shift = @geometry.record_shift
   slots = Extent { start: extent.start << shift, count: extent.count << shift }
   for index in (slots.start >> 6)..(slots.start + slots.count).ceil_div(64) {
+    invariant every block: Int {
+      if extent.has(block) and block >> @geometry.group_shift() < index {
+        not @holds_records(block)
+      }
+    }
+
     group = @groups.get(index) else continue
-    if group.backed & free_space.mask_within(slots, index * 64, 64) != 0 { return true }
+    overlap = group.backed & free_space.mask_within(slots, index * 64, 64)
+    if overlap != 0 {
+      spec number = index * 64 + bits.lowest(overlap)
+      prove slots.has(number) and @is_backed(RecordNumber(number))
+      proof backed_by_its_block(self, RecordNumber(number))
+      prove extent.has(number >> shift) by { cases shift }
+      return true
+    }
   }
 
   false
@@ -236,4 +361,49 @@ pub spec fn Allocator.is_in_gap(self, number: RecordNumber) -> Bool {
   @geometry.covers(number)
     and @groups.get(Int(number) / 64) is some(group)
     and (group.backed >> (Int(number) % 64)) % 2 == 0
+}
+
+// The number has a block behind it, whether or not it's in use.
+pub spec fn Allocator.is_backed(self, number: RecordNumber) -> Bool {
+  Int(number) >= 0
+    and @groups.get(Int(number) / 64) is some(group)
+    and has_bit(group.backed, Int(number) % 64)
+}
+
+pub spec fn Allocator.is_free_record(self, number: RecordNumber) -> Bool {
+  @is_backed(number) and not @is_used(number)
+}
+
+pub spec fn Allocator.has_free_record(self) -> Bool {
+  any number: RecordNumber { @is_free_record(number) }
+}
+
+pub spec fn Allocator.is_free(self, block: Int) -> Bool { @space.is_free(block) }
+
+pub spec fn Allocator.has_free_block(self) -> Bool {
+  any block: Int { @is_free(block) }
+}
+
+pub spec fn Allocator.holds_records(self, block: Int) -> Bool {
+  index = block >> @geometry.group_shift()
+  @groups.get(index) is some(group)
+    and group.has_block(block - (index << @geometry.group_shift()), @geometry.record_shift)
+}
+
+pub spec fn Allocator.holds_data(self, block: Int) -> Bool {
+  0 <= block < @geometry.block_count and not @is_free(block) and not @holds_records(block)
+}
+
+pub spec fn Allocator.is_all_data(self, extent: Extent) -> Bool {
+  extent.count >= 0
+    and 0 <= extent.start <= @geometry.block_count - extent.count
+    and every block: Int {
+      if extent.has(block) { @holds_data(block) }
+    }
+}
+
+pub spec fn Allocator.has_same_owners(self, other: Allocator) -> Bool {
+  every block: Int {
+    @is_free(block) == other.is_free(block) and @holds_records(block) == other.holds_records(block)
+  }
 }

@@ -1,5 +1,5 @@
 // A group of 64 record slots, of which only some may have blocks behind them.
-import ./bits { Position }
+import ./bits { Position, RunShift }
 
 pub type SlotState = gap | free | used
 
@@ -41,6 +41,7 @@ pub fn Group.allocate(edit self) -> Position {
   require @has_free()
 
   claim (old self).state(result) == :free and @state(result) == :used
+  claim @backed == old @backed and @used == old @used | bits.bit(result)
   claim every slot in 0..64 { slot == result or @state(slot) == (old self).state(slot) }
 
   slot = bits.lowest(@backed & ~@used)
@@ -65,5 +66,19 @@ pub fn Group.back(edit self, slots: u64) {
     @state(slot) == if bits.has(slots, slot) { SlotState.free } else { (old self).state(slot) }
   }
 
+  claim @backed == old @backed | slots and @used == old @used
+
   @backed |= slots
+}
+
+// Whether the group has the block at this position in its span.
+pub spec fn Group.has_block(self, position: Int, record_shift: RunShift) -> Bool {
+  has_bit(@backed, position << record_shift)
+}
+
+// A block's slots are all backed, or all gaps.
+pub spec fn Group.is_in_whole_blocks(self, record_shift: RunShift) -> Bool {
+  every slot in 0..64 {
+    has_bit(@backed, slot) == @has_block(slot >> record_shift, record_shift)
+  }
 }

@@ -26,7 +26,7 @@ proof fn room_in_first_blocks(count: bits.Count, group_shift: RunShift) {
 }
 
 // A span lies within one leaf.
-proof fn span_is_aligned(group: Int, group_shift: RunShift) {
+pub proof fn span_is_aligned(group: Int, group_shift: RunShift) {
   spec start = group << group_shift
 
   claim start % 64 + (1 << group_shift) <= 64 by { cases group_shift }

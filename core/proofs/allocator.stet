@@ -1,0 +1,40 @@
+// Lemmas that relate an Allocator's record numbers, masks and blocks.
+part of allocator
+
+// A number is backed exactly if its block holds records.
+pub proof fn backed_by_its_block(allocator: Allocator, number: RecordNumber) {
+  spec shift = allocator.geometry.record_shift
+
+  claim allocator.is_backed(number) == allocator.holds_records(Int(number) >> shift)
+  claim if allocator.is_backed(number) { allocator.geometry.covers(number) }
+
+  split_number(Int(number), shift)
+}
+
+proof fn split_number(number: Int, shift: bits.RunShift) {
+  spec block = number >> shift
+
+  claim block >> (6 - shift) == number >> 6 by { cases shift }
+  claim block - ((number >> 6) << (6 - shift)) == (number - (number >> 6) * 64) >> shift by {
+    cases shift
+  }
+
+  claim every count: Int { (0 <= block < count) == (0 <= number < count << shift) } by {
+    cases shift
+  }
+}
+
+proof fn grows_by_blocks(before: Group, after: Group, mask: u64, shift: bits.RunShift) {
+  require before.is_in_whole_blocks(shift), mask <= bits.first(64 >> shift)
+  require every slot in 0..64 {
+    has_bit(after.backed, slot) == (has_bit(before.backed, slot) or has_bit(mask, slot >> shift))
+  }
+
+  claim every at: Int {
+    after.has_block(at, shift) == (before.has_block(at, shift) or has_bit(mask, at))
+  } by {
+    cases shift
+  }
+
+  claim after.is_in_whole_blocks(shift) by { cases shift }
+}

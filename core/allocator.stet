@@ -6,7 +6,7 @@ import ./geometry { Geometry, Location, RecordNumber }
 import ./group { Group }
 import ./radix_tree { RadixTree }
 
-part proofs/allocator
+part proofs/allocator, proofs/usage
 
 // There's no room for what was asked.
 pub data Full {}
@@ -81,16 +81,25 @@ pub type Allocator {
   claim every block: Int {
     if @holds_records(block) { 0 <= block < @geometry.block_count and not @is_free(block) }
   }
+  // The counters are right.
+  claim totals(@groups, @geometry.group_count()) == Totals {
+    used: @record_count,
+    backed: @record_block_count << @geometry.record_shift,
+    groups: @group_count,
+    whole_groups: @whole_group_count,
+  }
 
 pub fn Allocator.new(geometry: Geometry) -> Allocator {
   claim result.geometry == geometry
   claim every block: Int { result.is_free(block) == (0 <= block < geometry.block_count) }
   claim every number: RecordNumber { not result.is_backed(number) }
 
+  groups = RadixTree<Group>.new()
+  proof no_groups(groups, geometry.group_count())
   Allocator {
     geometry,
     space: FreeSpace.new(geometry),
-    groups: RadixTree<Group>.new(),
+    groups,
     groups_with_free: BitTree.empty(geometry.group_count()),
   }
 }
@@ -146,6 +155,7 @@ pub fn Allocator.allocate_record(edit self) -> RecordNumber fails Full {
   claim if fails { identical(self, old self) }
 
   index = @groups_with_free.lowest() else return @allocate_in_new_blocks()
+  proof group_is_on_disk(self, index)
   edit group = @groups.get(index) else panic("a group with free records is in the first tree")
   prove (old self).is_free_record(
     RecordNumber(index * 64 + bits.lowest(group.backed & ~group.used))
@@ -153,6 +163,7 @@ pub fn Allocator.allocate_record(edit self) -> RecordNumber fails Full {
   slot = group.allocate()
   if not group.has_free() { @groups_with_free.remove(index) }
   @record_count += 1
+  proof one_group_changed(old @groups, @groups, @geometry.group_count(), index)
   RecordNumber(index * 64 + slot)
 }
 
@@ -181,7 +192,13 @@ fn Allocator.allocate_in_new_blocks(edit self) -> RecordNumber fails Full {
   if group.is_empty() { @group_count += 1 }
   spec before = group
   spec shift = @geometry.record_shift
-  group.back(bits.widen(blocks.mask, @geometry.record_shift))
+  prove blocks.has((blocks.group << (6 - shift)) + bits.lowest(blocks.mask), 6 - shift)
+  prove blocks.group << (6 - shift) < @geometry.block_count
+  prove blocks.group < @geometry.group_count() by { cases shift }
+  slots = bits.widen(blocks.mask, @geometry.record_shift)
+  prove 64 >> shift == 1 << (6 - shift) by { cases shift }
+  proof bits.wide_count(slots, blocks.mask, shift)
+  group.back(slots)
   slot = group.allocate()
   proof grows_by_blocks(before, group, blocks.mask, shift)
   @groups.put(blocks.group, group)
@@ -199,6 +216,7 @@ fn Allocator.allocate_in_new_blocks(edit self) -> RecordNumber fails Full {
   if group.is_whole() { @whole_group_count += 1 }
   @record_block_count += blocks.mask.count_ones()
   @record_count += 1
+  proof one_group_changed(old @groups, @groups, @geometry.group_count(), blocks.group)
   RecordNumber(blocks.group * 64 + slot)
 }
 
@@ -238,16 +256,23 @@ pub fn Allocator.release_record(edit self, number: RecordNumber) -> ignorable Gr
 
   _ = @locate(number)
   index = Int(number) >> 6
+  proof group_is_on_disk(self, index)
   edit group = @groups.get(index) else panic("a record that was located has a group")
-  if group.used == bits.bit(Int(number) & 63) { return @release_group(index) }
+  if group.has_only(Int(number) & 63) { return @release_group(index) }
   group.release(Int(number) & 63)
+  prove group.used != 0 and group.state(bits.lowest(group.used)) == :used
   @record_count -= 1
   @groups_with_free.add(index)
+  proof one_group_changed(old @groups, @groups, @geometry.group_count(), index)
+  prove @groups.get(index) is some(kept)
+    and @is_used(RecordNumber(index * 64 + bits.lowest(kept.used)))
   none
 }
 
 // Frees a group together with its last record.
 fn Allocator.release_group(edit self, index: Size) -> GroupBlocks {
+  proved require @groups.get(index) is some(group) and group.used.count_ones() == 1
+
   claim @groups.get(index) is none
   claim every other: Int {
     other == index or @groups.get(other) == (old @groups).get(other)
@@ -261,8 +286,11 @@ fn Allocator.release_group(edit self, index: Size) -> GroupBlocks {
       and @holds_data(block) == (old self).holds_data(block)
   }
 
+  proof group_is_on_disk(self, index)
   group = @groups.get(index) else panic("a record that was located has a group")
   blocks = GroupBlocks { group: index, mask: bits.narrow(group.backed, @geometry.record_shift) }
+  proof narrows_to_blocks(group, blocks.mask, @geometry.record_shift)
+  proof free_space.span_is_aligned(index, @geometry.group_shift())
   @space.return_from_group(blocks)
   @groups.remove(index)
   @groups_with_free.remove(index)
@@ -270,6 +298,15 @@ fn Allocator.release_group(edit self, index: Size) -> GroupBlocks {
   @group_count -= 1
   if group.is_whole() { @whole_group_count -= 1 }
   @record_block_count -= blocks.mask.count_ones()
+  proof one_group_changed(old @groups, @groups, @geometry.group_count(), index)
+  prove group.backed != 0
+    and Group.new(0).used.count_ones() == 0
+    and Group.new(0).backed.count_ones() == 0
+  prove @record_block_count << @geometry.record_shift
+      == (old @record_block_count << @geometry.record_shift) - group.backed.count_ones() by {
+    cases @geometry.record_shift
+  }
+
   blocks
 }
 
@@ -376,6 +413,12 @@ pub spec fn Allocator.is_free_record(self, number: RecordNumber) -> Bool {
 
 pub spec fn Allocator.has_free_record(self) -> Bool {
   any number: RecordNumber { @is_free_record(number) }
+}
+
+pub spec fn Allocator.has_group(self, index: Int) -> Bool { @groups.get(index) is not none }
+
+pub spec fn Allocator.has_whole_group(self, index: Int) -> Bool {
+  @groups.get(index) is some(group) and group.is_whole()
 }
 
 pub spec fn Allocator.is_free(self, block: Int) -> Bool { @space.is_free(block) }

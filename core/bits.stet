@@ -1,4 +1,5 @@
 // Masks of up to 64 things, in which bit i stands for thing i.
+part proofs/bits
 
 pub type Position = Int where 0 <= it < 64
 pub type Count = Int where 0 <= it <= 64

@@ -64,9 +64,9 @@ pub fn Geometry.group_shift(self) -> RunShift { 6 - @record_shift }
 // The last group is counted even if the end of the disk cuts it short.
 pub fn Geometry.group_count(self) -> Size { @block_count.ceil_div(1 << @group_shift()) }
 
-pub fn Geometry.covers(self, number: RecordNumber) -> Bool {
-  0 <= Int(number) < @block_count << @record_shift
-}
+pub fn Geometry.number_count(self) -> Size { @block_count << @record_shift }
+
+pub fn Geometry.covers(self, number: RecordNumber) -> Bool { 0 <= Int(number) < @number_count() }
 
 pub fn Geometry.locate(self, number: RecordNumber) -> Location {
   require @covers(number)

@@ -12,6 +12,8 @@ pub fn Group.new(backed: u64) -> Group {
     result.state(slot) == if bits.has(backed, slot) { SlotState.free } else { SlotState.gap }
   }
 
+  claim result.backed == backed and result.used == 0
+
   Group { backed, used: 0 }
 }
 
@@ -36,12 +38,21 @@ pub fn Group.is_empty(self) -> Bool {
   @used == 0
 }
 
+// Whether the record in this slot is the only one.
+pub fn Group.has_only(self, slot: Position) -> Bool {
+  claim result == every other in 0..64 { (@state(other) == :used) == (other == slot) }
+  claim result == (@state(slot) == :used and @used.count_ones() == 1)
+
+  @used == bits.bit(slot)
+}
+
 // Takes the lowest free slot.
 pub fn Group.allocate(edit self) -> Position {
   require @has_free()
 
   claim (old self).state(result) == :free and @state(result) == :used
   claim @backed == old @backed and @used == old @used | bits.bit(result)
+  claim @used.count_ones() == (old @used).count_ones() + 1
   claim every slot in 0..64 { slot == result or @state(slot) == (old self).state(slot) }
 
   slot = bits.lowest(@backed & ~@used)
@@ -53,6 +64,8 @@ pub fn Group.release(edit self, slot: Position) {
   require @state(slot) == :used
 
   claim @state(slot) == :free
+  claim @backed == old @backed and @used | bits.bit(slot) == old @used
+  claim @used.count_ones() == (old @used).count_ones() - 1
   claim every other in 0..64 { other == slot or @state(other) == (old self).state(other) }
 
   @used &= ~bits.bit(slot)
@@ -67,6 +80,7 @@ pub fn Group.back(edit self, slots: u64) {
   }
 
   claim @backed == old @backed | slots and @used == old @used
+  claim @backed.count_ones() == (old @backed).count_ones() + slots.count_ones()
 
   @backed |= slots
 }

@@ -38,3 +38,18 @@ proof fn grows_by_blocks(before: Group, after: Group, mask: u64, shift: bits.Run
 
   claim after.is_in_whole_blocks(shift) by { cases shift }
 }
+
+proof fn narrows_to_blocks(group: Group, mask: u64, shift: bits.RunShift) {
+  require group.is_in_whole_blocks(shift),
+    every at in 0..64 { has_bit(mask, at) == group.has_block(at, shift) }
+
+  claim every at: Int { has_bit(mask, at) == group.has_block(at, shift) } by { cases shift }
+  claim mask <= bits.first(1 << (6 - shift))
+  claim group.backed.count_ones() == mask.count_ones() << shift
+
+  prove every at in 0..64 { at < 64 >> shift or not has_bit(mask, at) } by { cases shift }
+
+  bits.nothing_above(mask, 64 >> shift)
+  prove 64 >> shift == 1 << (6 - shift) by { cases shift }
+  bits.wide_count(group.backed, mask, shift)
+}

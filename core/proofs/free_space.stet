@@ -79,42 +79,12 @@ pub proof fn count_is_zero(space: FreeSpace) {
 pub proof fn count_is_exact(space: FreeSpace) {
   claim space.count == range_list(0, space.block_count).count(block => space.is_free(block))
 
-  spec size = space.blocks.leaves().size
-  count_in_leaves(space, size)
-  range_list_join(0, space.block_count, size * 64)
-  prove range_list(space.block_count, size * 64).count(block => space.is_free(block)) == 0
-}
-
-proof fn count_in_leaves(space: FreeSpace, size: Int) {
-  require 0 <= size <= space.blocks.leaves().size
-  decreases size
-
-  claim space.blocks.leaves()[..size].sum(leaf => leaf.count_ones())
-    == range_list(0, size * 64).count(block => space.is_free(block))
-
-  if size > 0 {
-    count_in_leaves(space, size - 1)
-    count_in_leaf(space, size - 1, 64)
-    range_list_join(0, size * 64 - 64, size * 64)
-  }
-}
-
-proof fn count_in_leaf(space: FreeSpace, leaf: Int, size: Int) {
-  require 0 <= leaf < space.blocks.leaves().size, 0 <= size <= 64
-  decreases size
-
-  claim (space.blocks.leaves()[leaf] & bits.first(size)).count_ones()
-    == range_list(leaf * 64, leaf * 64 + size).count(block => space.is_free(block))
-
-  if size > 0 {
-    count_in_leaf(space, leaf, size - 1)
-    count_one_more(space.blocks.leaves()[leaf], size - 1)
-  }
-}
-
-proof fn count_one_more(word: u64, at: bits.Position) {
-  claim (word & bits.first(at + 1)).count_ones()
-    == (word & bits.first(at)).count_ones() + Int(has_bit(word, at)) by bits
+  bits.masks_count(
+    space.blocks.leaves(),
+    leaf => leaf,
+    space.block_count,
+    block => space.is_free(block),
+  )
 }
 
 // A span is wholly free exactly if its leaf has a full run there.

@@ -4,18 +4,28 @@ import ./radix_tree { RadixTree }
 
 pub type Disk {
   blocks: RadixTree<List<u8>>,
-  block_size: Size,
+  pub readonly block_size: Size,
   pub readonly reads: Int = 0,
   pub readonly writes: Int = 0,
 }
+  claim every block: Int {
+    if @blocks.get(block) is some(bytes) { bytes.size == @block_size }
+  }
 
-pub fn Disk.new(block_size: Size) -> Disk { Disk { blocks: RadixTree<List<u8>>.new(), block_size } }
+pub fn Disk.new(block_size: Size) -> Disk {
+  claim result.block_size == block_size and result.reads == 0 and result.writes == 0
+  claim every block: Int { result.is_blank(block) }
+
+  Disk { blocks: RadixTree<List<u8>>.new(), block_size }
+}
 
 // Returns `size` bytes of one block.
 pub fn Disk.read(edit self, block: Int, offset: Int, size: Size) -> List<u8> {
   require 0 <= offset <= @block_size - size
 
   claim @reads == old @reads + 1 and result.size == size
+  claim identical(self, Disk { ..old self, reads: @reads })
+  claim result == @bytes(block)[offset..offset + size]
 
   @reads += 1
   bytes = @blocks.get(block) else return List.filled(size, u8(0))
@@ -24,7 +34,14 @@ pub fn Disk.read(edit self, block: Int, offset: Int, size: Size) -> List<u8> {
 
 // Sets `size` bytes of one block to the contents, followed by zeros.
 pub fn Disk.write(edit self, block: Size, offset: Int, size: Int, contents: [u8]) {
-  require contents.size <= size
+  require contents.size <= size, 0 <= offset <= @block_size - size
+
+  claim @writes == old @writes + 1 and @reads == old @reads
+  claim @bytes(block)
+    == (old self).bytes(block)[..offset]
+      + padded(contents, size)
+      + (old self).bytes(block)[offset + size..]
+  claim every other: Int { other == block or @bytes(other) == (old self).bytes(other) }
 
   @writes += 1
   if @blocks.get(block) is none { @blocks.put(block, List.filled(@block_size, u8(0))) }
@@ -34,4 +51,26 @@ pub fn Disk.write(edit self, block: Size, offset: Int, size: Int, contents: [u8]
 }
 
 // Forgets what a block holds, as a TRIM command does.
-pub fn Disk.discard(edit self, block: Int) { @blocks.remove(block) }
+pub fn Disk.discard(edit self, block: Int) {
+  claim @is_blank(block) and @reads == old @reads and @writes == old @writes
+  claim every other: Int { other == block or @bytes(other) == (old self).bytes(other) }
+
+  @blocks.remove(block)
+}
+
+// The claims are written in these terms.
+
+// All that a block holds.
+pub spec fn Disk.bytes(self, block: Int) -> [u8] {
+  claim result.size == @block_size
+
+  if @blocks.get(block) is some(bytes) { bytes } else { repeated_byte(0, @block_size) }
+}
+
+pub spec fn Disk.is_blank(self, block: Int) -> Bool {
+  @bytes(block) == repeated_byte(0, @block_size)
+}
+
+pub spec fn padded(contents: [u8], size: Int) -> [u8] {
+  contents + repeated_byte(0, size - contents.size)
+}

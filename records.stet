@@ -8,7 +8,7 @@ pub module
 
 import ./core/allocator { Allocator }
 import ./core/bits
-import ./core/disk { Disk }
+import ./core/disk { Disk, padded }
 import ./core/free_space
 import ./core/geometry
 
@@ -30,11 +30,23 @@ TooLarge is Shown {
 }
 
 pub type Volume { allocator: Allocator, disk: Disk }
+  claim @disk.block_size == @allocator.geometry.block_size
+  // A free block has nothing left of its last owner.
+  claim every block: Int {
+    if @allocator.is_free(block) { @disk.is_blank(block) }
+  }
 
 // Makes an empty volume. The sizes are in bytes, and have to be powers of two that put from 1 to 64
 // records in a block.
 pub fn Volume.new(block_count: Int, block_size: Int = 4096, record_size: Int = 256) -> Volume
     fails BadGeometry {
+  claim if succeeds {
+    result.block_size() == block_size
+      and result.record_size() == record_size
+      and (every block: Int { result.is_free(block) == (0 <= block < block_count) })
+      and every number: RecordNumber { result.record(number) is none }
+  }
+
   sizes = geometry.Geometry.new(block_count, block_size, record_size)
   Volume { allocator: Allocator.new(sizes), disk: Disk.new(block_size) }
 }
@@ -55,6 +67,28 @@ pub fn Volume.writes(self) -> Int { @disk.writes }
 
 // Stores a new record, padded with zeros. The number may be one that a removed record had.
 pub fn Volume.create(edit self, contents: [u8]) -> RecordNumber fails TooLarge | Full {
+  spec before = old self
+
+  // It's refused only if the contents don't fit, or there's neither a free record nor a free block.
+  claim if contents.size > before.record_size() {
+    fails TooLarge
+  } else if before.usage().free_records > 0 or before.usage().free_blocks > 0 {
+    succeeds
+  } else {
+    fails Full
+  }
+
+  // No block is taken while a record is free.
+  claim if before.usage().free_records > 0 { @allocator.has_same_owners(before.allocator) }
+
+  claim if succeeds { @record(result) == padded(contents, @record_size()) }
+  claim every other: RecordNumber {
+    (succeeds and other == result) or @record(other) == before.record(other)
+  }
+
+  claim @has_same_data(before)
+  claim @reads() == before.reads() and @writes() == before.writes() + Int(succeeds)
+
   claim if succeeds {
     not (old @allocator).is_live(result) and @allocator.is_live(result)
   }
@@ -66,13 +100,23 @@ pub fn Volume.create(edit self, contents: [u8]) -> RecordNumber fails TooLarge |
   claim if fails { identical(self, old self) }
 
   check_fits(contents, @record_size())
+  proof allocator.usage_shows_room(@allocator)
   number = @allocator.allocate_record()
-  @write_at(@allocator.geometry.locate(number), contents)
+  proof allocator.backed_by_its_block(@allocator, number)
+  @write_record(number, contents)
   number
 }
 
 // Says where a record is, without reading the disk.
 pub fn Volume.locate(self, number: RecordNumber) -> Location fails BadNumber {
+  claim succeeds == @allocator.is_live(number)
+  claim if @allocator.is_in_gap(number) { fails BadNumber.gap }
+  claim if succeeds {
+    result.block == Int(number) / @records_per_block()
+      and result.offset == Int(number) % @records_per_block() * @record_size()
+      and @allocator.holds_records(result.block)
+  }
+
   @allocator.locate(number)
 }
 
@@ -81,6 +125,8 @@ pub fn Volume.find(edit self, number: RecordNumber) -> List<u8> fails BadNumber 
   claim succeeds == (old @allocator).is_live(number)
   claim if (old @allocator).is_in_gap(number) { fails BadNumber.gap }
   claim if succeeds { @reads() == (old self).reads() + 1 } else { identical(self, old self) }
+  claim if succeeds { (old self).record(number) == result }
+  claim @has_same_contents(old self) and @writes() == (old self).writes()
   claim before Disk.read(_, block, offset, size) {
     block == Int(number) / (old self).records_per_block()
       and size == (old self).record_size()
@@ -96,10 +142,17 @@ pub fn Volume.update(edit self, number: RecordNumber, contents: [u8]) fails BadN
   claim succeeds == ((old @allocator).is_live(number) and contents.size <= (old self).record_size())
   claim if (old @allocator).is_in_gap(number) { fails BadNumber.gap }
   claim if fails { identical(self, old self) }
+  claim if succeeds { @record(number) == padded(contents, @record_size()) }
+  claim every other: RecordNumber {
+    other == number or @record(other) == (old self).record(other)
+  }
 
-  location = @locate(number)
+  claim @has_same_data(old self) and identical(@allocator, old @allocator)
+  claim @reads() == (old self).reads() and @writes() == (old self).writes() + Int(succeeds)
+
+  _ = @locate(number)
   check_fits(contents, @record_size())
-  @write_at(location, contents)
+  @write_record(number, contents)
 }
 
 // Frees a record, and its group's blocks if it was the last one there. The volume doesn't know
@@ -112,10 +165,45 @@ pub fn Volume.remove(edit self, number: RecordNumber) fails BadNumber {
     @allocator.is_live(other) == (other != number and (old @allocator).is_live(other))
   }
 
+  claim every other: RecordNumber {
+    other == number or @record(other) == (old self).record(other)
+  } by {
+    allocator.live_record_has_its_block(@allocator, other)
+  }
+
+  claim @has_same_data(old self)
+    and @reads() == (old self).reads()
+    and @writes() == (old self).writes()
+
+  // A group's blocks come free with its last record, and no other block ever does.
+  claim if succeeds {
+    every block: Int {
+      @is_free(block)
+        == ((old self).is_free(block)
+          or ((old @allocator).holds_records(block)
+            and block * @records_per_block() / 64 == Int(number) / 64
+            and @has_no_records(Int(number) / 64)))
+    }
+  }
+
   // The next owner of these blocks mustn't see the old records.
   returned = @allocator.release_record(number) else return
   start = returned.group << @allocator.geometry.group_shift()
-  for position in bits.positions(returned.mask) { @disk.discard(start + position) }
+  for position in bits.positions(returned.mask) {
+    invariant @disk.block_size == old @disk.block_size
+      and @disk.reads == old @disk.reads
+      and @disk.writes == old @disk.writes
+    invariant _rest.left & ~returned.mask == 0
+    invariant every block: Int {
+      if has_bit(returned.mask, block - start) {
+        has_bit(_rest.left, block - start) or @disk.is_blank(block)
+      } else {
+        @disk.bytes(block) == (old @disk).bytes(block)
+      }
+    }
+
+    @disk.discard(start + position)
+  }
 }
 
 // Takes the lowest `count` free blocks for a file's data. They read as zeros until they're written.
@@ -124,19 +212,64 @@ pub fn Volume.allocate_blocks(edit self, count: Int) -> List<Extent> fails Full 
 
   claim fails == (count > (old self).usage().free_blocks)
   claim if fails { identical(self, old self) }
+  claim if succeeds {
+    result.sum(extent => extent.count) == count and every block: Int {
+      if result.any(extent => extent.has(block)) {
+        (old self).is_free(block) and @data(block) == padded([], @block_size())
+      } else {
+        @is_free(block) == (old self).is_free(block) and @data(block) == (old self).data(block)
+      }
+    }
+  }
+
+  claim @has_same_records(old self) and identical(@disk, old @disk)
 
   @allocator.allocate_blocks(count)
 }
 
 // Frees any run of data blocks, even if it's only part of what was allocated.
 pub fn Volume.release_blocks(edit self, extent: Extent) fails BadBlock {
+  claim succeeds == (old @allocator).is_all_data(extent)
   claim if fails { identical(self, old self) }
+  claim if succeeds {
+    every block: Int {
+      if extent.has(block) {
+        @is_free(block)
+      } else {
+        @is_free(block) == (old self).is_free(block) and @data(block) == (old self).data(block)
+      }
+    }
+  }
+
+  claim @has_same_records(old self)
+    and @reads() == (old self).reads()
+    and @writes() == (old self).writes()
 
   @allocator.release_blocks(extent)
-  for block in extent.start..extent.start + extent.count { @disk.discard(block) }
+  for block in extent.start..extent.start + extent.count {
+    invariant @disk.block_size == old @disk.block_size
+      and @disk.reads == old @disk.reads
+      and @disk.writes == old @disk.writes
+    invariant every other: Int {
+      if extent.start <= other < block {
+        @disk.is_blank(other)
+      } else {
+        @disk.bytes(other) == (old @disk).bytes(other)
+      }
+    }
+
+    @disk.discard(block)
+  }
+
+  prove every number: RecordNumber { @record(number) == (old self).record(number) } by {
+    allocator.live_record_has_its_block(old @allocator, number)
+  }
 }
 
 pub fn Volume.read_block(edit self, block: Int) -> List<u8> fails BadBlock {
+  claim if (old self).data(block) is some(bytes) { succeeds and result == bytes } else { fails }
+  claim @has_same_contents(old self)
+  claim @reads() == (old self).reads() + Int(succeeds) and @writes() == (old self).writes()
   claim if fails { identical(self, old self) }
 
   @allocator.check_is_data(Extent { start: block, count: 1 })
@@ -145,17 +278,74 @@ pub fn Volume.read_block(edit self, block: Int) -> List<u8> fails BadBlock {
 
 // Replaces all of a data block's bytes, and pads them with zeros.
 pub fn Volume.write_block(edit self, block: Int, contents: [u8]) fails BadBlock | TooLarge {
+  claim succeeds
+    == ((old self).data(block) is not none and contents.size <= (old self).block_size())
+  claim if succeeds { @data(block) == padded(contents, @block_size()) }
+  claim every other: Int { other == block or @data(other) == (old self).data(other) }
+  claim @has_same_records(old self) and identical(@allocator, old @allocator)
+  claim @reads() == (old self).reads() and @writes() == (old self).writes() + Int(succeeds)
   claim if fails { identical(self, old self) }
 
   @allocator.check_is_data(Extent { start: block, count: 1 })
   check_fits(contents, @block_size())
   @disk.write(block, 0, @block_size(), contents)
+  prove every number: RecordNumber { @record(number) == (old self).record(number) } by {
+    allocator.live_record_has_its_block(old @allocator, number)
+  }
 }
 
-fn Volume.write_at(edit self, location: Location, contents: [u8]) {
+fn Volume.write_record(edit self, number: RecordNumber, contents: [u8]) {
+  proved require @allocator.is_live(number) and contents.size <= @record_size()
+
+  claim @record(number) == padded(contents, @record_size())
+  claim every other: RecordNumber {
+    other == number or @record(other) == (old self).record(other)
+  } by {
+    if @allocator.is_live(other) and other != number {
+      geometry.records_never_overlap(@allocator.geometry, number, other)
+    }
+  }
+
+  claim @has_same_data(old self) and identical(@allocator, old @allocator)
+  claim @reads() == (old self).reads() and @writes() == (old self).writes() + 1
+
+  location = @allocator.geometry.locate(number)
+  proof allocator.live_record_has_its_block(@allocator, number)
   @disk.write(location.block, location.offset, @record_size(), contents)
 }
 
 fn check_fits(contents: [u8], limit: Int) {
   if contents.size > limit { fail TooLarge { size: contents.size, limit } }
+}
+
+// The claims are written in these terms.
+
+// The bytes of the record with this number, if there is one.
+pub spec fn Volume.record(self, number: RecordNumber) -> [u8]? {
+  if not @allocator.is_live(number) { return none }
+  location = @allocator.geometry.locate(number)
+  @disk.bytes(location.block)[location.offset..location.offset + @record_size()]
+}
+
+// The bytes of this block, if it holds a file's data.
+pub spec fn Volume.data(self, block: Int) -> [u8]? {
+  if @allocator.holds_data(block) { @disk.bytes(block) } else { none }
+}
+
+pub spec fn Volume.is_free(self, block: Int) -> Bool { @allocator.is_free(block) }
+
+spec fn Volume.has_no_records(self, group: Int) -> Bool {
+  every slot in 0..64 { not @allocator.is_used(RecordNumber(group * 64 + slot)) }
+}
+
+spec fn Volume.has_same_records(self, other: Volume) -> Bool {
+  every number: RecordNumber { @record(number) == other.record(number) }
+}
+
+spec fn Volume.has_same_data(self, other: Volume) -> Bool {
+  every block: Int { @data(block) == other.data(block) }
+}
+
+spec fn Volume.has_same_contents(self, other: Volume) -> Bool {
+  identical(@allocator, other.allocator) and @has_same_records(other) and @has_same_data(other)
 }

@@ -121,7 +121,7 @@ pub fn Allocator.locate(self, number: RecordNumber) -> Location fails BadNumber 
   claim succeeds == @is_live(number)
   claim if @is_in_gap(number) { fails BadNumber.gap }
   claim if succeeds { result == @geometry.locate(number) }
-  claim if succeeds { @holds_records(result.block) } by { backed_by_its_block(self, number) }
+  claim if succeeds { @holds_records(result.block) } by { live_record_has_its_block(self, number) }
 
   if not @geometry.covers(number) { fail :out_of_range }
   group = @groups.get(Int(number) >> 6) else fail :no_group

@@ -11,6 +11,21 @@ pub proof fn backed_by_its_block(allocator: Allocator, number: RecordNumber) {
   split_number(Int(number), shift)
 }
 
+pub proof fn live_record_has_its_block(allocator: Allocator, number: RecordNumber) {
+  claim if allocator.is_live(number) {
+    allocator.holds_records(allocator.geometry.locate(number).block)
+  }
+
+  backed_by_its_block(allocator, number)
+  if allocator.is_live(number) {
+    prove allocator.is_backed(number)
+    prove allocator.geometry.locate(number).block
+        == Int(number) >> allocator.geometry.record_shift by {
+      cases allocator.geometry.record_shift
+    }
+  }
+}
+
 proof fn split_number(number: Int, shift: bits.RunShift) {
   spec block = number >> shift
 

@@ -59,6 +59,27 @@ pub proof fn usage_is_exact(allocator: Allocator) {
   one_owner_each(allocator, allocator.geometry.block_count)
 }
 
+// Whether there's a free record or a free block can be seen from `usage`.
+pub proof fn usage_shows_room(allocator: Allocator) {
+  claim allocator.usage().free_records >= 0 and allocator.usage().free_blocks >= 0
+  claim (allocator.usage().free_records > 0) == allocator.has_free_record()
+  claim (allocator.usage().free_blocks > 0) == allocator.has_free_block()
+
+  spec numbers = range_list(0, allocator.geometry.number_count())
+  usage_is_exact(allocator)
+  free_space.count_is_zero(allocator.space)
+  count_range(numbers, n => allocator.is_free_record(RecordNumber(n)))
+  prove every number: RecordNumber {
+    if allocator.is_free_record(number) {
+      0 <= Int(number) < numbers.size
+        and numbers[Int(number)] == Int(number)
+        and allocator.usage().free_records > 0
+    }
+  } by {
+    backed_by_its_block(allocator, number)
+  }
+}
+
 proof fn one_owner_each(allocator: Allocator, count: Size) {
   require count <= allocator.geometry.block_count
   decreases count

@@ -81,6 +81,16 @@ pub fn Volume.create(edit self, contents: [u8]) -> RecordNumber fails TooLarge |
   // No block is taken while a record is free.
   claim if before.usage().free_records > 0 { @allocator.has_same_owners(before.allocator) }
 
+  // Otherwise they're taken for this record's group, which is whole if there's room for that.
+  claim every block: Int {
+    @is_free(block) == before.is_free(block)
+      or (succeeds and @allocator.holds_records(block) and @group_of(block) == Int(result) / 64)
+  }
+
+  claim if succeeds and before.usage().free_records == 0 and before.allocator.has_free_span() {
+    @allocator.has_whole_group(Int(result) / 64)
+  }
+
   claim if succeeds { @record(result) == padded(contents, @record_size()) }
   claim every other: RecordNumber {
     (succeeds and other == result) or @record(other) == before.record(other)
@@ -181,7 +191,7 @@ pub fn Volume.remove(edit self, number: RecordNumber) fails BadNumber {
       @is_free(block)
         == ((old self).is_free(block)
           or ((old @allocator).holds_records(block)
-            and block * @records_per_block() / 64 == Int(number) / 64
+            and @group_of(block) == Int(number) / 64
             and @has_no_records(Int(number) / 64)))
     }
   }
@@ -333,6 +343,9 @@ pub spec fn Volume.data(self, block: Int) -> [u8]? {
 }
 
 pub spec fn Volume.is_free(self, block: Int) -> Bool { @allocator.is_free(block) }
+
+// The group whose span of the disk has this block.
+spec fn Volume.group_of(self, block: Int) -> Int { block >> @allocator.geometry.group_shift() }
 
 spec fn Volume.has_no_records(self, group: Int) -> Bool {
   every slot in 0..64 { not @allocator.is_used(RecordNumber(group * 64 + slot)) }

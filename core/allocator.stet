@@ -141,7 +141,14 @@ pub fn Allocator.allocate_record(edit self) -> RecordNumber fails Full {
 
   claim every block: Int { @holds_data(block) == (old self).holds_data(block) }
   claim every block: Int {
-    if @is_free(block) { (old self).is_free(block) }
+    @is_free(block) == (old self).is_free(block)
+      or (succeeds
+        and @holds_records(block)
+        and block >> @geometry.group_shift() == Int(result) / 64)
+  }
+
+  claim if not (old self).has_free_record() and (old self).has_free_span() {
+    succeeds and @has_whole_group(Int(result) / 64)
   }
 
   // No number is handed out twice, and no other record comes or goes.
@@ -183,8 +190,13 @@ fn Allocator.allocate_in_new_blocks(edit self) -> RecordNumber fails Full {
 
   claim every block: Int { @holds_data(block) == (old self).holds_data(block) }
   claim every block: Int {
-    if @is_free(block) { (old self).is_free(block) }
+    @is_free(block) == (old self).is_free(block)
+      or (succeeds
+        and @holds_records(block)
+        and block >> @geometry.group_shift() == Int(result) / 64)
   }
+
+  claim if (old self).has_free_span() { succeeds and @has_whole_group(Int(result) / 64) }
 
   proof free_space.count_is_zero(@space)
   blocks = @space.take_for_group() else fail Full {}
@@ -203,6 +215,22 @@ fn Allocator.allocate_in_new_blocks(edit self) -> RecordNumber fails Full {
   proof grows_by_blocks(before, group, blocks.mask, shift)
   @groups.put(blocks.group, group)
   proof free_space.span_is_aligned(blocks.group, @geometry.group_shift())
+  prove if (old self).has_free_span() { group.is_whole() } by {
+    prove (old @space).is_wholly_free(blocks.group)
+    prove (blocks.group + 1) << (6 - shift) == (blocks.group << (6 - shift)) + (64 >> shift) by {
+      cases shift
+    }
+
+    prove every at in 0..64 >> shift {
+      (old @space).is_free((blocks.group << (6 - shift)) + at)
+        and blocks.has((blocks.group << (6 - shift)) + at, 6 - shift)
+        and has_bit(blocks.mask, at)
+    }
+
+    prove every at in 0..64 { at >> shift < 64 >> shift } by { cases shift }
+    prove every at in 0..64 { has_bit(slots, at) }
+  }
+
   prove every block: Int {
     @holds_records(block)
       == ((old self).holds_records(block) or blocks.has(block, @geometry.group_shift()))
@@ -425,6 +453,11 @@ pub spec fn Allocator.is_free(self, block: Int) -> Bool { @space.is_free(block) 
 
 pub spec fn Allocator.has_free_block(self) -> Bool {
   any block: Int { @is_free(block) }
+}
+
+// There's room for a whole group.
+pub spec fn Allocator.has_free_span(self) -> Bool {
+  any index: Int { @space.is_wholly_free(index) }
 }
 
 pub spec fn Allocator.holds_records(self, block: Int) -> Bool {

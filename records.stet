@@ -8,7 +8,7 @@ pub module
 
 import ./core/allocator { Allocator }
 import ./core/bits
-import ./core/disk { Disk, padded }
+import ./core/disk { Disk, counter_is_full, padded }
 import ./core/free_space
 import ./core/geometry
 
@@ -40,6 +40,8 @@ pub type Volume { allocator: Allocator, disk: Disk }
 // records in a block.
 pub fn Volume.new(block_count: Int, block_size: Int = 4096, record_size: Int = 256) -> Volume
     fails BadGeometry {
+  claim never panics
+  claim terminates
   claim if succeeds {
     result.block_size() == block_size
       and result.record_size() == record_size
@@ -57,7 +59,11 @@ pub fn Volume.record_size(self) -> Int { @allocator.geometry.record_size }
 
 pub fn Volume.records_per_block(self) -> Int { @allocator.geometry.records_per_block() }
 
-pub fn Volume.usage(self) -> Usage { @allocator.usage() }
+pub fn Volume.usage(self) -> Usage {
+  claim never panics
+
+  @allocator.usage()
+}
 
 // How many times the disk has been read. Each read is within one block.
 pub fn Volume.reads(self) -> Int { @disk.reads }
@@ -68,6 +74,9 @@ pub fn Volume.writes(self) -> Int { @disk.writes }
 // Stores a new record, padded with zeros. The number may be one that a removed record had.
 pub fn Volume.create(edit self, contents: [u8]) -> RecordNumber fails TooLarge | Full {
   spec before = old self
+
+  claim never panics except [counter_is_full]
+  claim terminates
 
   // It's refused only if the contents don't fit, or there's neither a free record nor a free block.
   claim if contents.size > before.record_size() {
@@ -119,6 +128,8 @@ pub fn Volume.create(edit self, contents: [u8]) -> RecordNumber fails TooLarge |
 
 // Says where a record is, without reading the disk.
 pub fn Volume.locate(self, number: RecordNumber) -> Location fails BadNumber {
+  claim never panics
+  claim terminates
   claim succeeds == @allocator.is_live(number)
   claim if @allocator.is_in_gap(number) { fails BadNumber.gap }
   claim if succeeds {
@@ -132,6 +143,8 @@ pub fn Volume.locate(self, number: RecordNumber) -> Location fails BadNumber {
 
 // Returns all of a record's bytes, including its padding.
 pub fn Volume.find(edit self, number: RecordNumber) -> List<u8> fails BadNumber {
+  claim never panics except [counter_is_full]
+  claim terminates
   claim succeeds == (old @allocator).is_live(number)
   claim if (old @allocator).is_in_gap(number) { fails BadNumber.gap }
   claim if succeeds { @reads() == (old self).reads() + 1 } else { identical(self, old self) }
@@ -149,6 +162,8 @@ pub fn Volume.find(edit self, number: RecordNumber) -> List<u8> fails BadNumber 
 
 // Replaces all of a record's bytes, and pads them with zeros.
 pub fn Volume.update(edit self, number: RecordNumber, contents: [u8]) fails BadNumber | TooLarge {
+  claim never panics except [counter_is_full]
+  claim terminates
   claim succeeds == ((old @allocator).is_live(number) and contents.size <= (old self).record_size())
   claim if (old @allocator).is_in_gap(number) { fails BadNumber.gap }
   claim if fails { identical(self, old self) }
@@ -168,6 +183,8 @@ pub fn Volume.update(edit self, number: RecordNumber, contents: [u8]) fails BadN
 // Frees a record, and its group's blocks if it was the last one there. The volume doesn't know
 // which data blocks a record refers to, so release those yourself.
 pub fn Volume.remove(edit self, number: RecordNumber) fails BadNumber {
+  claim never panics
+  claim terminates
   claim succeeds == (old @allocator).is_live(number)
   claim if (old @allocator).is_in_gap(number) { fails BadNumber.gap }
   claim if fails { identical(self, old self) }
@@ -220,6 +237,8 @@ pub fn Volume.remove(edit self, number: RecordNumber) fails BadNumber {
 pub fn Volume.allocate_blocks(edit self, count: Int) -> List<Extent> fails Full {
   require count >= 0
 
+  claim never panics
+  claim terminates
   claim fails == (count > (old self).usage().free_blocks)
   claim if fails { identical(self, old self) }
   claim if succeeds {
@@ -239,6 +258,8 @@ pub fn Volume.allocate_blocks(edit self, count: Int) -> List<Extent> fails Full 
 
 // Frees any run of data blocks, even if it's only part of what was allocated.
 pub fn Volume.release_blocks(edit self, extent: Extent) fails BadBlock {
+  claim never panics
+  claim terminates
   claim succeeds == (old @allocator).is_all_data(extent)
   claim if fails { identical(self, old self) }
   claim if succeeds {
@@ -277,6 +298,8 @@ pub fn Volume.release_blocks(edit self, extent: Extent) fails BadBlock {
 }
 
 pub fn Volume.read_block(edit self, block: Int) -> List<u8> fails BadBlock {
+  claim never panics except [counter_is_full]
+  claim terminates
   claim if (old self).data(block) is some(bytes) { succeeds and result == bytes } else { fails }
   claim @has_same_contents(old self)
   claim @reads() == (old self).reads() + Int(succeeds) and @writes() == (old self).writes()
@@ -288,6 +311,8 @@ pub fn Volume.read_block(edit self, block: Int) -> List<u8> fails BadBlock {
 
 // Replaces all of a data block's bytes, and pads them with zeros.
 pub fn Volume.write_block(edit self, block: Int, contents: [u8]) fails BadBlock | TooLarge {
+  claim never panics except [counter_is_full]
+  claim terminates
   claim succeeds
     == ((old self).data(block) is not none and contents.size <= (old self).block_size())
   claim if succeeds { @data(block) == padded(contents, @block_size()) }

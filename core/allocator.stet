@@ -105,6 +105,9 @@ pub fn Allocator.new(geometry: Geometry) -> Allocator {
 }
 
 pub fn Allocator.usage(self) -> Usage {
+  claim never panics
+
+  proof counters_are_small(self)
   Usage {
     records: @record_count,
     free_records: @record_block_count * @geometry.records_per_block() - @record_count,
@@ -134,6 +137,7 @@ pub fn Allocator.locate(self, number: RecordNumber) -> Location fails BadNumber 
 
 // Takes the lowest free record, and makes more only if there's none.
 pub fn Allocator.allocate_record(edit self) -> RecordNumber fails Full {
+  claim never panics
   claim succeeds == ((old self).has_free_record() or (old self).has_free_block())
   claim if (old self).has_free_record() {
     succeeds and (old self).is_backed(result) and @has_same_owners(old self)
@@ -161,6 +165,7 @@ pub fn Allocator.allocate_record(edit self) -> RecordNumber fails Full {
 
   claim if fails { identical(self, old self) }
 
+  proof counters_are_small(self)
   index = @groups_with_free.lowest() else return @allocate_in_new_blocks()
   proof group_is_on_disk(self, index)
   edit group = @groups.get(index) else panic("a group with free records is in the first tree")
@@ -179,6 +184,7 @@ pub fn Allocator.allocate_record(edit self) -> RecordNumber fails Full {
 fn Allocator.allocate_in_new_blocks(edit self) -> RecordNumber fails Full {
   proved require every index: Int { not @groups_with_free.has(index) }
 
+  claim never panics
   claim succeeds == (old self).has_free_block()
   claim if fails { identical(self, old self) }
   claim if succeeds { not (old self).is_used(result) and @is_used(result) }
@@ -198,6 +204,7 @@ fn Allocator.allocate_in_new_blocks(edit self) -> RecordNumber fails Full {
 
   claim if (old self).has_free_span() { succeeds and @has_whole_group(Int(result) / 64) }
 
+  proof counters_are_small(self)
   proof free_space.count_is_zero(@space)
   blocks = @space.take_for_group() else fail Full {}
   var group = @groups.get(blocks.group) else Group.new(0)
@@ -210,6 +217,14 @@ fn Allocator.allocate_in_new_blocks(edit self) -> RecordNumber fails Full {
   slots = bits.widen(blocks.mask, @geometry.record_shift)
   prove 64 >> shift == 1 << (6 - shift) by { cases shift }
   proof bits.wide_count(slots, blocks.mask, shift)
+  prove every at in 0..64 { not (has_bit(slots, at) and has_bit(group.backed, at)) } by {
+    spec block = (blocks.group << (6 - shift)) + (at >> shift)
+    prove block >> (6 - shift) == blocks.group by { cases shift }
+    prove has_bit(slots, at) == (old self).is_free(block)
+    prove has_bit(group.backed, at) == (old self).holds_records(block)
+  }
+
+  prove slots != 0 and slots & group.backed == 0
   group.back(slots)
   slot = group.allocate()
   proof grows_by_blocks(before, group, blocks.mask, shift)
@@ -251,6 +266,7 @@ fn Allocator.allocate_in_new_blocks(edit self) -> RecordNumber fails Full {
 // If that empties the group, returns the blocks that are now free.
 pub fn Allocator.release_record(edit self, number: RecordNumber) -> ignorable GroupBlocks?
     fails BadNumber {
+  claim never panics
   claim succeeds == (old self).is_live(number)
   claim if (old self).is_in_gap(number) { fails BadNumber.gap }
   claim if fails { identical(self, old self) }
@@ -282,6 +298,7 @@ pub fn Allocator.release_record(edit self, number: RecordNumber) -> ignorable Gr
     }
   }
 
+  proof counters_are_small(self)
   _ = @locate(number)
   index = Int(number) >> 6
   proof group_is_on_disk(self, index)
@@ -301,6 +318,7 @@ pub fn Allocator.release_record(edit self, number: RecordNumber) -> ignorable Gr
 fn Allocator.release_group(edit self, index: Size) -> GroupBlocks {
   proved require @groups.get(index) is some(group) and group.used.count_ones() == 1
 
+  claim never panics
   claim @groups.get(index) is none
   claim every other: Int {
     other == index or @groups.get(other) == (old @groups).get(other)
@@ -315,10 +333,24 @@ fn Allocator.release_group(edit self, index: Size) -> GroupBlocks {
   }
 
   proof group_is_on_disk(self, index)
+  proof counters_are_small(self)
   group = @groups.get(index) else panic("a record that was located has a group")
   blocks = GroupBlocks { group: index, mask: bits.narrow(group.backed, @geometry.record_shift) }
   proof narrows_to_blocks(group, blocks.mask, @geometry.record_shift)
   proof free_space.span_is_aligned(index, @geometry.group_shift())
+  spec start = index << @geometry.group_shift()
+  prove every at in 0..64 {
+    if has_bit(blocks.mask, at) {
+      @holds_records(start + at)
+        and at < min(1 << @geometry.group_shift(), @geometry.block_count - start)
+    }
+  }
+
+  prove has_bit(blocks.mask, bits.lowest(blocks.mask))
+  proof bits.nothing_above(
+    blocks.mask,
+    min(1 << @geometry.group_shift(), @geometry.block_count - start),
+  )
   @space.return_from_group(blocks)
   @groups.remove(index)
   @groups_with_free.remove(index)
@@ -341,6 +373,7 @@ fn Allocator.release_group(edit self, index: Size) -> GroupBlocks {
 pub fn Allocator.allocate_blocks(edit self, count: Int) -> List<Extent> fails Full {
   require count >= 0
 
+  claim never panics
   claim fails == (count > old @space.count)
   claim if fails { identical(self, old self) }
   claim identical(@groups, old @groups)
@@ -359,6 +392,7 @@ pub fn Allocator.allocate_blocks(edit self, count: Int) -> List<Extent> fails Fu
 }
 
 pub fn Allocator.release_blocks(edit self, extent: Extent) fails BadBlock {
+  claim never panics
   claim succeeds == (old self).is_all_data(extent)
   claim if fails { identical(self, old self) }
   claim identical(@groups, old @groups)

@@ -61,6 +61,7 @@ fn full_level(bit_count: Size) -> List<u64> {
 }
 
 pub fn BitTree.lowest(self) -> Int? {
+  claim never panics
   claim if result is some(lowest) { @has(lowest) }
   claim every number: Int {
     if @has(number) { result is some(lowest) and lowest <= number }
@@ -86,6 +87,9 @@ pub fn BitTree.lowest(self) -> Int? {
 pub fn BitTree.leaf(self, index: Int) -> u64 { @levels[0][index] }
 
 pub fn BitTree.set_leaf(edit self, index: Int, members: u64) {
+  proved require 0 <= index < @leaves().size
+
+  claim never panics
   claim @leaves() == (old self).leaves().with_item_at(index, members)
 
   var at = index
@@ -114,6 +118,9 @@ pub fn BitTree.set_leaf(edit self, index: Int, members: u64) {
 }
 
 pub fn BitTree.add(edit self, number: Int) {
+  proved require 0 <= number < @leaves().size * 64
+
+  claim never panics
   claim @leaves().size == (old self).leaves().size
   claim every other: Int { @has(other) == (other == number or (old self).has(other)) }
 
@@ -121,6 +128,9 @@ pub fn BitTree.add(edit self, number: Int) {
 }
 
 pub fn BitTree.remove(edit self, number: Int) {
+  proved require 0 <= number < @leaves().size * 64
+
+  claim never panics
   claim @leaves().size == (old self).leaves().size
   claim every other: Int { @has(other) == (other != number and (old self).has(other)) }
 

@@ -84,6 +84,7 @@ pub fn full_runs(mask: u64, shift: RunShift) -> u64 {
 pub fn widen(mask: u64, shift: RunShift) -> u64 {
   require mask <= first(64 >> shift)
 
+  claim never panics
   claim every at in 0..64 { has_bit(result, at) == has_bit(mask, at >> shift) }
 
   var wide: u64 = 0
@@ -93,6 +94,9 @@ pub fn widen(mask: u64, shift: RunShift) -> u64 {
       has_bit(wide, at) == has_bit(mask & ~_rest.left, at >> shift)
     }
 
+    prove run < 64 >> shift
+    prove (run << shift) + (1 << shift) <= 64 by { cases shift }
+    proof run_fits(1 << shift, run << shift)
     wide |= first(1 << shift) << (run << shift)
   }
 

@@ -27,7 +27,7 @@ pub fn Disk.read(edit self, block: Int, offset: Int, size: Size) -> List<u8> {
   claim identical(self, Disk { ..old self, reads: @reads })
   claim result == @bytes(block)[offset..offset + size]
 
-  @reads += 1
+  @reads = @reads.checked_add(1) else counter_is_full()
   bytes = @blocks.get(block) else return List.filled(size, u8(0))
   copy bytes[offset..offset + size]
 }
@@ -43,7 +43,7 @@ pub fn Disk.write(edit self, block: Size, offset: Int, size: Int, contents: [u8]
       + (old self).bytes(block)[offset + size..]
   claim every other: Int { other == block or @bytes(other) == (old self).bytes(other) }
 
-  @writes += 1
+  @writes = @writes.checked_add(1) else counter_is_full()
   if @blocks.get(block) is none { @blocks.put(block, List.filled(@block_size, u8(0))) }
   edit bytes = @blocks.get(block) else panic("the block was just made")
   bytes[offset..offset + contents.size].copy_from(contents)
@@ -57,6 +57,9 @@ pub fn Disk.discard(edit self, block: Int) {
 
   @blocks.remove(block)
 }
+
+// This takes centuries to reach, and is the only panic that a Volume's claims allow.
+pub fn counter_is_full() -> never { panic("the disk has been read or written 2^63 times") }
 
 // The claims are written in these terms.
 

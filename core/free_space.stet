@@ -64,6 +64,7 @@ pub fn FreeSpace.new(geometry: Geometry) -> FreeSpace {
 // Takes the lowest span that's wholly free, or else all that's free of the lowest span that has
 // anything. Returns none only if no block is free.
 pub fn FreeSpace.take_for_group(edit self) -> GroupBlocks? {
+  claim never panics
   claim (result is none) == (old @count == 0)
   claim if result is none { identical(self, old self) }
   claim if result is some(taken) {
@@ -120,9 +121,13 @@ fn FreeSpace.lowest_whole_span(self) -> Int? {
 }
 
 pub fn FreeSpace.return_from_group(edit self, blocks: GroupBlocks) {
+  proved require blocks.mask != 0
+    and blocks.group << @group_shift < @block_count
+    and every block: Int { not (blocks.has(block, @group_shift) and @is_free(block)) }
   require blocks.mask
     <= bits.first(min(1 << @group_shift, @block_count - (blocks.group << @group_shift)))
 
+  claim never panics
   claim @count == old @count + blocks.mask.count_ones()
   claim every block: Int {
     @is_free(block) == ((old self).is_free(block) or blocks.has(block, @group_shift))
@@ -131,6 +136,12 @@ pub fn FreeSpace.return_from_group(edit self, blocks: GroupBlocks) {
   start = blocks.group << @group_shift
   proof span_is_aligned(blocks.group, @group_shift)
   proof shift_keeps_bits(blocks.mask, min(1 << @group_shift, @block_count - start), start & 63)
+  prove every at in 0..64 {
+    not (has_bit(@blocks.leaf(start >> 6), at) and has_bit(blocks.mask <<% (start & 63), at))
+  } by {
+    prove has_bit(@blocks.leaf(start >> 6), at) == @is_free((start >> 6) * 64 + at)
+  }
+
   @return_to_leaf(start >> 6, blocks.mask << (start & 63))
 }
 
@@ -138,6 +149,7 @@ pub fn FreeSpace.return_from_group(edit self, blocks: GroupBlocks) {
 pub fn FreeSpace.take_extents(edit self, count: Size) -> List<Extent> {
   require count <= @count
 
+  claim never panics
   claim @count == old @count - count and result.sum(extent => extent.count) == count
   claim every block: Int {
     if result.any(extent => extent.has(block)) {
@@ -152,7 +164,10 @@ pub fn FreeSpace.take_extents(edit self, count: Size) -> List<Extent> {
     invariant @block_count == old @block_count and @group_shift == old @group_shift
     invariant 0 <= left <= @count and @count == old @count - (count - left)
     invariant extents.sum(extent => extent.count) == count - left
-    invariant every extent in extents { extent.count > 0 }
+    invariant every extent in extents {
+      0 < extent.count <= count - left and 0 <= extent.start < @block_count
+    }
+
     invariant every block: Int {
       if extents.any(extent => extent.has(block)) {
         (old self).is_free(block) and not @is_free(block)
@@ -163,8 +178,10 @@ pub fn FreeSpace.take_extents(edit self, count: Size) -> List<Extent> {
 
     decreases left
 
+    proof count_is_zero(self)
     start = @blocks.lowest() else panic("the count of free blocks matches the tree")
     run = min(bits.ones_from(@blocks.leaf(start >> 6), start & 63), left)
+    proof bits.run_fits(run, start & 63)
     @take_from_leaf(start >> 6, bits.first(run) << (start & 63))
     left -= run
     if edit extents.last() is some(last) and last.start + last.count == start {
@@ -178,8 +195,10 @@ pub fn FreeSpace.take_extents(edit self, count: Size) -> List<Extent> {
 }
 
 pub fn FreeSpace.return_extent(edit self, extent: Extent) {
+  proved require every block: Int { not (extent.has(block) and @is_free(block)) }
   require extent.count >= 0 and 0 <= extent.start <= @block_count - extent.count
 
+  claim never panics
   claim @count == old @count + extent.count
   claim every block: Int {
     @is_free(block) == ((old self).is_free(block) or extent.has(block))
@@ -190,6 +209,12 @@ pub fn FreeSpace.return_extent(edit self, extent: Extent) {
     invariant @count == old @count + (leaf * 64 - extent.start).clamp(0, extent.count)
     invariant every block: Int {
       @is_free(block) == ((old self).is_free(block) or (extent.has(block) and block < leaf * 64))
+    }
+
+    prove every at in 0..64 {
+      not (has_bit(@blocks.leaf(leaf), at) and extent.has(leaf * 64 + at))
+    } by {
+      prove has_bit(@blocks.leaf(leaf), at) == @is_free(leaf * 64 + at)
     }
 
     @return_to_leaf(leaf, mask_within(extent, leaf * 64, 64))
@@ -212,13 +237,16 @@ pub fn FreeSpace.overlaps(self, extent: Extent) -> Bool {
 }
 
 fn FreeSpace.take_from_leaf(edit self, leaf: Int, mask: u64) {
+  proved require 0 <= leaf < @blocks.leaves().size
   require @blocks.leaf(leaf) & mask == mask
 
+  claim never panics
   claim @count == old @count - mask.count_ones()
   claim every block: Int {
     @is_free(block) == ((old self).is_free(block) and not has_bit(mask, block - leaf * 64))
   }
 
+  proof count_is_exact(self)
   free = @blocks.leaf(leaf) & ~mask
   proof fewer_blocks_have_less_room(free, @blocks.leaf(leaf), @group_shift)
   @blocks.set_leaf(leaf, free)
@@ -227,16 +255,19 @@ fn FreeSpace.take_from_leaf(edit self, leaf: Int, mask: u64) {
 }
 
 fn FreeSpace.return_to_leaf(edit self, leaf: Int, mask: u64) {
+  proved require 0 <= leaf < @blocks.leaves().size
   require @blocks.leaf(leaf) & mask == 0
   proved require every at in 0..64 {
     if has_bit(mask, at) { leaf * 64 + at < @block_count }
   }
 
+  claim never panics
   claim @count == old @count + mask.count_ones()
   claim every block: Int {
     @is_free(block) == ((old self).is_free(block) or has_bit(mask, block - leaf * 64))
   }
 
+  proof count_is_exact(self)
   free = @blocks.leaf(leaf) | mask
   proof fewer_blocks_have_less_room(@blocks.leaf(leaf), free, @group_shift)
   @blocks.set_leaf(leaf, free)

@@ -102,3 +102,9 @@ proof fn count_one_run(mask: u64, from: Int, to: Int, is_set: Bool) {
     count_one_more(mask, to - 1)
   }
 }
+
+pub proof fn run_fits(size: Count, start: Position) {
+  require start + size <= 64
+
+  claim first(size) << start <= u64.max_value() by { cases start }
+}

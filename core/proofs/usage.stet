@@ -80,6 +80,20 @@ pub proof fn usage_shows_room(allocator: Allocator) {
   }
 }
 
+proof fn counters_are_small(allocator: Allocator) {
+  claim 0 <= allocator.record_count <= 1 << 38 and 0 <= allocator.record_block_count <= 1 << 38
+  claim 0 <= allocator.group_count <= 1 << 32 and 0 <= allocator.whole_group_count <= 1 << 32
+  claim 0 <= allocator.space.count <= 1 << 32
+
+  spec count = allocator.geometry.group_count()
+  prove count <= 1 << 32
+  unfold totals(allocator.groups, count)
+  sum_bounds(listed(allocator.groups, count), group => group.used.count_ones(), 0, 64)
+  sum_bounds(listed(allocator.groups, count), group => group.backed.count_ones(), 0, 64)
+  free_space.count_is_exact(allocator.space)
+  cases allocator.geometry.record_shift
+}
+
 proof fn one_owner_each(allocator: Allocator, count: Size) {
   require count <= allocator.geometry.block_count
   decreases count

@@ -30,6 +30,7 @@ TooLarge is Shown {
 }
 
 pub type Volume { allocator: Allocator, disk: Disk }
+  claim every pub method { @allocator.geometry == old @allocator.geometry }
   claim @disk.block_size == @allocator.geometry.block_size
   // A free block has nothing left of its last owner.
   claim every block: Int {
@@ -42,6 +43,7 @@ pub fn Volume.new(block_count: Int, block_size: Int = 4096, record_size: Int = 2
     fails BadGeometry {
   claim never panics
   claim terminates
+  claim succeeds == geometry.is_valid(block_count, block_size, record_size)
   claim if succeeds {
     result.block_size() == block_size
       and result.record_size() == record_size
@@ -61,6 +63,7 @@ pub fn Volume.records_per_block(self) -> Int { @allocator.geometry.records_per_b
 
 pub fn Volume.usage(self) -> Usage {
   claim never panics
+  claim result == @allocator.usage()  // `usage_is_exact` says what that is.
 
   @allocator.usage()
 }
@@ -249,6 +252,12 @@ pub fn Volume.allocate_blocks(edit self, count: Int) -> List<Extent> fails Full 
         @is_free(block) == (old self).is_free(block) and @data(block) == (old self).data(block)
       }
     }
+  }
+
+  // So no block is in two of the extents.
+  claim if succeeds {
+    @usage().free_blocks == (old self).usage().free_blocks - count
+      and every extent in result { extent.count > 0 }
   }
 
   claim @has_same_records(old self) and identical(@disk, old @disk)

@@ -338,6 +338,7 @@ fn Allocator.release_group(edit self, index: Size) -> GroupBlocks {
   blocks = GroupBlocks { group: index, mask: bits.narrow(group.backed, @geometry.record_shift) }
   proof narrows_to_blocks(group, blocks.mask, @geometry.record_shift)
   proof free_space.span_is_aligned(index, @geometry.group_shift())
+  proof group_holds_its_blocks(self, index)
   spec start = index << @geometry.group_shift()
   prove every at in 0..64 {
     if has_bit(blocks.mask, at) {
@@ -375,6 +376,10 @@ pub fn Allocator.allocate_blocks(edit self, count: Int) -> List<Extent> fails Fu
 
   claim never panics
   claim fails == (count > old @space.count)
+  claim if succeeds {
+    @space.count == old @space.count - count and every extent in result { extent.count > 0 }
+  }
+
   claim if fails { identical(self, old self) }
   claim identical(@groups, old @groups)
   claim if succeeds {

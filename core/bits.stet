@@ -76,7 +76,15 @@ pub fn full_runs(mask: u64, shift: RunShift) -> u64 {
   }
 
   var folded = mask
-  for step in 0..shift { folded &= folded >> (1 << step) }
+  for step in 0..shift {
+    // A bit is left where a row of 2^step set bits starts.
+    invariant every at in 0..64 {
+      has_bit(folded, at) == ((mask >> at) & first(1 << step) == first(1 << step))
+    }
+
+    folded &= folded >> (1 << step)
+  }
+
   folded & run_starts[shift]
 }
 

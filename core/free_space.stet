@@ -151,6 +151,7 @@ pub fn FreeSpace.take_extents(edit self, count: Size) -> List<Extent> {
 
   claim never panics
   claim @count == old @count - count and result.sum(extent => extent.count) == count
+  claim every extent in result { extent.count > 0 }
   claim every block: Int {
     if result.any(extent => extent.has(block)) {
       (old self).is_free(block) and not @is_free(block)
@@ -182,6 +183,9 @@ pub fn FreeSpace.take_extents(edit self, count: Size) -> List<Extent> {
     start = @blocks.lowest() else panic("the count of free blocks matches the tree")
     run = min(bits.ones_from(@blocks.leaf(start >> 6), start & 63), left)
     proof bits.run_fits(run, start & 63)
+
+    // The mask has a bit for each block of the run.
+    proof shift_keeps_bits(bits.first(run), run, start & 63)
     @take_from_leaf(start >> 6, bits.first(run) << (start & 63))
     left -= run
     if edit extents.last() is some(last) and last.start + last.count == start {

@@ -39,6 +39,7 @@ pub type Geometry {
   claim @record_size > 0 and @record_size * (1 << @record_shift) == @block_size
 
 pub fn Geometry.new(block_count: Int, block_size: Int, record_size: Int) -> Geometry {
+  claim succeeds == is_valid(block_count, block_size, record_size)
   claim if succeeds {
     result.block_count == block_count
       and result.block_size == block_size
@@ -56,17 +57,29 @@ pub fn Geometry.new(block_count: Int, block_size: Int, record_size: Int) -> Geom
   fail BadGeometry.record_size
 }
 
-pub fn Geometry.records_per_block(self) -> Int { 1 << @record_shift }
+pub fn Geometry.records_per_block(self) -> Int {
+  claim result * @record_size == @block_size
+
+  1 << @record_shift
+}
 
 // A whole group has 2^group_shift blocks.
-pub fn Geometry.group_shift(self) -> RunShift { 6 - @record_shift }
+pub fn Geometry.group_shift(self) -> RunShift {
+  claim @records_per_block() << result == records_per_group
+
+  6 - @record_shift
+}
 
 // The last group is counted even if the end of the disk cuts it short.
 pub fn Geometry.group_count(self) -> Size { @block_count.ceil_div(1 << @group_shift()) }
 
 pub fn Geometry.number_count(self) -> Size { @block_count << @record_shift }
 
-pub fn Geometry.covers(self, number: RecordNumber) -> Bool { 0 <= Int(number) < @number_count() }
+pub fn Geometry.covers(self, number: RecordNumber) -> Bool {
+  claim result == (0 <= Int(number) < @block_count * @records_per_block())
+
+  0 <= Int(number) < @number_count()
+}
 
 pub fn Geometry.locate(self, number: RecordNumber) -> Location {
   require @covers(number)
@@ -79,6 +92,14 @@ pub fn Geometry.locate(self, number: RecordNumber) -> Location {
     block: Int(number) >> @record_shift,
     offset: (Int(number) & (@records_per_block() - 1)) * @record_size,
   }
+}
+
+// The sizes that a volume may have.
+pub spec fn is_valid(block_count: Int, block_size: Int, record_size: Int) -> Bool {
+  0 <= block_count <= 1 << 32
+    and 0 < block_size <= 1 << 56
+    and block_size.is_power_of_two()
+    and any shift in 0..=6 { record_size << shift == block_size }
 }
 
 // Two numbers never share a byte of the disk.

@@ -26,6 +26,20 @@ pub proof fn live_record_has_its_block(allocator: Allocator, number: RecordNumbe
   }
 }
 
+proof fn group_holds_its_blocks(allocator: Allocator, index: Size) {
+  spec shift = allocator.geometry.record_shift
+
+  claim if allocator.groups.get(index) is some(group) {
+    every at in 0..64 {
+      if group.has_block(at, shift) {
+        at < 1 << (6 - shift) and allocator.holds_records((index << (6 - shift)) + at)
+      }
+    }
+  } by {
+    cases shift
+  }
+}
+
 proof fn split_number(number: Int, shift: bits.RunShift) {
   spec block = number >> shift
 

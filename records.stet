@@ -287,9 +287,6 @@ pub fn Volume.release_blocks(edit self, extent: Extent) fails BadBlock {
 
   @allocator.release_blocks(extent)
   for block in extent.start..extent.start + extent.count {
-    invariant @disk.block_size == old @disk.block_size
-      and @disk.reads == old @disk.reads
-      and @disk.writes == old @disk.writes
     invariant every other: Int {
       if extent.start <= other < block {
         @disk.is_blank(other)

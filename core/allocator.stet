@@ -364,9 +364,7 @@ fn Allocator.release_group(edit self, index: Size) -> GroupBlocks {
     and Group.new(0).used.count_ones() == 0
     and Group.new(0).backed.count_ones() == 0
   prove @record_block_count << @geometry.record_shift
-      == (old @record_block_count << @geometry.record_shift) - group.backed.count_ones() by {
-    cases @geometry.record_shift
-  }
+    == (old @record_block_count << @geometry.record_shift) - group.backed.count_ones()
 
   blocks
 }
@@ -441,7 +439,6 @@ fn Allocator.overlaps_records(self, extent: Extent) -> Bool {
       spec number = index * 64 + bits.lowest(overlap)
       prove slots.has(number) and @is_backed(RecordNumber(number))
       proof backed_by_its_block(self, RecordNumber(number))
-      prove extent.has(number >> shift) by { cases shift }
       return true
     }
   }

@@ -37,9 +37,6 @@ fn level_sizes(limit: Size) -> List<Size> {
   var sizes: List<Size> = [limit], size = limit
   while size > 64 {
     invariant sizes.size > 0 and sizes[0] == limit and sizes[sizes.size - 1] == size
-    invariant every height in 1..sizes.size {
-      sizes[height - 1] > 64 and sizes[height] == sizes[height - 1].ceil_div(64)
-    }
 
     decreases size
 
@@ -100,10 +97,6 @@ pub fn BitTree.set_leaf(edit self, index: Int, members: u64) {
 
   // A parent changes only when its child has become empty, or has stopped being so.
   for height in 1..@levels.size {
-    invariant @levels.size == (old @levels).size
-    invariant every h in 0..@levels.size { @levels[h].size == (old @levels)[h].size }
-    invariant @levels[0] == (old @levels)[0].with_item_at(index, members)
-    invariant 0 <= at < @levels[height - 1].size
     invariant every h in 1..@levels.size { h == height or summarizes(@levels[h], @levels[h - 1]) }
     invariant if height < @levels.size { is_stale_at(@levels[height], @levels[height - 1], at) }
 

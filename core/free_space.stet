@@ -116,7 +116,6 @@ fn FreeSpace.lowest_whole_span(self) -> Int? {
   leaf = try @roomy_leaves.lowest()
   block = leaf * 64 + bits.lowest(bits.full_runs(@blocks.leaf(leaf), @group_shift))
   prove (block >> @group_shift) << @group_shift == block by { cases @group_shift }
-  proof whole_span_is_full_run(self, block >> @group_shift)
   block
 }
 
@@ -134,7 +133,6 @@ pub fn FreeSpace.return_from_group(edit self, blocks: GroupBlocks) {
   }
 
   start = blocks.group << @group_shift
-  proof span_is_aligned(blocks.group, @group_shift)
   proof shift_keeps_bits(blocks.mask, min(1 << @group_shift, @block_count - start), start & 63)
   prove every at in 0..64 {
     not (has_bit(@blocks.leaf(start >> 6), at) and has_bit(blocks.mask <<% (start & 63), at))
@@ -209,7 +207,6 @@ pub fn FreeSpace.return_extent(edit self, extent: Extent) {
   }
 
   for leaf in (extent.start >> 6)..(extent.start + extent.count).ceil_div(64) {
-    invariant @block_count == old @block_count and @group_shift == old @group_shift
     invariant @count == old @count + (leaf * 64 - extent.start).clamp(0, extent.count)
     invariant every block: Int {
       @is_free(block) == ((old self).is_free(block) or (extent.has(block) and block < leaf * 64))
@@ -217,8 +214,6 @@ pub fn FreeSpace.return_extent(edit self, extent: Extent) {
 
     prove every at in 0..64 {
       not (has_bit(@blocks.leaf(leaf), at) and extent.has(leaf * 64 + at))
-    } by {
-      prove has_bit(@blocks.leaf(leaf), at) == @is_free(leaf * 64 + at)
     }
 
     @return_to_leaf(leaf, mask_within(extent, leaf * 64, 64))

@@ -17,13 +17,7 @@ pub proof fn live_record_has_its_block(allocator: Allocator, number: RecordNumbe
   }
 
   backed_by_its_block(allocator, number)
-  if allocator.is_live(number) {
-    prove allocator.is_backed(number)
-    prove allocator.geometry.locate(number).block
-        == Int(number) >> allocator.geometry.record_shift by {
-      cases allocator.geometry.record_shift
-    }
-  }
+  if allocator.is_live(number) { prove allocator.is_backed(number) }
 }
 
 proof fn group_holds_its_blocks(allocator: Allocator, index: Size) {
@@ -35,22 +29,16 @@ proof fn group_holds_its_blocks(allocator: Allocator, index: Size) {
         at < 1 << (6 - shift) and allocator.holds_records((index << (6 - shift)) + at)
       }
     }
-  } by {
-    cases shift
   }
 }
 
 proof fn split_number(number: Int, shift: bits.RunShift) {
   spec block = number >> shift
 
-  claim block >> (6 - shift) == number >> 6 by { cases shift }
-  claim block - ((number >> 6) << (6 - shift)) == (number - (number >> 6) * 64) >> shift by {
-    cases shift
-  }
+  claim block >> (6 - shift) == number >> 6
+  claim block - ((number >> 6) << (6 - shift)) == (number - (number >> 6) * 64) >> shift
 
-  claim every count: Int { (0 <= block < count) == (0 <= number < count << shift) } by {
-    cases shift
-  }
+  claim every count: Int { (0 <= block < count) == (0 <= number < count << shift) }
 }
 
 proof fn grows_by_blocks(before: Group, after: Group, mask: u64, shift: bits.RunShift) {
@@ -61,24 +49,19 @@ proof fn grows_by_blocks(before: Group, after: Group, mask: u64, shift: bits.Run
 
   claim every at: Int {
     after.has_block(at, shift) == (before.has_block(at, shift) or has_bit(mask, at))
-  } by {
-    cases shift
   }
 
-  claim after.is_in_whole_blocks(shift) by { cases shift }
+  claim after.is_in_whole_blocks(shift)
 }
 
 proof fn narrows_to_blocks(group: Group, mask: u64, shift: bits.RunShift) {
   require group.is_in_whole_blocks(shift),
     every at in 0..64 { has_bit(mask, at) == group.has_block(at, shift) }
 
-  claim every at: Int { has_bit(mask, at) == group.has_block(at, shift) } by { cases shift }
+  claim every at: Int { has_bit(mask, at) == group.has_block(at, shift) }
   claim mask <= bits.first(1 << (6 - shift))
   claim group.backed.count_ones() == mask.count_ones() << shift
 
-  prove every at in 0..64 { at < 64 >> shift or not has_bit(mask, at) } by { cases shift }
-
   bits.nothing_above(mask, 64 >> shift)
-  prove 64 >> shift == 1 << (6 - shift) by { cases shift }
   bits.wide_count(group.backed, mask, shift)
 }

@@ -18,10 +18,6 @@ proof fn flip_mends(parents: [u64], children: [u64], stale: Int) {
 
   spec flipped = parents.with_item_at(stale / 64, parents[stale / 64] ^ bits.bit(stale % 64))
   claim summarizes(flipped, children)
-
-  prove every child in 0..parents.size * 64 {
-    (level_has(flipped, child) == level_has(parents, child)) == (child != stale)
-  }
 }
 
 proof fn empty_below(tree: BitTree, height: Int) {
@@ -30,11 +26,5 @@ proof fn empty_below(tree: BitTree, height: Int) {
 
   claim every word in tree.levels[0] { word == 0 }
 
-  if height > 0 {
-    prove every child, word in tree.levels[height - 1] {
-      not level_has(tree.levels[height], child) and word == 0
-    }
-
-    empty_below(tree, height - 1)
-  }
+  if height > 0 { empty_below(tree, height - 1) }
 }

@@ -63,7 +63,6 @@ pub proof fn wide_count(wide: u64, mask: u64, shift: RunShift) {
   claim wide.count_ones() == mask.count_ones() << shift
 
   wide_count_of_runs(wide, mask, shift, 64 >> shift)
-  prove (64 >> shift) << shift == 64 by { cases shift }
   prove wide & first(64) == wide and mask & first(64 >> shift) == mask by bits
 }
 
@@ -73,18 +72,13 @@ proof fn wide_count_of_runs(wide: u64, mask: u64, shift: RunShift, runs: Int) {
   decreases runs
 
   claim runs << shift <= 64
-      and (wide & first(runs << shift)).count_ones()
-        == (mask & first(runs)).count_ones() << shift by {
-    cases shift
-  }
+    and (wide & first(runs << shift)).count_ones() == (mask & first(runs)).count_ones() << shift
 
   if runs > 0 {
     wide_count_of_runs(wide, mask, shift, runs - 1)
     count_one_more(mask, runs - 1)
-    prove runs << shift <= 64 by { cases shift }
-    prove every at in (runs - 1) << shift..runs << shift { at >> shift == runs - 1 } by {
-      cases shift
-    }
+    prove runs << shift <= 64
+    prove every at in (runs - 1) << shift..runs << shift { at >> shift == runs - 1 }
 
     count_one_run(wide, (runs - 1) << shift, runs << shift, has_bit(mask, runs - 1))
   }

@@ -29,11 +29,9 @@ proof fn room_in_first_blocks(count: bits.Count, group_shift: RunShift) {
 pub proof fn span_is_aligned(group: Int, group_shift: RunShift) {
   spec start = group << group_shift
 
-  claim start % 64 + (1 << group_shift) <= 64 by { cases group_shift }
+  claim start % 64 + (1 << group_shift) <= 64
   claim every block: Int {
     (block >> group_shift == group) == (start <= block < start + (1 << group_shift))
-  } by {
-    cases group_shift
   }
 }
 
@@ -53,12 +51,7 @@ proof fn shift_keeps_bits(mask: u64, size: bits.Count, offset: Int) {
     shift_keeps_bits(mask, size, offset - 1)
     prove mask <<% offset == (mask <<% (offset - 1)) <<% 1
       and mask <<% (offset - 1) < 1 << 63 by bits
-    doubling_keeps_count(mask <<% (offset - 1))
   }
-}
-
-proof fn doubling_keeps_count(mask: u64) {
-  claim if mask < 1 << 63 { (mask <<% 1).count_ones() == mask.count_ones() } by bits
 }
 
 pub proof fn count_is_zero(space: FreeSpace) {
@@ -98,11 +91,9 @@ proof fn whole_span_is_full_run(space: FreeSpace, group: Int) {
   span_is_aligned(group, space.group_shift)
   if 0 <= start < space.blocks.leaves().size * 64 {
     spec word = space.blocks.leaves()[start / 64]
-    prove start % 64 % (1 << space.group_shift) == 0 by { cases space.group_shift }
+    prove start % 64 % (1 << space.group_shift) == 0
     run_is_full(word, start % 64, 1 << space.group_shift)
     prove every at in 0..64 { has_bit(word, at) == space.is_free(start / 64 * 64 + at) }
-  } else {
-    prove not space.is_free(start)
   }
 }
 

@@ -52,19 +52,28 @@ A number is only a location, so a removed record's number is given out again. Dr
 With four million records, a `create`, or a `find` in random order, takes 100 to 200 ns. test/real_size.stet measures that. Memory is the blocks that were written, one or two bits for each block of the disk, and the trees' leaves.
 
 ## What's proved
-These hold of every call that returns or fails.
-- `find`, `update` and `remove` reject a number whose group's mask marks it as a gap, and any other that isn't marked as in use. No gap is ever marked as in use.
-- `find` succeeds for every number that's in use, with exactly one read, at the place that the number encodes. Two numbers never share a byte of the disk.
-- `create` never returns a number that's in use. Creating or removing a record makes no other record come or go.
-- A group is released when its last record is removed, and not while it has one.
+These hold for every size of volume and every order of calls. The claims are at the top of each function in records.stet, and below the types there and in core/. The lemmas are in core/proofs/.
+- `create` succeeds whenever the contents fit and there's a free record or a free block, however scattered the space is. It never returns a number that's in use.
+- No block is taken for records while a record is free. Otherwise `create` takes blocks only for the new record's group, and that group is whole if any span was wholly free.
+- Removing a group's last record frees exactly that group's blocks, and not the data in its gaps. Removing any other record frees none.
+- A block is free, a group's or a file's, and never two of those. A slot is a gap exactly if its group doesn't hold its block. `allocate_blocks` hands out just as many blocks as were asked for, all of them free, and fails only if there are too few. `release_blocks`, `read_block` and `write_block` accept data blocks, and no others.
+- `find`, `update`, `remove` and `locate` reject a number in a gap, whatever is stored there, and any other that isn't a live record's. They accept every live record's.
+- `find` takes exactly one read, at the place that the number encodes.
+- `find` and `read_block` return what was last written there, padded with zeros. A newly allocated data block reads as zeros. No call changes a record or a data block other than those that it names or returns.
+- A `find` or a `read_block` that succeeds counts one read, and a `create`, an `update` or a `write_block` one write. Nothing else counts either.
+- Each number in `usage` is what a count of every record, group or block would find.
+- `Volume.new` accepts exactly the sizes in the table, up to 2^56 bytes to a block, and starts with every block free.
 - A call that fails changes nothing.
+- Every call of a Volume ends, and none panics, with the exceptions below.
+
+The proofs stop at memory: they don't cover running out of it, as a write to a block of many gigabytes would. They say nothing about time. Discarding a freed block's bytes isn't counted as a write.
+
+Two things are checked at run time, and panic: a negative count for `allocate_blocks`, and a disk that's read or written 2^63 times.
 
 ## What's only tested
-- `create` succeeds while there's any free record or free block.
-- Free records are used before more blocks are taken. It's proved that none are taken while the second tree offers a group, but not that this tree is up to date.
-- A released group returns exactly its own blocks, the masks match the blocks that groups hold, and `usage` is right.
-- Records and data read back as they were written, and never show an earlier owner's bytes.
+- The lowest free record, span or blocks are the ones that get used, and neighboring blocks come as one extent.
+- A refusal gives the right reason. That's only proved of `create`, `allocate_blocks` and a number in a gap.
+- An emptied leaf of a radix tree gives its memory back.
+- The demo.
 
-tests/model.tests checks those against a plain version, at each number of records to a block, and on every scattering of nine blocks. test/real_size.stet runs four million records, and a volume of 2^32 blocks.
-
-Indexes and arithmetic are checked at run time where they aren't proved, as is that no block is taken or freed twice. A negative count for `allocate_blocks` panics.
+tests/model.tests compares a Volume with a plain version, in every answer and in its counts of reads and writes. It does that at each number of records to a block, with contents of every length that fits, and on scattered volumes of up to 20,000 blocks. It also tries every scattering of nine blocks. test/real_size.stet runs four million records, and a volume of 2^32 blocks.

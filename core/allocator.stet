@@ -217,6 +217,8 @@ fn Allocator.allocate_in_new_blocks(edit self) -> RecordNumber fails Full {
   slots = bits.widen(blocks.mask, @geometry.record_shift)
   prove 64 >> shift == 1 << (6 - shift) by { cases shift }
   proof bits.wide_count(slots, blocks.mask, shift)
+
+  // The new blocks were free, so their slots were gaps.
   prove every at in 0..64 { not (has_bit(slots, at) and has_bit(group.backed, at)) } by {
     spec block = (blocks.group << (6 - shift)) + (at >> shift)
     prove block >> (6 - shift) == blocks.group by { cases shift }
@@ -230,6 +232,8 @@ fn Allocator.allocate_in_new_blocks(edit self) -> RecordNumber fails Full {
   proof grows_by_blocks(before, group, blocks.mask, shift)
   @groups.put(blocks.group, group)
   proof free_space.span_is_aligned(blocks.group, @geometry.group_shift())
+
+  // If any span was wholly free, this one was, so every slot is now backed.
   prove if (old self).has_free_span() { group.is_whole() } by {
     prove (old @space).is_wholly_free(blocks.group)
     prove (blocks.group + 1) << (6 - shift) == (blocks.group << (6 - shift)) + (64 >> shift) by {

@@ -13,6 +13,7 @@ spec fn is_lowest(level: [u64], number: Int) -> Bool {
   level_has(level, number) and every lower in 0..number { not level_has(level, lower) }
 }
 
+// Flipping the wrong bit brings a level up to date.
 proof fn flip_mends(parents: [u64], children: [u64], stale: Int) {
   require 0 <= stale < children.size, is_stale_at(parents, children, stale)
 
@@ -20,6 +21,7 @@ proof fn flip_mends(parents: [u64], children: [u64], stale: Int) {
   claim summarizes(flipped, children)
 }
 
+// If a level is empty, so are the leaves.
 proof fn empty_below(tree: BitTree, height: Int) {
   require 0 <= height < tree.levels.size, every word in tree.levels[height] { word == 0 }
   decreases height

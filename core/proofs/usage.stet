@@ -80,6 +80,7 @@ pub proof fn usage_shows_room(allocator: Allocator) {
   }
 }
 
+// So changing a counter can't overflow.
 proof fn counters_are_small(allocator: Allocator) {
   claim 0 <= allocator.record_count <= 1 << 38 and 0 <= allocator.record_block_count <= 1 << 38
   claim 0 <= allocator.group_count <= 1 << 32 and 0 <= allocator.whole_group_count <= 1 << 32
@@ -198,6 +199,7 @@ proof fn no_groups(groups: RadixTree<Group>, count: Size) {
   prove every group in listed(groups, count) { group.used == 0 and group.backed == 0 }
 }
 
+// How the totals move when a group is made, changed or released.
 proof fn one_group_changed(
   before: RadixTree<Group>,
   after: RadixTree<Group>,

@@ -125,7 +125,7 @@ pub fn Volume.create(edit self, contents: [u8]) -> RecordNumber fails TooLarge |
   proof allocator.usage_shows_room(@allocator)
   number = @allocator.allocate_record()
   proof allocator.backed_by_its_block(@allocator, number)
-  @write_record(number, contents)
+  @update(number, contents) catch _ { panic("the record is live, and its contents fit") }
   number
 }
 
@@ -173,14 +173,18 @@ pub fn Volume.update(edit self, number: RecordNumber, contents: [u8]) fails BadN
   claim if succeeds { @record(number) == padded(contents, @record_size()) }
   claim every other: RecordNumber {
     other == number or @record(other) == (old self).record(other)
+  } by {
+    if succeeds and @allocator.is_live(other) and other != number {
+      geometry.records_never_overlap(@allocator.geometry, number, other)
+    }
   }
 
   claim @has_same_data(old self) and identical(@allocator, old @allocator)
   claim @reads() == (old self).reads() and @writes() == (old self).writes() + Int(succeeds)
 
-  _ = @locate(number)
+  location = @locate(number)
   check_fits(contents, @record_size())
-  @write_record(number, contents)
+  @disk.write(location.block, location.offset, @record_size(), contents)
 }
 
 // Frees a record, and its group's blocks if it was the last one there. The volume doesn't know
@@ -333,26 +337,6 @@ pub fn Volume.write_block(edit self, block: Int, contents: [u8]) fails BadBlock 
   prove every number: RecordNumber { @record(number) == (old self).record(number) } by {
     allocator.live_record_has_its_block(old @allocator, number)
   }
-}
-
-fn Volume.write_record(edit self, number: RecordNumber, contents: [u8]) {
-  proved require @allocator.is_live(number) and contents.size <= @record_size()
-
-  claim @record(number) == padded(contents, @record_size())
-  claim every other: RecordNumber {
-    other == number or @record(other) == (old self).record(other)
-  } by {
-    if @allocator.is_live(other) and other != number {
-      geometry.records_never_overlap(@allocator.geometry, number, other)
-    }
-  }
-
-  claim @has_same_data(old self) and identical(@allocator, old @allocator)
-  claim @reads() == (old self).reads() and @writes() == (old self).writes() + 1
-
-  location = @allocator.geometry.locate(number)
-  proof allocator.live_record_has_its_block(@allocator, number)
-  @disk.write(location.block, location.offset, @record_size(), contents)
 }
 
 fn check_fits(contents: [u8], limit: Int) {

@@ -182,7 +182,7 @@ pub fn Allocator.allocate_record(edit self) -> RecordNumber fails Full {
 // Turns free blocks into records, and takes the first of them. If the blocks lie in the gaps of a
 // partial group, they join it.
 fn Allocator.allocate_in_new_blocks(edit self) -> RecordNumber fails Full {
-  proved require every index: Int { not @groups_with_free.has(index) }
+  require @groups_with_free.lowest() is none
 
   claim never panics
   claim succeeds == (old self).has_free_block()
@@ -320,7 +320,7 @@ pub fn Allocator.release_record(edit self, number: RecordNumber) -> ignorable Gr
 
 // Frees a group together with its last record.
 fn Allocator.release_group(edit self, index: Size) -> GroupBlocks {
-  proved require @groups.get(index) is some(group) and group.used.count_ones() == 1
+  require @groups.get(index) is some(group) and group.used.count_ones() == 1
 
   claim never panics
   claim @groups.get(index) is none
@@ -356,6 +356,12 @@ fn Allocator.release_group(edit self, index: Size) -> GroupBlocks {
     blocks.mask,
     min(1 << @geometry.group_shift(), @geometry.block_count - start),
   )
+  prove every at in 0..64 {
+    not (has_bit(blocks.mask, at) and has_bit(@space.free_in_span(index), at))
+  } by {
+    prove if has_bit(blocks.mask, at) { @holds_records(start + at) and not @is_free(start + at) }
+  }
+
   @space.return_from_group(blocks)
   @groups.remove(index)
   @groups_with_free.remove(index)

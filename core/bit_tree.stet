@@ -80,11 +80,13 @@ pub fn BitTree.lowest(self) -> Int? {
   at
 }
 
+pub fn BitTree.leaf_count(self) -> Size { @levels[0].size }
+
 // The members among the 64 numbers that start at 64 * index.
 pub fn BitTree.leaf(self, index: Int) -> u64 { @levels[0][index] }
 
 pub fn BitTree.set_leaf(edit self, index: Int, members: u64) {
-  proved require 0 <= index < @leaves().size
+  require 0 <= index < @leaf_count()
 
   claim never panics
   claim @leaves() == (old self).leaves().with_item_at(index, members)
@@ -111,7 +113,7 @@ pub fn BitTree.set_leaf(edit self, index: Int, members: u64) {
 }
 
 pub fn BitTree.add(edit self, number: Int) {
-  proved require 0 <= number < @leaves().size * 64
+  require 0 <= number >> 6 < @leaf_count()
 
   claim never panics
   claim @leaves().size == (old self).leaves().size
@@ -121,7 +123,7 @@ pub fn BitTree.add(edit self, number: Int) {
 }
 
 pub fn BitTree.remove(edit self, number: Int) {
-  proved require 0 <= number < @leaves().size * 64
+  require 0 <= number >> 6 < @leaf_count()
 
   claim never panics
   claim @leaves().size == (old self).leaves().size

@@ -67,7 +67,11 @@ pub fn counter_is_full() -> never { panic("the disk has been read or written 2^6
 pub spec fn Disk.bytes(self, block: Int) -> [u8] {
   claim result.size == @block_size
 
-  if @blocks.get(block) is some(bytes) { bytes } else { repeated_byte(0, @block_size) }
+  if Int.min_value() <= block <= Int.max_value() and @blocks.get(block) is some(bytes) {
+    bytes
+  } else {
+    repeated_byte(0, @block_size)
+  }
 }
 
 pub spec fn Disk.is_blank(self, block: Int) -> Bool {

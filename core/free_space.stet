@@ -88,21 +88,33 @@ pub fn FreeSpace.take_for_group(edit self) -> GroupBlocks? {
   block = @lowest_whole_span() else try @blocks.lowest()
   group = block >> @group_shift
   start = group << @group_shift
-  mask = (@blocks.leaf(start >> 6) >> (start & 63)) & bits.first(1 << @group_shift)
+  mask = @free_in_span(group)
   proof span_is_aligned(group, @group_shift)
   proof shift_keeps_bits(mask, 1 << @group_shift, start & 63)
+  prove has_bit(mask, block - start)
+  @take_from_leaf(start >> 6, mask << (start & 63))
+  GroupBlocks { group, mask }
+}
+
+// The mask of the free blocks in a group's span.
+pub fn FreeSpace.free_in_span(self, group: Size) -> u64 {
+  require group << @group_shift < @block_count
+
+  claim never panics
+  claim result <= bits.first(1 << @group_shift)
+  claim every at in 0..64 {
+    has_bit(result, at) == (at < 1 << @group_shift and @is_free((group << @group_shift) + at))
+  }
+
+  start = group << @group_shift
+  mask = (@blocks.leaf(start >> 6) >> (start & 63)) & bits.first(1 << @group_shift)
+  proof span_is_aligned(group, @group_shift)
   prove every at in 0..64 {
     has_bit(mask, at)
       == (at < 1 << @group_shift and has_bit(@blocks.leaf(start >> 6), (start & 63) + at))
   } by bits
 
-  prove every at in 0..64 {
-    has_bit(mask, at) == (at < 1 << @group_shift and @is_free(start + at))
-  }
-
-  prove has_bit(mask, block - start)
-  @take_from_leaf(start >> 6, mask << (start & 63))
-  GroupBlocks { group, mask }
+  mask
 }
 
 fn FreeSpace.lowest_whole_span(self) -> Int? {
@@ -120,9 +132,8 @@ fn FreeSpace.lowest_whole_span(self) -> Int? {
 }
 
 pub fn FreeSpace.return_from_group(edit self, blocks: GroupBlocks) {
-  proved require blocks.mask != 0
-    and blocks.group << @group_shift < @block_count
-    and every block: Int { not (blocks.has(block, @group_shift) and @is_free(block)) }
+  require blocks.group << @group_shift < @block_count,
+    blocks.mask & @free_in_span(blocks.group) == 0
   require blocks.mask
     <= bits.first(min(1 << @group_shift, @block_count - (blocks.group << @group_shift)))
 
@@ -134,12 +145,16 @@ pub fn FreeSpace.return_from_group(edit self, blocks: GroupBlocks) {
 
   start = blocks.group << @group_shift
   proof shift_keeps_bits(blocks.mask, min(1 << @group_shift, @block_count - start), start & 63)
+  proof span_is_aligned(blocks.group, @group_shift)
   prove every at in 0..64 {
     not (has_bit(@blocks.leaf(start >> 6), at) and has_bit(blocks.mask <<% (start & 63), at))
   } by {
     prove has_bit(@blocks.leaf(start >> 6), at) == @is_free((start >> 6) * 64 + at)
+    prove not (has_bit(blocks.mask, at - (start & 63))
+      and has_bit(@free_in_span(blocks.group), at - (start & 63)))
   }
 
+  proof bits.nothing_above(blocks.mask <<% (start & 63), min(@block_count - (start >> 6) * 64, 64))
   @return_to_leaf(start >> 6, blocks.mask << (start & 63))
 }
 
@@ -197,8 +212,8 @@ pub fn FreeSpace.take_extents(edit self, count: Size) -> List<Extent> {
 }
 
 pub fn FreeSpace.return_extent(edit self, extent: Extent) {
-  proved require every block: Int { not (extent.has(block) and @is_free(block)) }
   require extent.count >= 0 and 0 <= extent.start <= @block_count - extent.count
+  require not @overlaps(extent)
 
   claim never panics
   claim @count == old @count + extent.count
@@ -216,6 +231,7 @@ pub fn FreeSpace.return_extent(edit self, extent: Extent) {
       not (has_bit(@blocks.leaf(leaf), at) and extent.has(leaf * 64 + at))
     }
 
+    proof bits.nothing_above(mask_within(extent, leaf * 64, 64), min(@block_count - leaf * 64, 64))
     @return_to_leaf(leaf, mask_within(extent, leaf * 64, 64))
   }
 }
@@ -236,8 +252,7 @@ pub fn FreeSpace.overlaps(self, extent: Extent) -> Bool {
 }
 
 fn FreeSpace.take_from_leaf(edit self, leaf: Int, mask: u64) {
-  proved require 0 <= leaf < @blocks.leaves().size
-  require @blocks.leaf(leaf) & mask == mask
+  require 0 <= leaf < @blocks.leaf_count(), @blocks.leaf(leaf) & mask == mask
 
   claim never panics
   claim @count == old @count - mask.count_ones()
@@ -254,11 +269,8 @@ fn FreeSpace.take_from_leaf(edit self, leaf: Int, mask: u64) {
 }
 
 fn FreeSpace.return_to_leaf(edit self, leaf: Int, mask: u64) {
-  proved require 0 <= leaf < @blocks.leaves().size
-  require @blocks.leaf(leaf) & mask == 0
-  proved require every at in 0..64 {
-    if has_bit(mask, at) { leaf * 64 + at < @block_count }
-  }
+  require 0 <= leaf < @blocks.leaf_count(), @blocks.leaf(leaf) & mask == 0
+  require mask <= bits.first(min(@block_count - leaf * 64, 64))
 
   claim never panics
   claim @count == old @count + mask.count_ones()
@@ -267,6 +279,10 @@ fn FreeSpace.return_to_leaf(edit self, leaf: Int, mask: u64) {
   }
 
   proof count_is_exact(self)
+  prove every at in 0..64 {
+    if has_bit(mask, at) { at < min(@block_count - leaf * 64, 64) }
+  }
+
   free = @blocks.leaf(leaf) | mask
   proof fewer_blocks_have_less_room(@blocks.leaf(leaf), free, @group_shift)
   @blocks.set_leaf(leaf, free)

@@ -22,7 +22,11 @@ proof fn count_of_full_leaves(leaves: [u64], block_count: Int) {
 
 // A last leaf has room unless the end of the disk leaves it less than a span.
 proof fn room_in_first_blocks(count: bits.Count, group_shift: RunShift) {
-  claim (bits.full_runs(bits.first(count), group_shift) != 0) == (count >= 1 << group_shift) by bits
+  claim (bits.full_runs(bits.first(count), group_shift) != 0) == (count >= 1 << group_shift)
+
+  prove has_bit(bits.full_runs(bits.first(count), group_shift), 0)
+    == (count >= 1 << group_shift) by bits
+  prove if count < 1 << group_shift { bits.full_runs(bits.first(count), group_shift) == 0 } by bits
 }
 
 // A span lies within one leaf.

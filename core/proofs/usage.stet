@@ -156,7 +156,7 @@ proof fn count_of_rest(size: Size, whole: fn(Int) -> Bool, piece: fn(Int) -> Boo
 }
 
 // A group is on the disk, since its blocks are.
-proof fn group_is_on_disk(allocator: Allocator, index: Int) {
+proof fn group_is_on_disk(allocator: Allocator, index: Size) {
   claim if allocator.has_group(index) { 0 <= index < allocator.geometry.group_count() }
 
   if allocator.groups.get(index) is some(group) {

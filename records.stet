@@ -106,6 +106,10 @@ pub fn Volume.create(edit self, contents: [u8]) -> RecordNumber fails TooLarge |
   claim if succeeds { @record(result) == padded(contents, @record_size()) }
   claim every other: RecordNumber {
     (succeeds and other == result) or @record(other) == before.record(other)
+  } by {
+    if succeeds and @allocator.is_live(other) and other != result {
+      geometry.records_never_overlap(@allocator.geometry, result, other)
+    }
   }
 
   claim @has_same_data(before)
@@ -125,7 +129,10 @@ pub fn Volume.create(edit self, contents: [u8]) -> RecordNumber fails TooLarge |
   proof allocator.usage_shows_room(@allocator)
   number = @allocator.allocate_record()
   proof allocator.backed_by_its_block(@allocator, number)
-  @update(number, contents) catch _ { panic("the record is live, and its contents fit") }
+  prove @allocator.is_backed(number) and @allocator.is_live(number)
+  proof allocator.live_record_has_its_block(@allocator, number)
+  location = @allocator.geometry.locate(number)
+  @disk.write(location.block, location.offset, @record_size(), contents)
   number
 }
 

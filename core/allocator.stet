@@ -352,10 +352,6 @@ fn Allocator.release_group(edit self, index: Size) -> GroupBlocks {
   }
 
   prove has_bit(blocks.mask, bits.lowest(blocks.mask))
-  proof bits.nothing_above(
-    blocks.mask,
-    min(1 << @geometry.group_shift(), @geometry.block_count - start),
-  )
   prove every at in 0..64 {
     not (has_bit(blocks.mask, at) and has_bit(@space.free_in_span(index), at))
   } by {

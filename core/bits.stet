@@ -103,7 +103,6 @@ pub fn widen(mask: u64, shift: RunShift) -> u64 {
     }
 
     prove run < 64 >> shift
-    prove (run << shift) + (1 << shift) <= 64
     proof run_fits(1 << shift, run << shift)
     wide |= first(1 << shift) << (run << shift)
   }

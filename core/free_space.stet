@@ -109,10 +109,6 @@ pub fn FreeSpace.free_in_span(self, group: Size) -> u64 {
   start = group << @group_shift
   mask = (@blocks.leaf(start >> 6) >> (start & 63)) & bits.first(1 << @group_shift)
   proof span_is_aligned(group, @group_shift)
-  prove every at in 0..64 {
-    has_bit(mask, at)
-      == (at < 1 << @group_shift and has_bit(@blocks.leaf(start >> 6), (start & 63) + at))
-  } by bits
 
   mask
 }
@@ -145,13 +141,10 @@ pub fn FreeSpace.return_from_group(edit self, blocks: GroupBlocks) {
 
   start = blocks.group << @group_shift
   proof shift_keeps_bits(blocks.mask, min(1 << @group_shift, @block_count - start), start & 63)
-  proof span_is_aligned(blocks.group, @group_shift)
   prove every at in 0..64 {
     not (has_bit(@blocks.leaf(start >> 6), at) and has_bit(blocks.mask <<% (start & 63), at))
   } by {
     prove has_bit(@blocks.leaf(start >> 6), at) == @is_free((start >> 6) * 64 + at)
-    prove not (has_bit(blocks.mask, at - (start & 63))
-      and has_bit(@free_in_span(blocks.group), at - (start & 63)))
   }
 
   proof bits.nothing_above(blocks.mask <<% (start & 63), min(@block_count - (start >> 6) * 64, 64))
@@ -231,7 +224,6 @@ pub fn FreeSpace.return_extent(edit self, extent: Extent) {
       not (has_bit(@blocks.leaf(leaf), at) and extent.has(leaf * 64 + at))
     }
 
-    proof bits.nothing_above(mask_within(extent, leaf * 64, 64), min(@block_count - leaf * 64, 64))
     @return_to_leaf(leaf, mask_within(extent, leaf * 64, 64))
   }
 }

@@ -68,7 +68,7 @@ These hold for every size of volume and every order of calls. The claims are at 
 
 The proofs stop at memory: they don't cover running out of it, as a write to a block of many gigabytes would. They say nothing about time. Discarding a freed block's bytes isn't counted as a write.
 
-Two things are checked at run time, and panic: a negative count for `allocate_blocks`, and a disk that's read or written 2^63 times.
+Two things are checked at run time, and panic: a negative count for `allocate_blocks`, and a disk that's read or written 2^63 times. The code keeps its other guards too, which `stet add` counts, but it's proved that no call of a Volume trips one.
 
 ## What's only tested
 - The lowest free record, span or blocks are the ones that get used, and neighboring blocks come as one extent.
@@ -76,4 +76,4 @@ Two things are checked at run time, and panic: a negative count for `allocate_bl
 - An emptied leaf of a radix tree gives its memory back.
 - The demo.
 
-tests/model.tests compares a Volume with a plain version, in every answer and in its counts of reads and writes. It does that at each number of records to a block, with contents of every length that fits, and on scattered volumes of up to 20,000 blocks. It also tries every scattering of nine blocks. test/real_size.stet runs four million records, and a volume of 2^32 blocks.
+tests/model.tests compares a Volume with a plain version, in every answer and in its counts of reads and writes. It does that at each number of records to a block, with contents of varying length, and on scattered volumes of up to 20,000 blocks. It also tries every scattering of nine blocks. test/real_size.stet runs four million records, and a volume of 2^32 blocks. test/importer.sh proves a claim in a program that imports the package.

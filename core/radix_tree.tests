@@ -1,3 +1,5 @@
+import sim
+
 // These lie on both sides of the edges of leaves.
 const keys: List<Size> = [0, 1, 255, 256, 511, 70_000]
 
@@ -23,4 +25,11 @@ test "it behaves like a Map, and no empty leaf stays in the tree" (steps: List<S
     leaves_needed = Set.of(model.keys().map(key => key / 256)).size
     expect tree.leaves.count(leaf => leaf is not none) == leaves_needed
   }
+}
+
+// A key may be any block of the largest disk.
+test "a value takes a few megabytes at most, however high its key is" {
+  key = each(0, 1 << 16, 1 << 24, 1 << 28, (1 << 32) - 1)
+  var tree = RadixTree<u8>.new()
+  expect sim.bytes_allocated(() => tree.put(key, 1)) <= 32 * 1024 + key / 512
 }

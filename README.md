@@ -49,7 +49,7 @@ A number is only a location, so a removed record's number is given out again. Dr
 - **Two trees.** A radix tree has every group, and a tree of bits has those with a free record. Both are in memory, so a number is checked without a read.
 - **Growing.** When no record is free, the volume takes a wholly free span. If there's none, it takes whatever is free in one span, as a new partial group or to fill the gaps of the one that's there.
 
-With four million records, a `create`, or a `find` in random order, takes 100 to 200 ns. test/real_size.stet measures that. Memory is the blocks that were written, one or two bits for each block of the disk, and the trees' leaves.
+With four million records, a `create`, or a `find` in random order, takes 100 to 200 ns. test/real_size.stet measures that. Memory is the blocks that were written, one or two bits for each block of the disk, and the trees' nodes for what's stored.
 
 ## What's proved
 These hold for every size of volume and every order of calls. The claims are at the top of each function in records.stet, and below the types there and in core/. The lemmas are in core/proofs/.
@@ -73,7 +73,8 @@ Two things are checked at run time, and panic: a negative count for `allocate_bl
 ## What's only tested
 - The lowest free record, span or blocks are the ones that get used, and neighboring blocks come as one extent.
 - A refusal gives the right reason. That's only proved of `create`, `allocate_blocks` and a number in a gap.
-- An emptied leaf of a radix tree gives its memory back.
+- An emptied node of a radix tree gives its memory back.
+- A record or a data block takes little more memory than its block, wherever it lies.
 - The demo.
 
-tests/model.tests compares a Volume with a plain version, in every answer and in its counts of reads and writes. It does that at each number of records to a block, with contents of varying length, and on scattered volumes of up to 20,000 blocks. It also tries every scattering of nine blocks. test/real_size.stet runs four million records, and a volume of 2^32 blocks. test/importer.sh proves a claim in a program that imports the package.
+tests/model.tests compares a Volume with a plain version, in every answer and in its counts of reads and writes. It does that at each number of records to a block, with contents of varying length, and on scattered volumes of up to 20,000 blocks. It also tries every scattering of nine blocks. tests/memory.tests measures what a write allocates. test/real_size.stet runs four million records, and a volume of 2^32 blocks. test/importer.sh proves a claim in a program that imports the package.

@@ -47,6 +47,8 @@ pub fn Volume.new(block_count: Int, block_size: Int = 4096, record_size: Int = 2
   claim if succeeds {
     result.block_size() == block_size
       and result.record_size() == record_size
+      and result.reads() == 0
+      and result.writes() == 0
       and (every block: Int { result.is_free(block) == (0 <= block < block_count) })
       and every number: RecordNumber { result.record(number) is none }
   }
@@ -63,6 +65,7 @@ pub fn Volume.records_per_block(self) -> Int { @allocator.geometry.records_per_b
 
 pub fn Volume.usage(self) -> Usage {
   claim never panics
+  claim terminates
   claim result == @allocator.usage()  // `usage_is_exact` says what that is.
 
   @allocator.usage()
@@ -79,6 +82,7 @@ pub fn Volume.create(edit self, contents: [u8]) -> RecordNumber fails TooLarge |
   spec before = old self
 
   claim never panics except [counter_is_full]
+  claim before counter_is_full() { (old self).writes() == Int.max_value() }
   claim terminates
 
   // It's refused only if the contents don't fit, or there's neither a free record nor a free block.
@@ -154,6 +158,7 @@ pub fn Volume.locate(self, number: RecordNumber) -> Location fails BadNumber {
 // Returns all of a record's bytes, including its padding.
 pub fn Volume.find(edit self, number: RecordNumber) -> List<u8> fails BadNumber {
   claim never panics except [counter_is_full]
+  claim before counter_is_full() { (old self).reads() == Int.max_value() }
   claim terminates
   claim succeeds == (old @allocator).is_live(number)
   claim if (old @allocator).is_in_gap(number) { fails BadNumber.gap }
@@ -173,6 +178,7 @@ pub fn Volume.find(edit self, number: RecordNumber) -> List<u8> fails BadNumber 
 // Replaces all of a record's bytes, and pads them with zeros.
 pub fn Volume.update(edit self, number: RecordNumber, contents: [u8]) fails BadNumber | TooLarge {
   claim never panics except [counter_is_full]
+  claim before counter_is_full() { (old self).writes() == Int.max_value() }
   claim terminates
   claim succeeds == ((old @allocator).is_live(number) and contents.size <= (old self).record_size())
   claim if (old @allocator).is_in_gap(number) { fails BadNumber.gap }
@@ -316,6 +322,7 @@ pub fn Volume.release_blocks(edit self, extent: Extent) fails BadBlock {
 
 pub fn Volume.read_block(edit self, block: Int) -> List<u8> fails BadBlock {
   claim never panics except [counter_is_full]
+  claim before counter_is_full() { (old self).reads() == Int.max_value() }
   claim terminates
   claim if (old self).data(block) is some(bytes) { succeeds and result == bytes } else { fails }
   claim @has_same_contents(old self)
@@ -329,6 +336,7 @@ pub fn Volume.read_block(edit self, block: Int) -> List<u8> fails BadBlock {
 // Replaces all of a data block's bytes, and pads them with zeros.
 pub fn Volume.write_block(edit self, block: Int, contents: [u8]) fails BadBlock | TooLarge {
   claim never panics except [counter_is_full]
+  claim before counter_is_full() { (old self).writes() == Int.max_value() }
   claim terminates
   claim succeeds
     == ((old self).data(block) is not none and contents.size <= (old self).block_size())

@@ -63,7 +63,7 @@ These hold for every size of volume and every order of calls. The claims are at 
 - A `find` or a `read_block` that succeeds counts one read, and a `create`, an `update` or a `write_block` one write. Nothing else counts either.
 - Each number in `usage` is what a count of every record, group or block would find.
 - `Volume.new` accepts exactly the sizes in the table, up to 2^56 bytes to a block, and starts with every block free.
-- A call that fails changes nothing.
+- A call that fails changes nothing, and the reason that it gives is true, as are the sizes in a `TooLarge`.
 - Every call of a Volume ends, and none panics, with the exceptions below.
 
 The proofs stop at memory: they don't cover running out of it, as a write to a block of many gigabytes would. They say nothing about time. Discarding a freed block's bytes isn't counted as a write.
@@ -72,7 +72,7 @@ Two things are checked at run time, and panic: a negative count for `allocate_bl
 
 ## What's only tested
 - The lowest free record, span or blocks are the ones that get used, and neighboring blocks come as one extent.
-- A refusal gives the right reason. That's only proved of `create`, `allocate_blocks` and a number in a gap.
+- Which reason a refusal gives, when more than one is true.
 - An emptied node of a radix tree gives its memory back.
 - A record or a data block takes little more memory than its block, wherever it lies.
 - The demo.

@@ -44,6 +44,7 @@ pub fn Volume.new(block_count: Int, block_size: Int = 4096, record_size: Int = 2
   claim never panics
   claim terminates
   claim succeeds == geometry.is_valid(block_count, block_size, record_size)
+  claim if fails BadGeometry(why) { why.explains(block_count, block_size, record_size) }
   claim if succeeds {
     result.block_size() == block_size
       and result.record_size() == record_size
@@ -93,6 +94,8 @@ pub fn Volume.create(edit self, contents: [u8]) -> RecordNumber fails TooLarge |
   } else {
     fails Full
   }
+
+  claim if fails TooLarge(why) { why.explains(contents, @record_size()) }
 
   // No block is taken while a record is free.
   claim if before.usage().free_records > 0 { @allocator.has_same_owners(before.allocator) }
@@ -146,6 +149,7 @@ pub fn Volume.locate(self, number: RecordNumber) -> Location fails BadNumber {
   claim terminates
   claim succeeds == @allocator.is_live(number)
   claim if @allocator.is_in_gap(number) { fails BadNumber.gap }
+  claim if fails BadNumber(why) { @allocator.explains_number(why, number) }
   claim if succeeds {
     result.block == Int(number) / @records_per_block()
       and result.offset == Int(number) % @records_per_block() * @record_size()
@@ -162,6 +166,7 @@ pub fn Volume.find(edit self, number: RecordNumber) -> List<u8> fails BadNumber 
   claim terminates
   claim succeeds == (old @allocator).is_live(number)
   claim if (old @allocator).is_in_gap(number) { fails BadNumber.gap }
+  claim if fails BadNumber(why) { (old @allocator).explains_number(why, number) }
   claim if succeeds { @reads() == (old self).reads() + 1 } else { identical(self, old self) }
   claim if succeeds { (old self).record(number) == result }
   claim @has_same_contents(old self) and @writes() == (old self).writes()
@@ -182,6 +187,8 @@ pub fn Volume.update(edit self, number: RecordNumber, contents: [u8]) fails BadN
   claim terminates
   claim succeeds == ((old @allocator).is_live(number) and contents.size <= (old self).record_size())
   claim if (old @allocator).is_in_gap(number) { fails BadNumber.gap }
+  claim if fails BadNumber(why) { (old @allocator).explains_number(why, number) }
+  claim if fails TooLarge(why) { why.explains(contents, @record_size()) }
   claim if fails { identical(self, old self) }
   claim if succeeds { @record(number) == padded(contents, @record_size()) }
   claim every other: RecordNumber {
@@ -207,6 +214,7 @@ pub fn Volume.remove(edit self, number: RecordNumber) fails BadNumber {
   claim terminates
   claim succeeds == (old @allocator).is_live(number)
   claim if (old @allocator).is_in_gap(number) { fails BadNumber.gap }
+  claim if fails BadNumber(why) { (old @allocator).explains_number(why, number) }
   claim if fails { identical(self, old self) }
   claim every other: RecordNumber {
     @allocator.is_live(other) == (other != number and (old @allocator).is_live(other))
@@ -287,6 +295,7 @@ pub fn Volume.release_blocks(edit self, extent: Extent) fails BadBlock {
   claim never panics
   claim terminates
   claim succeeds == (old @allocator).is_all_data(extent)
+  claim if fails BadBlock(why) { (old @allocator).explains_extent(why, extent) }
   claim if fails { identical(self, old self) }
   claim if succeeds {
     every block: Int {
@@ -325,6 +334,10 @@ pub fn Volume.read_block(edit self, block: Int) -> List<u8> fails BadBlock {
   claim before counter_is_full() { (old self).reads() == Int.max_value() }
   claim terminates
   claim if (old self).data(block) is some(bytes) { succeeds and result == bytes } else { fails }
+  claim if fails BadBlock(why) {
+    (old @allocator).explains_extent(why, Extent { start: block, count: 1 })
+  }
+
   claim @has_same_contents(old self)
   claim @reads() == (old self).reads() + Int(succeeds) and @writes() == (old self).writes()
   claim if fails { identical(self, old self) }
@@ -340,6 +353,11 @@ pub fn Volume.write_block(edit self, block: Int, contents: [u8]) fails BadBlock 
   claim terminates
   claim succeeds
     == ((old self).data(block) is not none and contents.size <= (old self).block_size())
+  claim if fails BadBlock(why) {
+    (old @allocator).explains_extent(why, Extent { start: block, count: 1 })
+  }
+
+  claim if fails TooLarge(why) { why.explains(contents, @block_size()) }
   claim if succeeds { @data(block) == padded(contents, @block_size()) }
   claim every other: Int { other == block or @data(other) == (old self).data(other) }
   claim @has_same_records(old self) and identical(@allocator, old @allocator)
@@ -373,6 +391,10 @@ pub spec fn Volume.data(self, block: Int) -> [u8]? {
 }
 
 pub spec fn Volume.is_free(self, block: Int) -> Bool { @allocator.is_free(block) }
+
+spec fn TooLarge.explains(self, contents: [u8], limit: Int) -> Bool {
+  @size == contents.size and @limit == limit and contents.size > limit
+}
 
 // The group whose span of the disk has this block.
 spec fn Volume.group_of(self, block: Int) -> Int { block >> @allocator.geometry.group_shift() }

@@ -123,6 +123,7 @@ pub fn Allocator.usage(self) -> Usage {
 pub fn Allocator.locate(self, number: RecordNumber) -> Location fails BadNumber {
   claim succeeds == @is_live(number)
   claim if @is_in_gap(number) { fails BadNumber.gap }
+  claim if fails BadNumber(why) { @explains_number(why, number) }
   claim if succeeds { result == @geometry.locate(number) }
   claim if succeeds { @holds_records(result.block) } by { live_record_has_its_block(self, number) }
 
@@ -273,6 +274,7 @@ pub fn Allocator.release_record(edit self, number: RecordNumber) -> ignorable Gr
   claim never panics
   claim succeeds == (old self).is_live(number)
   claim if (old self).is_in_gap(number) { fails BadNumber.gap }
+  claim if fails BadNumber(why) { (old self).explains_number(why, number) }
   claim if fails { identical(self, old self) }
   claim if succeeds { not @is_used(number) }
   claim every other: RecordNumber {
@@ -403,6 +405,7 @@ pub fn Allocator.allocate_blocks(edit self, count: Int) -> List<Extent> fails Fu
 pub fn Allocator.release_blocks(edit self, extent: Extent) fails BadBlock {
   claim never panics
   claim succeeds == (old self).is_all_data(extent)
+  claim if fails BadBlock(why) { (old self).explains_extent(why, extent) }
   claim if fails { identical(self, old self) }
   claim identical(@groups, old @groups)
   claim if succeeds {
@@ -418,6 +421,7 @@ pub fn Allocator.release_blocks(edit self, extent: Extent) fails BadBlock {
 // A block holds data if it's neither free nor a group's.
 pub fn Allocator.check_is_data(self, extent: Extent) fails BadBlock {
   claim succeeds == @is_all_data(extent)
+  claim if fails BadBlock(why) { @explains_extent(why, extent) }
 
   if extent.count < 0 or not 0 <= extent.start <= @geometry.block_count - extent.count {
     fail :out_of_range
@@ -518,6 +522,25 @@ pub spec fn Allocator.is_all_data(self, extent: Extent) -> Bool {
     and every block: Int {
       if extent.has(block) { @holds_data(block) }
     }
+}
+
+// Whether a reason for rejecting this number is true of it.
+pub spec fn Allocator.explains_number(self, why: BadNumber, number: RecordNumber) -> Bool {
+  match why {
+    :out_of_range => not @geometry.covers(number)
+    :no_group => @geometry.covers(number) and not @has_group(Int(number) / 64)
+    :gap => @is_in_gap(number)
+    :not_in_use => @is_free_record(number)
+  }
+}
+
+// Whether a reason for refusing these blocks is true of them. More than one may be.
+pub spec fn Allocator.explains_extent(self, why: BadBlock, extent: Extent) -> Bool {
+  match why {
+    :out_of_range => not 0 <= extent.start <= extent.start + extent.count <= @geometry.block_count
+    :not_in_use => any block: Int { extent.has(block) and @is_free(block) }
+    :holds_records => any block: Int { extent.has(block) and @holds_records(block) }
+  }
 }
 
 pub spec fn Allocator.has_same_owners(self, other: Allocator) -> Bool {

@@ -40,6 +40,7 @@ pub type Geometry {
 
 pub fn Geometry.new(block_count: Int, block_size: Int, record_size: Int) -> Geometry {
   claim succeeds == is_valid(block_count, block_size, record_size)
+  claim if fails BadGeometry(why) { why.explains(block_count, block_size, record_size) }
   claim if succeeds {
     result.block_count == block_count
       and result.block_size == block_size
@@ -100,6 +101,20 @@ pub spec fn is_valid(block_count: Int, block_size: Int, record_size: Int) -> Boo
     and 0 < block_size <= 1 << 56
     and block_size.is_power_of_two()
     and any shift in 0..=6 { record_size << shift == block_size }
+}
+
+// Whether this size is one that's at fault.
+pub spec fn BadGeometry.explains(
+  self,
+  block_count: Int,
+  block_size: Int,
+  record_size: Int,
+) -> Bool {
+  match self {
+    :block_count => not is_valid(block_count, 1, 1)
+    :block_size => not is_valid(0, block_size, block_size)
+    :record_size => is_valid(0, block_size, block_size) and not is_valid(0, block_size, record_size)
+  }
 }
 
 // Two numbers never share a byte of the disk.

@@ -285,6 +285,15 @@ pub fn Volume.allocate_blocks(edit self, count: Int) -> List<Extent> fails Full 
       and every extent in result { extent.count > 0 }
   }
 
+  // They're the lowest, and neighbors come as one extent.
+  claim if succeeds {
+    free_space.are_apart(result) and every block: Int {
+      if @is_free(block) {
+        every extent in result { extent.start + extent.count <= block }
+      }
+    }
+  }
+
   claim @has_same_records(old self) and identical(@disk, old @disk)
 
   @allocator.allocate_blocks(count)

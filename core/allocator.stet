@@ -398,6 +398,14 @@ pub fn Allocator.allocate_blocks(edit self, count: Int) -> List<Extent> fails Fu
     }
   }
 
+  claim if succeeds {
+    free_space.are_apart(result) and every block: Int {
+      if @is_free(block) {
+        every extent in result { extent.start + extent.count <= block }
+      }
+    }
+  }
+
   if count > @space.count { fail Full {} }
   @space.take_extents(count)
 }

@@ -166,6 +166,13 @@ pub fn FreeSpace.take_extents(edit self, count: Size) -> List<Extent> {
     }
   }
 
+  claim are_apart(result)
+  claim every block: Int {
+    if @is_free(block) {
+      every extent in result { extent.start + extent.count <= block }
+    }
+  }
+
   var extents = List<Extent>(), left = count
   while left > 0 {
     invariant @block_count == old @block_count and @group_shift == old @group_shift
@@ -180,6 +187,13 @@ pub fn FreeSpace.take_extents(edit self, count: Size) -> List<Extent> {
         (old self).is_free(block) and not @is_free(block)
       } else {
         @is_free(block) == (old self).is_free(block)
+      }
+    }
+
+    invariant are_apart(extents)
+    invariant every block: Int {
+      if @is_free(block) {
+        every extent in extents { extent.start + extent.count <= block }
       }
     }
 
@@ -291,6 +305,13 @@ pub spec fn FreeSpace.is_wholly_free(self, group: Int) -> Bool {
 }
 
 pub spec fn Extent.has(self, block: Int) -> Bool { @start <= block < @start + @count }
+
+// Each extent lies after the one before it, and doesn't touch it.
+pub spec fn are_apart(extents: [Extent]) -> Bool {
+  every at in 1..extents.size {
+    extents[at - 1].start + extents[at - 1].count < extents[at].start
+  }
+}
 
 pub spec fn GroupBlocks.has(self, block: Int, group_shift: RunShift) -> Bool {
   has_bit(@mask, block - (@group << group_shift))

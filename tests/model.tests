@@ -170,6 +170,8 @@ fn Pair.allocate_blocks(edit self, count: Size) {
   taken = extents.flat_map(extent => List.filled_by(extent.count, i => extent.start + i))
   free = @model.groups().flat_map(group => @model.free_blocks(group))
   expect taken == free[..count]
+  runs = taken.count(block => block == 0 or @model.blocks[block - 1] is not :free)
+  expect extents.size == runs
   for block in taken {
     @model.blocks[block] = :file(padded([], @model.block_size()))
   }

@@ -55,6 +55,7 @@ With four million records, a `create`, or a `find` in random order, takes 100 to
 These hold for every size of volume and every order of calls. The claims are at the top of each function in records.stet, and below the types there and in core/. The lemmas are in core/proofs/.
 - `create` succeeds whenever the contents fit and there's a free record or a free block, however scattered the space is. It never returns a number that's in use.
 - No block is taken for records while a record is free. Otherwise `create` takes blocks only for the new record's group, and that group is whole if any span was wholly free.
+- `create` returns the lowest free record. When it needs blocks, they're in the lowest wholly free span, or if there's none, the lowest with any free block.
 - Removing a group's last record frees exactly that group's blocks, and not the data in its gaps. Removing any other record frees none.
 - A block is free, a group's or a file's, and never two of those. A slot is a gap exactly if its group doesn't hold its block. `allocate_blocks` hands out just as many blocks as were asked for, all of them free, and fails only if there are too few. They're the lowest free blocks, in order, and neighbors come as one extent. `release_blocks`, `read_block` and `write_block` accept data blocks, and no others.
 - `find`, `update`, `remove` and `locate` reject a number in a gap, whatever is stored there, and any other that isn't a live record's. They accept every live record's.
@@ -71,7 +72,6 @@ The proofs stop at memory: they don't cover running out of it, as a write to a b
 Two things are checked at run time, and panic: a negative count for `allocate_blocks`, and a disk that's read or written 2^63 times. The code keeps its other guards too, which `stet add` counts, but it's proved that no call of a Volume trips one.
 
 ## What's only tested
-- The lowest free record or span is the one that `create` uses.
 - Which reason a refusal gives, when more than one is true.
 - An emptied node of a radix tree gives its memory back.
 - A record or a data block takes little more memory than its block, wherever it lies.

@@ -110,6 +110,12 @@ pub fn Volume.create(edit self, contents: [u8]) -> RecordNumber fails TooLarge |
     @allocator.has_whole_group(Int(result) / 64)
   }
 
+  // The lowest comes first.
+  claim if succeeds { @allocator.is_lowest_record(result) }
+  claim if succeeds and before.usage().free_records == 0 {
+    before.allocator.is_lowest_span(Int(result) / 64)
+  }
+
   claim if succeeds { @record(result) == padded(contents, @record_size()) }
   claim every other: RecordNumber {
     (succeeds and other == result) or @record(other) == before.record(other)

@@ -156,6 +156,11 @@ pub fn Allocator.allocate_record(edit self) -> RecordNumber fails Full {
     succeeds and @has_whole_group(Int(result) / 64)
   }
 
+  claim if succeeds { @is_lowest_record(result) }
+  claim if succeeds and not (old self).has_free_record() {
+    (old self).is_lowest_span(Int(result) / 64)
+  }
+
   // No number is handed out twice, and no other record comes or goes.
   claim if succeeds { not (old self).is_used(result) and @is_used(result) }
   claim if succeeds {
@@ -204,6 +209,8 @@ fn Allocator.allocate_in_new_blocks(edit self) -> RecordNumber fails Full {
   }
 
   claim if (old self).has_free_span() { succeeds and @has_whole_group(Int(result) / 64) }
+  claim if succeeds { @is_lowest_record(result) }
+  claim if succeeds { (old self).is_lowest_span(Int(result) / 64) }
 
   proof counters_are_small(self)
   proof free_space.count_is_zero(@space)
@@ -259,6 +266,15 @@ fn Allocator.allocate_in_new_blocks(edit self) -> RecordNumber fails Full {
   prove every other in 0..64 {
     other == slot or (group.state(other) == :used) == (before.state(other) == :used)
   }
+
+  // No other group had a free record, so this group's lowest is the lowest of all.
+  prove every index: Int {
+    if index != blocks.group and @groups.get(index) is some(other) {
+      not (old @groups_with_free).has(index) and other.used == other.backed
+    }
+  }
+
+  prove every at in 0..slot { has_bit(group.backed, at) == (group.state(at) == :used) }
 
   if group.has_free() { @groups_with_free.add(blocks.group) }
   if group.is_whole() { @whole_group_count += 1 }
@@ -512,6 +528,26 @@ pub spec fn Allocator.has_free_block(self) -> Bool {
 // There's room for a whole group.
 pub spec fn Allocator.has_free_span(self) -> Bool {
   any index: Int { @space.is_wholly_free(index) }
+}
+
+// No free record comes before this number.
+pub spec fn Allocator.is_lowest_record(self, number: RecordNumber) -> Bool {
+  every other: RecordNumber {
+    if @is_free_record(other) { Int(number) <= Int(other) }
+  }
+}
+
+// No wholly free span comes before this one, or if there's none anywhere, no free block does.
+pub spec fn Allocator.is_lowest_span(self, index: Int) -> Bool {
+  if @has_free_span() {
+    every other: Int {
+      if @space.is_wholly_free(other) { index <= other }
+    }
+  } else {
+    every block: Int {
+      if @is_free(block) { index <= block >> @geometry.group_shift() }
+    }
+  }
 }
 
 pub spec fn Allocator.holds_records(self, block: Int) -> Bool {

@@ -80,7 +80,13 @@ pub fn FreeSpace.take_for_group(edit self) -> GroupBlocks? {
 
   claim every group: Int {
     if (old self).is_wholly_free(group) {
-      result is some(taken) and (old self).is_wholly_free(taken.group)
+      result is some(taken) and (old self).is_wholly_free(taken.group) and taken.group <= group
+    }
+  }
+
+  claim if result is some(taken) and not (old self).is_wholly_free(taken.group) {
+    every block: Int {
+      if (old self).is_free(block) { taken.group <= block >> @group_shift }
     }
   }
 
@@ -116,7 +122,7 @@ pub fn FreeSpace.free_in_span(self, group: Size) -> u64 {
 fn FreeSpace.lowest_whole_span(self) -> Int? {
   claim if result is some(block) { @is_free(block) and @is_wholly_free(block >> @group_shift) }
   claim every group: Int {
-    if @is_wholly_free(group) { result is not none }
+    if @is_wholly_free(group) { result is some(block) and block >> @group_shift <= group }
   } by {
     whole_span_is_full_run(self, group)
   }

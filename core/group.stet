@@ -51,6 +51,7 @@ pub fn Group.allocate(edit self) -> Position {
   require @has_free()
 
   claim (old self).state(result) == :free and @state(result) == :used
+  claim every slot in 0..result { @state(slot) != :free }
   claim @backed == old @backed and @used == old @used | bits.bit(result)
   claim @used.count_ones() == (old @used).count_ones() + 1
   claim every slot in 0..64 { slot == result or @state(slot) == (old self).state(slot) }

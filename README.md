@@ -64,6 +64,7 @@ These hold for every size of volume and every order of calls. The claims are at 
 - A `find` or a `read_block` that succeeds counts one read, and a `create`, an `update` or a `write_block` one write. Nothing else counts either.
 - Each number in `usage` is what a count of every record, group or block would find.
 - `Volume.new` accepts exactly the sizes in the table, up to 2^56 bytes to a block, and starts with every block free.
+- The radix trees keep no empty node, apart from one spare branch and leaf each, and the disk keeps nothing of a block that it discards.
 - A call that fails changes nothing, and the reason that it gives is true, as are the sizes in a `TooLarge`.
 - Every call of a Volume ends, and none panics, with the exceptions below.
 
@@ -73,7 +74,6 @@ Two things are checked at run time, and panic: a negative count for `allocate_bl
 
 ## What's only tested
 - Which reason a refusal gives, when more than one is true.
-- An emptied node of a radix tree gives its memory back.
 - A record or a data block takes little more memory than its block, wherever it lies.
 - The demo.
 

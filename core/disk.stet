@@ -53,6 +53,7 @@ pub fn Disk.write(edit self, block: Size, offset: Int, size: Int, contents: [u8]
 // Forgets what a block holds, as a TRIM command does.
 pub fn Disk.discard(edit self, block: Int) {
   claim @is_blank(block) and @reads == old @reads and @writes == old @writes
+  claim @blocks.get(block) is none  // So it takes no memory.
   claim every other: Int { other == block or @bytes(other) == (old self).bytes(other) }
 
   @blocks.remove(block)

@@ -19,6 +19,14 @@ pub type RadixTree<T: Owned> {
   spare_branch: Node<Node<T>>? = none,
   spare_leaf: Node<T>? = none,
 }
+  // No empty node stays in the tree.
+  claim every place in @branches {
+    if place is some(branch) {
+      branch.count > 0 and every slot in branch.slots {
+        if slot is some(leaf) { leaf.count > 0 }
+      }
+    }
+  }
   claim if @spare_branch is some(branch) { branch.count == 0 }
   claim if @spare_leaf is some(leaf) { leaf.count == 0 }
 

@@ -20,6 +20,21 @@ pub proof fn live_record_has_its_block(allocator: Allocator, number: RecordNumbe
   if allocator.is_live(number) { prove allocator.is_backed(number) }
 }
 
+// What the claims call a whole group has a block behind each of its numbers.
+pub proof fn whole_group_has_no_gap(allocator: Allocator, index: Size) {
+  claim allocator.has_whole_group(index)
+    == every slot in 0..64 { allocator.is_backed(RecordNumber(index * 64 + slot)) }
+
+  if allocator.groups.get(index) is some(group) {
+    prove group.is_whole() == every slot in 0..64 { has_bit(group.backed, slot) }
+    prove every slot in 0..64 {
+      has_bit(group.backed, slot) == allocator.is_backed(RecordNumber(index * 64 + slot))
+    }
+  } else {
+    prove not allocator.is_backed(RecordNumber(index * 64))
+  }
+}
+
 proof fn group_holds_its_blocks(allocator: Allocator, index: Size) {
   spec shift = allocator.geometry.record_shift
 

@@ -40,6 +40,7 @@ demo/main.stet is a longer one, which keeps each map's extents in its record. Bu
 | `release_blocks(extent)` | Frees any run of data blocks | `BadBlock` |
 | `read_block(block)`, `write_block(block, contents)` | Reads or replaces a data block | `BadBlock`, and for a write `TooLarge` |
 | `usage()`, `reads()`, `writes()` | Count records, groups, blocks and the disk's operations | |
+| `block_size()`, `record_size()`, `records_per_block()` | Return the volume's sizes | |
 
 A number is only a location, so a removed record's number is given out again. Drop your references to a record when you remove it.
 
@@ -66,7 +67,7 @@ These hold for every size of volume and every order of calls. The claims are at 
 - `Volume.new` accepts exactly the sizes in the table, up to 2^56 bytes to a block, and starts with every block free.
 - The radix trees keep no empty node, apart from one spare branch and leaf each, and the disk keeps nothing of a block that it discards.
 - A call that fails changes nothing, and the reason that it gives is true, as are the sizes in a `TooLarge`.
-- Every call of a Volume ends, and none panics, with the exceptions below.
+- Every call of a Volume ends, and none panics, with the exceptions below. The four that just return a field have no claim of that.
 
 The proofs stop at memory: they don't cover running out of it, as a write to a block of many gigabytes would. They say nothing about time. Discarding a freed block's bytes isn't counted as a write.
 

@@ -62,7 +62,13 @@ pub fn Volume.block_size(self) -> Int { @allocator.geometry.block_size }
 
 pub fn Volume.record_size(self) -> Int { @allocator.geometry.record_size }
 
-pub fn Volume.records_per_block(self) -> Int { @allocator.geometry.records_per_block() }
+pub fn Volume.records_per_block(self) -> Int {
+  claim never panics
+  claim terminates
+  claim result * @record_size() == @block_size()
+
+  @allocator.geometry.records_per_block()
+}
 
 pub fn Volume.usage(self) -> Usage {
   claim never panics

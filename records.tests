@@ -1,6 +1,12 @@
 // A block holds 8 records of 4 bytes, so a whole group has 8 blocks.
 fn small_volume(block_count: Int) -> Volume { Volume.new(block_count, 32, 4) }
 
+test "a volume reports its sizes" {
+  volume = Volume.new(1000)
+  expect volume.block_size() == 4096 and volume.record_size() == 256
+  expect volume.records_per_block() == 16
+}
+
 test "a record is found with one read" {
   var volume = small_volume(1000)
   for n in 0..5000 { expect volume.create("{n}") == RecordNumber(n) }

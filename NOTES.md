@@ -4,6 +4,8 @@
 - **Does a volume have to outlive its program?** The spec speaks of simulated blocks, and not of mounting or crashes. So the disk and both trees are in memory, and nothing is saved. The trees take no blocks, which is why every free block is usable.
 - **Does "wherever there is room" allow a group to start at any block?** Here it starts at a multiple of its own size, so that a number alone says which group and block a record is in. A free run that straddles such a boundary is used for two partial groups.
 - **Should a group that's nearly empty give back some of its blocks?** The spec only says that a wholly empty one does. So one record keeps all of its group's blocks, and a request for data blocks can be refused while there are free records.
+- **How large may a block be?** The spec sets no limit, so any power of two up to 2^56 bytes is accepted. A block that's written or read takes its full size in memory, so with one that's larger than memory, the first `create` stops the program. A lower limit would have `Volume.new` refuse such a size, and needs a number from the owner.
+- **Should a file get one run that fits it, in preference to the holes before that?** The spec doesn't say where data goes. It takes the lowest free blocks, which can mean many extents. The demo keeps them in one record, so it refuses a map that falls in 33 holes, even on a disk that's nearly empty.
 
 ## Rules that must always hold
 1. I can always make a record while the disk has a free record or a free block, however scattered the space is.
@@ -19,5 +21,4 @@
 - A whole group is made in preference to filling a partial group's gaps.
 - A block that comes free in a gap stays a gap until the volume needs more records.
 - Record 0 and block 0 are ordinary, and nothing on the disk is reserved.
-- A block is at most 2^56 bytes, and one that's written takes its full size in memory.
 - Allocating no blocks, or releasing an empty extent that's on the disk, succeeds and does nothing.

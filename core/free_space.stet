@@ -129,7 +129,7 @@ fn FreeSpace.lowest_whole_span(self) -> Int? {
 
   leaf = try @roomy_leaves.lowest()
   block = leaf * 64 + bits.lowest(bits.full_runs(@blocks.leaf(leaf), @group_shift))
-  prove (block >> @group_shift) << @group_shift == block by { cases @group_shift }
+  prove (block >> @group_shift) << @group_shift == block
   block
 }
 
@@ -181,7 +181,6 @@ pub fn FreeSpace.take_extents(edit self, count: Size) -> List<Extent> {
 
   var extents = List<Extent>(), left = count
   while left > 0 {
-    invariant @block_count == old @block_count and @group_shift == old @group_shift
     invariant 0 <= left <= @count and @count == old @count - (count - left)
     invariant extents.sum(extent => extent.count) == count - left
     invariant every extent in extents {
@@ -208,7 +207,6 @@ pub fn FreeSpace.take_extents(edit self, count: Size) -> List<Extent> {
     proof count_is_zero(self)
     start = @blocks.lowest() else panic("the count of free blocks matches the tree")
     run = min(bits.ones_from(@blocks.leaf(start >> 6), start & 63), left)
-    proof bits.run_fits(run, start & 63)
 
     // The mask has a bit for each block of the run.
     proof shift_keeps_bits(bits.first(run), run, start & 63)

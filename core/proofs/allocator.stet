@@ -26,7 +26,6 @@ pub proof fn whole_group_has_no_gap(allocator: Allocator, index: Size) {
     == every slot in 0..64 { allocator.is_backed(RecordNumber(index * 64 + slot)) }
 
   if allocator.groups.get(index) is some(group) {
-    prove group.is_whole() == every slot in 0..64 { has_bit(group.backed, slot) }
     prove every slot in 0..64 {
       has_bit(group.backed, slot) == allocator.is_backed(RecordNumber(index * 64 + slot))
     }

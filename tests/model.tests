@@ -205,9 +205,14 @@ fn Pair.compare_everything(edit self) {
     match @model.find(number) {
       :found(bytes) => {
         expect @volume.find(RecordNumber(number)) == bytes
+        location = @volume.locate(RecordNumber(number))
+        expect location.block * @model.block_size() + location.offset == number * @model.record_size
         @reads += 1
       }
-      :rejected(reason) => { expect @volume.find(RecordNumber(number)) fails reason }
+      :rejected(reason) => {
+        expect @volume.find(RecordNumber(number)) fails reason
+        expect @volume.locate(RecordNumber(number)) fails reason
+      }
     }
 
     expect @volume.reads() == @reads

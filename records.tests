@@ -98,6 +98,19 @@ test "a block size that no list of bytes could have is refused" {
   expect Volume.new(1, 1 << 62, 1 << 62) fails BadGeometry.block_size
 }
 
+test "a block of 16 MiB holds a record, and a larger one is refused" {
+  var volume = Volume.new(1, 1 << 24, 1 << 18)
+  number = volume.create("oak")
+  expect volume.find(number) == ("oak" + "\0".repeat((1 << 18) - 3)).bytes
+
+  block_size = 1 << each(25, 40, 56)
+  expect Volume.new(1, block_size, block_size / 64) fails BadGeometry.block_size
+}
+
+test "the refusal of a block size gives the limit" {
+  expect "{BadGeometry.block_size}".contains("2^24 bytes (16 MiB)")
+}
+
 test "a count of blocks that no disk could have is refused" {
   var volume = small_volume(8)
   expect volume.allocate_blocks(each(9, 1 << 56, (1 << 56) + 1, Int.max_value())) fails Full {}

@@ -32,6 +32,8 @@ TooLarge is Shown {
 pub type Volume { allocator: Allocator, disk: Disk }
   claim every pub method { @allocator.geometry == old @allocator.geometry }
   claim @disk.block_size == @allocator.geometry.block_size
+  // A block that's read or written takes its full size in memory, so none is over 16 MiB.
+  claim @disk.block_size <= 16 * 1024 * 1024
   // A free block has nothing left of its last owner.
   claim every block: Int {
     if @allocator.is_free(block) { @disk.is_blank(block) }

@@ -98,7 +98,7 @@ pub fn Geometry.locate(self, number: RecordNumber) -> Location {
 // The sizes that a volume may have.
 pub spec fn is_valid(block_count: Int, block_size: Int, record_size: Int) -> Bool {
   0 <= block_count <= 1 << 32
-    and 0 < block_size <= 1 << 56
+    and 0 < block_size <= 1 << 24
     and block_size.is_power_of_two()
     and any shift in 0..=6 { record_size << shift == block_size }
 }

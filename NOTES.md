@@ -4,7 +4,6 @@
 - **Does a volume have to outlive its program?** The spec speaks of simulated blocks, and not of mounting or crashes. So the disk and both trees are in memory, and nothing is saved. The trees take no blocks, which is why every free block is usable.
 - **Does "wherever there is room" allow a group to start at any block?** Here it starts at a multiple of its own size, so that a number alone says which group and block a record is in. A free run that straddles such a boundary is used for two partial groups.
 - **Should a group that's nearly empty give back some of its blocks?** The spec only says that a wholly empty one does. So one record keeps all of its group's blocks, and a request for data blocks can be refused while there are free records.
-- **How large may a block be?** The spec sets no limit, so any power of two up to 2^56 bytes is accepted. A block that's written or read takes its full size in memory, so with one that's larger than memory, the first `create` stops the program. A lower limit would have `Volume.new` refuse such a size, and needs a number from the owner.
 - **Should a file get one run that fits it, in preference to the holes before that?** The spec doesn't say where data goes. It takes the lowest free blocks, which can mean many extents. The demo keeps them in one record, so it refuses a map that falls in 33 holes, even on a disk that's nearly empty.
 
 ## Rules that must always hold
@@ -15,6 +14,7 @@
 5. Finding a record by its number takes one read.
 6. I read back what I wrote: no record or block has two owners, and none shows its last owner's bytes.
 7. A call that's refused changes nothing.
+8. No volume has a block larger than 16 MiB.
 
 ## Other rules
 - The lowest comes first: the lowest free record, the lowest wholly free span, the lowest span with any free block, and the lowest blocks for data. So a large file is spread over the holes that come before a run that would fit it.

@@ -30,7 +30,7 @@ demo/main.stet is a longer one, which keeps each map's extents in its record. Bu
 
 | Call | What it does | Fails with |
 |-|-|-|
-| `Volume.new(block_count, block_size = 4096, record_size = 256)` | Makes an empty volume of up to 2^32 blocks. The sizes are powers of two, with 1 to 64 records to a block | `BadGeometry` |
+| `Volume.new(block_count, block_size = 4096, record_size = 256)` | Makes an empty volume of up to 2^32 blocks. The sizes are powers of two, with 1 to 64 records to a block, and a block is at most 2^24 bytes (16 MiB) | `BadGeometry` |
 | `create(contents)` | Stores a record, padded with zeros, and returns its number | `Full`, `TooLarge` |
 | `find(number)` | Returns all of a record's bytes, with one read | `BadNumber` |
 | `update(number, contents)` | Replaces them | `BadNumber`, `TooLarge` |
@@ -64,12 +64,12 @@ These hold for every size of volume and every order of calls. The claims are at 
 - `find` and `read_block` return what was last written there, padded with zeros. A newly allocated data block reads as zeros. No call changes a record or a data block other than those that it names or returns.
 - A `find` or a `read_block` that succeeds counts one read, and a `create`, an `update` or a `write_block` one write. Nothing else counts either.
 - Each number in `usage` is what a count of every record, group or block would find.
-- `Volume.new` accepts exactly the sizes in the table, up to 2^56 bytes to a block, and starts with every block free.
+- `Volume.new` accepts exactly the sizes in the table, and starts with every block free. No volume has a block larger than 16 MiB.
 - The radix trees keep no empty node, apart from one spare branch and leaf each, and the disk keeps nothing of a block that it discards.
 - A call that fails changes nothing, and the reason that it gives is true, as are the sizes in a `TooLarge`.
 - Every call of a Volume ends, and none panics, with the exceptions below. The four that just return a field have no claim of that.
 
-The proofs stop at memory: they don't cover running out of it, as a write to a block of many gigabytes would. They say nothing about time. Discarding a freed block's bytes isn't counted as a write.
+The proofs stop at memory: they don't cover running out of it, as writing more blocks than the machine can hold would. They say nothing about time. Discarding a freed block's bytes isn't counted as a write.
 
 Two things are checked at run time, and panic: a negative count for `allocate_blocks`, and a disk that's read or written 2^63 times. The code keeps its other guards too, which `stet add` counts, but it's proved that no call of a Volume trips one.
 

@@ -32,7 +32,7 @@ TooLarge is Shown {
 pub type Volume { allocator: Allocator, disk: Disk }
   claim every pub method { @allocator.geometry == old @allocator.geometry }
   claim @disk.block_size == @allocator.geometry.block_size
-  // A block that's read or written takes its full size in memory, so none is over 16 MiB.
+  // No volume has a block larger than 16 MiB.
   claim @disk.block_size <= 16 * 1024 * 1024
   // A free block has nothing left of its last owner.
   claim every block: Int {
@@ -40,7 +40,7 @@ pub type Volume { allocator: Allocator, disk: Disk }
   }
 
 // Makes an empty volume. The sizes are in bytes, and have to be powers of two that put from 1 to 64
-// records in a block.
+// records in a block of at most 16 MiB.
 pub fn Volume.new(block_count: Int, block_size: Int = 4096, record_size: Int = 256) -> Volume
     fails BadGeometry {
   claim never panics

@@ -11,7 +11,11 @@ pub const records_per_group = 64
 // Block addresses have 32 bits.
 pub const max_blocks = 1 << 32
 
+// A block that's read or written takes its full size in memory.
+const max_block_size = 1 << 24
+
 pub type BlockCount = Int where 0 <= it <= max_blocks
+pub type BlockSize = Int where 0 < it <= max_block_size
 pub type RecordNumber = distinct Int
 
 // The offset is in bytes, from the start of the block.
@@ -23,7 +27,7 @@ BadGeometry is Shown {
   fn text(self) -> Text {
     match self {
       :block_count => "a volume has from 0 to 2^32 blocks"
-      :block_size => "the block size has to be a power of two, up to 2^56"
+      :block_size => "the block size has to be a power of two, up to 2^24 bytes (16 MiB)"
       :record_size => "a block has to hold exactly 1, 2, 4, 8, 16, 32 or 64 records"
     }
   }
@@ -31,7 +35,7 @@ BadGeometry is Shown {
 
 pub type Geometry {
   pub readonly block_count: BlockCount,
-  pub readonly block_size: Size,
+  pub readonly block_size: BlockSize,
   pub readonly record_size: Int,
   // A block holds 2^record_shift records.
   pub readonly record_shift: RunShift,
@@ -48,7 +52,10 @@ pub fn Geometry.new(block_count: Int, block_size: Int, record_size: Int) -> Geom
   }
 
   count = BlockCount.of(block_count) else fail BadGeometry.block_count
-  if Size.of(block_size) is none or not block_size.is_power_of_two() { fail BadGeometry.block_size }
+  if BlockSize.of(block_size) is none or not block_size.is_power_of_two() {
+    fail BadGeometry.block_size
+  }
+
   for record_shift in 0..=6 {
     if record_size > 0 and record_size.checked_mul(1 << record_shift) == block_size {
       return Geometry { block_count: count, block_size, record_size, record_shift }

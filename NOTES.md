@@ -1,9 +1,6 @@
 # Notes
 
 ## Open questions about the spec
-- **Does a volume have to outlive its program?** The spec speaks of simulated blocks, and not of mounting or crashes. So the disk and both trees are in memory, and nothing is saved. The trees take no blocks, which is why every free block is usable.
-- **Does "wherever there is room" allow a group to start at any block?** Here it starts at a multiple of its own size, so that a number alone says which group and block a record is in. A free run that straddles such a boundary is used for two partial groups.
-- **Should a group that's nearly empty give back some of its blocks?** The spec only says that a wholly empty one does. So one record keeps all of its group's blocks, and a request for data blocks can be refused while there are free records.
 - **Should a file get one run that fits it, in preference to the holes before that?** The spec doesn't say where data goes. It takes the lowest free blocks, which can mean many extents. The demo keeps them in one record, so it refuses a map that falls in 33 holes, even on a disk that's nearly empty.
 
 ## Rules that must always hold
@@ -20,5 +17,9 @@
 - The lowest comes first: the lowest free record, the lowest wholly free span, the lowest span with any free block, and the lowest blocks for data. So a large file is spread over the holes that come before a run that would fit it.
 - A whole group is made in preference to filling a partial group's gaps.
 - A block that comes free in a gap stays a gap until the volume needs more records.
+- A volume lives in memory, and isn't saved. Its trees take no blocks, so every free block is usable.
+- A group starts at a multiple of its own size. So a free run that straddles such a boundary is used for two partial groups.
+- A group keeps all of its blocks until its last record goes. So a request for data blocks can be refused while there are free records.
+- A negative count of blocks is the caller's mistake, and panics.
 - Record 0 and block 0 are ordinary, and nothing on the disk is reserved.
 - Allocating no blocks, or releasing an empty extent that's on the disk, succeeds and does nothing.

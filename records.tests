@@ -151,3 +151,11 @@ test "a short write to a block leaves nothing of a longer one" {
   volume.write_block(0, "y".repeat(size))
   expect volume.read_block(0) == ("y".repeat(size) + "\0".repeat(32 - size)).bytes
 }
+
+test "data passes over holes for a run that holds it, and a hole is used when it fits" {
+  var volume = Volume.new(1000)
+  _ = volume.allocate_blocks(66)
+  for start in 0..66 by 2 { volume.release_blocks(Extent { start, count: 1 }) }
+  expect volume.allocate_blocks(33) == [Extent { start: 66, count: 33 }]
+  expect volume.allocate_blocks(1) == [Extent { start: 0, count: 1 }]
+}

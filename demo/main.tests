@@ -21,3 +21,14 @@ test "comments use every hole between the maps, and then give them back" {
     "  blocks: 24 of records, 486 of data, 490 free",
   ]
 }
+
+test "a map is saved on a nearly empty disk that starts with many holes" {
+  var volume = Volume.new(1000)
+  _ = volume.allocate_blocks(66)
+  for start in 0..66 by 2 { volume.release_blocks(Extent { start, count: 1 }) }
+
+  image = List.filled_by(33 * 4096, at => u8(at % 251))
+  number = save_map(edit volume, image)
+  expect decode(volume.find(number)) == [Extent { start: 66, count: 33 }]
+  for i, piece in image.chunks(4096).list() { expect volume.read_block(66 + i) == piece }
+}

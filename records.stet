@@ -299,12 +299,16 @@ pub fn Volume.allocate_blocks(edit self, count: Int) -> List<Extent> fails Full 
       and every extent in result { extent.count > 0 }
   }
 
-  // They're the lowest, and neighbors come as one extent.
-  claim if succeeds {
-    free_space.are_apart(result) and every block: Int {
-      if @is_free(block) {
-        every extent in result { extent.start + extent.count <= block }
-      }
+  // They're in order, and neighbors come as one extent.
+  claim if succeeds { free_space.are_apart(result) }
+
+  // No other choice of free blocks has fewer extents.
+  claim if succeeds { (old @allocator).needs_extents(count, result.size) }
+
+  // If a run holds them all, they come from the start of the lowest such run.
+  claim every start: Int {
+    if succeeds and count > 0 and (old @allocator).is_all_free(Extent { start, count }) {
+      result.size == 1 and result[0].start <= start
     }
   }
 

@@ -415,10 +415,12 @@ pub fn Allocator.allocate_blocks(edit self, count: Int) -> List<Extent> fails Fu
   }
 
   claim if succeeds {
-    free_space.are_apart(result) and every block: Int {
-      if @is_free(block) {
-        every extent in result { extent.start + extent.count <= block }
-      }
+    free_space.are_apart(result) and (old self).needs_extents(count, result.size)
+  }
+
+  claim every start: Int {
+    if succeeds and count > 0 and (old self).is_all_free(Extent { start, count }) {
+      result.size == 1 and result[0].start <= start
     }
   }
 
@@ -520,6 +522,12 @@ pub spec fn Allocator.has_whole_group(self, index: Int) -> Bool {
 }
 
 pub spec fn Allocator.is_free(self, block: Int) -> Bool { @space.is_free(block) }
+
+pub spec fn Allocator.is_all_free(self, extent: Extent) -> Bool { @space.is_all_free(extent) }
+
+pub spec fn Allocator.needs_extents(self, count: Int, least: Int) -> Bool {
+  @space.needs_extents(count, least)
+}
 
 pub spec fn Allocator.has_free_block(self) -> Bool {
   any block: Int { @is_free(block) }

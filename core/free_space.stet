@@ -172,10 +172,10 @@ pub fn FreeSpace.take_extents(edit self, count: Size) -> List<Extent> {
     }
   }
 
-  claim are_apart(result)
-  claim every block: Int {
-    if @is_free(block) {
-      every extent in result { extent.start + extent.count <= block }
+  claim are_apart(result) and (old self).needs_extents(count, result.size)
+  claim every start: Int {
+    if count > 0 and (old self).is_all_free(Extent { start, count }) {
+      result.size == 1 and result[0].start <= start
     }
   }
 
@@ -306,6 +306,24 @@ pub spec fn FreeSpace.is_free(self, block: Int) -> Bool { @blocks.has(block) }
 
 pub spec fn FreeSpace.is_wholly_free(self, group: Int) -> Bool {
   every block in group << @group_shift..(group + 1) << @group_shift { @is_free(block) }
+}
+
+pub spec fn FreeSpace.is_all_free(self, extent: Extent) -> Bool {
+  every block: Int {
+    if extent.has(block) { @is_free(block) }
+  }
+}
+
+// These extents could be handed out together.
+spec fn FreeSpace.could_give(self, extents: [Extent]) -> Bool {
+  are_apart(extents) and every extent in extents { extent.count > 0 and @is_all_free(extent) }
+}
+
+// However `count` free blocks are chosen, they take at least this many extents.
+pub spec fn FreeSpace.needs_extents(self, count: Int, least: Int) -> Bool {
+  every choice: List<Extent> {
+    if @could_give(choice) and choice.sum(extent => extent.count) >= count { choice.size >= least }
+  }
 }
 
 pub spec fn Extent.has(self, block: Int) -> Bool { @start <= block < @start + @count }

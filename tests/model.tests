@@ -80,6 +80,34 @@ fn Model.remove(edit self, number: Int) {
   for block in @record_blocks(number / 64) { @blocks[block] = :free }
 }
 
+fn Model.free_runs(self) -> List<Extent> {
+  var runs = List<Extent>()
+  for at, block in @blocks {
+    if block is not :free { continue }
+    if at == 0 or @blocks[at - 1] is not :free { runs.push(Extent { start: at, count: 0 }) }
+    runs[runs.size - 1].count += 1
+  }
+
+  runs
+}
+
+// Where the next `count` blocks of data will go. That many have to be free.
+fn Model.next_extents(self, count: Int) -> List<Extent> {
+  var runs = @free_runs(), extents = List<Extent>(), left = count
+  while left > 0 {
+    if runs.first_where(run => run.count >= left) is some(run) {
+      extents.push(Extent { start: run.start, count: left })
+      break
+    }
+
+    longest = runs.find_min_by(run => (-run.count, run.start)) else panic("too few are free")
+    left -= runs[longest].count
+    extents.push(runs.remove(longest))
+  }
+
+  extents.sorted_by(extent => extent.start)
+}
+
 fn Model.refusal(self, start: Int, count: Int) -> BadBlock? {
   if start < 0 or start + count > @blocks.size { return :out_of_range }
   blocks = @blocks[start..start + count]
@@ -165,15 +193,12 @@ fn Pair.allocate_blocks(edit self, count: Size) {
     return
   }
 
-  extents = @volume.allocate_blocks(count)
-  expect extents.sum(extent => extent.count) == count
-  taken = extents.flat_map(extent => List.filled_by(extent.count, i => extent.start + i))
-  free = @model.groups().flat_map(group => @model.free_blocks(group))
-  expect taken == free[..count]
-  runs = taken.count(block => block == 0 or @model.blocks[block - 1] is not :free)
-  expect extents.size == runs
-  for block in taken {
-    @model.blocks[block] = :file(padded([], @model.block_size()))
+  extents = @model.next_extents(count)
+  expect @volume.allocate_blocks(count) == extents
+  for extent in extents {
+    for block in extent.start..extent.start + extent.count {
+      @model.blocks[block] = :file(padded([], @model.block_size()))
+    }
   }
 }
 
@@ -320,4 +345,33 @@ test "however the free blocks are scattered, each is used for records and then r
 
   for number in numbers { volume.remove(number) }
   expect volume.usage() == before
+}
+
+// The ten blocks lie on both sides of the edge of a leaf.
+test "however the free blocks are scattered, data goes where the plain version puts it" {
+  free = each(0..1 << 10)
+  var scattered = Pair.new(69, 1, 1)
+  scattered.allocate_blocks(69)
+  for i in 0..10 {
+    if (free >> i) & 1 == 1 { scattered.release_blocks(59 + i, 1) }
+  }
+
+  for count in 0..=11 {
+    var pair = copy scattered
+    pair.allocate_blocks(count)
+  }
+}
+
+test "files of every size come and go as in the plain version" (seed: u32) {
+  var rng = random.new(seed)
+  block_count = 1 + rng.below(10_000)
+  var pair = Pair.new(block_count, 1, 1)
+  pair.allocate_blocks(block_count)
+  for _ in 0..10 {
+    for _ in 0..20 {
+      pair.release_blocks(rng.below(block_count), rng.below(1 << rng.below(13)))
+    }
+
+    for _ in 0..3 { pair.allocate_blocks(rng.below(1 << rng.below(13))) }
+  }
 }

@@ -49,6 +49,7 @@ A number is only a location, so a removed record's number is given out again. Dr
 - **Masks.** A group has one mask of the slots that have blocks behind them, and one of the slots in use. A slot with no block is a gap, and its block may hold a file's data.
 - **Two trees.** A radix tree has every group, and a tree of bits has those with a free record. Both are in memory, so a number is checked without a read.
 - **Growing.** When no record is free, the volume takes a wholly free span. If there's none, it takes whatever is free in one span, as a new partial group or to fill the gaps of the one that's there.
+- **Data.** A free run is a stretch of neighboring free blocks, as long as it can be, whatever spans and gaps it crosses. If a run holds all that a request still needs, that comes from the start of the lowest such run. Otherwise the request takes the whole of the longest run, the lowest of equals, and goes on in the same way. The extents are returned in order.
 
 With four million records, a `create`, or a `find` in random order, takes 100 to 200 ns. test/real_size.stet measures that. Memory is the blocks that were written, one or two bits for each block of the disk, and the trees' nodes for what's stored.
 

@@ -275,7 +275,8 @@ pub fn Volume.remove(edit self, number: RecordNumber) fails BadNumber {
   }
 }
 
-// Takes the lowest `count` free blocks for a file's data. They read as zeros until they're written.
+// Takes `count` free blocks for a file's data, in as few extents as the free space allows. They
+// read as zeros until they're written.
 pub fn Volume.allocate_blocks(edit self, count: Int) -> List<Extent> fails Full {
   require count >= 0
 

@@ -159,3 +159,56 @@ test "data passes over holes for a run that holds it, and a hole is used when it
   expect volume.allocate_blocks(33) == [Extent { start: 66, count: 33 }]
   expect volume.allocate_blocks(1) == [Extent { start: 0, count: 1 }]
 }
+
+fn extents_of(pairs: [(Int, Int)]) -> List<Extent> {
+  pairs.map(((start, count)) => Extent { start, count })
+}
+
+// A volume of the default sizes that's full of data, apart from these runs.
+fn volume_with_free(block_count: Int, runs: [(Int, Int)]) -> Volume {
+  var volume = Volume.new(block_count)
+  _ = volume.allocate_blocks(block_count)
+  for extent in extents_of(runs) { volume.release_blocks(extent) }
+  volume
+}
+
+const five_runs: List<(Int, Int)> = [(0, 1), (2, 3), (10, 8), (20, 5), (30, 8)]
+
+fn taken_from_five_runs(count: Int) -> List<Extent> {
+  var volume = volume_with_free(40, five_runs)
+  volume.allocate_blocks(count)
+}
+
+test "data takes the longest runs, until one holds the rest" {
+  expect taken_from_five_runs(4) == extents_of([(10, 4)])
+  expect taken_from_five_runs(9) == extents_of([(0, 1), (10, 8)])
+  expect taken_from_five_runs(18) == extents_of([(2, 2), (10, 8), (30, 8)])
+  expect taken_from_five_runs(25) == extents_of(five_runs)
+  expect taken_from_five_runs(0) == []
+}
+
+test "a request for one block more than all the runs hold takes none of them" {
+  var volume = volume_with_free(40, five_runs)
+  expect volume.allocate_blocks(26) fails Full {}
+  expect volume.usage().free_blocks == 25 and volume == volume_with_free(40, five_runs)
+}
+
+test "a run is found wherever it lies, up to the end of the disk" {
+  var volume = volume_with_free(10_000, [(10, 50), (4050, 100), (9000, 99), (9899, 101)])
+  expect volume.allocate_blocks(100) == extents_of([(4050, 100)])
+  expect volume.allocate_blocks(101) == extents_of([(9899, 101)])
+  expect volume.allocate_blocks(100) == extents_of([(10, 1), (9000, 99)])
+}
+
+test "a run includes a group's gaps, and its blocks once it has gone" {
+  var volume = volume_with_free(12, [(1, 1)])
+  oak = volume.create("oak")
+  expect oak == RecordNumber(16)
+  for extent in extents_of([(0, 1), (2, 2), (4, 2)]) { volume.release_blocks(extent) }
+  expect volume.allocate_blocks(3) == extents_of([(2, 3)])
+  expect volume.find(oak) == ("oak" + "\0".repeat(253)).bytes
+  expect volume.find(RecordNumber(32)) fails BadNumber.gap
+
+  volume.remove(oak)
+  expect volume.allocate_blocks(2) == extents_of([(0, 2)])
+}

@@ -39,16 +39,6 @@ pub Positions is Iterator {
 
 pub fn positions(mask: u64) -> Positions { Positions { left: mask } }
 
-// The number of set bits in a row, starting at `position`.
-pub fn ones_from(mask: u64, position: Position) -> Count {
-  claim position + result <= 64 and not has_bit(mask, position + result)
-  claim every at in 0..64 {
-    if position <= at < position + result { has_bit(mask, at) }
-  }
-
-  (~(mask >> position)).trailing_zeros()
-}
-
 // The mask of the first `count` positions.
 pub fn first(count: Count) -> u64 {
   claim every position in 0..64 { has(result, position) == (position < count) }

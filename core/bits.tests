@@ -4,13 +4,6 @@ test first {
   64 => 0xffff_ffff_ffff_ffff
 }
 
-test ones_from {
-  0b1_0110, 0               => 0
-  0b1_0110, 1               => 2
-  0xffff_ffff_ffff_ffff, 0  => 64
-  0xffff_ffff_ffff_ffff, 60 => 4
-}
-
 test full_runs {
   0b0110, 0                => 0b0110
   0b0110, 1                => 0

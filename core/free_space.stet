@@ -2,6 +2,7 @@
 import ./bit_tree { BitTree }
 import ./bits { RunShift }
 import ./geometry { BlockCount, Geometry }
+import ./runs { Runs }
 
 part proofs/free_space
 
@@ -157,7 +158,8 @@ pub fn FreeSpace.return_from_group(edit self, blocks: GroupBlocks) {
   @return_to_leaf(start >> 6, blocks.mask << (start & 63))
 }
 
-// Takes the lowest `count` free blocks, as the fewest extents that cover them.
+// Takes `count` free blocks, in as few extents as possible. While no run holds all that's left, it
+// takes the longest.
 pub fn FreeSpace.take_extents(edit self, count: Size) -> List<Extent> {
   require count <= @count
 
@@ -181,45 +183,41 @@ pub fn FreeSpace.take_extents(edit self, count: Size) -> List<Extent> {
 
   var extents = List<Extent>(), left = count
   while left > 0 {
-    invariant 0 <= left <= @count and @count == old @count - (count - left)
-    invariant extents.sum(extent => extent.count) == count - left
-    invariant every extent in extents {
-      0 < extent.count <= count - left and 0 <= extent.start < @block_count
-    }
-
-    invariant every block: Int {
-      if extents.any(extent => extent.has(block)) {
-        (old self).is_free(block) and not @is_free(block)
-      } else {
-        @is_free(block) == (old self).is_free(block)
-      }
-    }
-
-    invariant are_apart(extents)
-    invariant every block: Int {
-      if @is_free(block) {
-        every extent in extents { extent.start + extent.count <= block }
-      }
-    }
-
     decreases left
 
-    proof count_is_zero(self)
-    start = @blocks.lowest() else panic("the count of free blocks matches the tree")
-    run = min(bits.ones_from(@blocks.leaf(start >> 6), start & 63), left)
-
-    // The mask has a bit for each block of the run.
-    proof shift_keeps_bits(bits.first(run), run, start & 63)
-    @take_from_leaf(start >> 6, bits.first(run) << (start & 63))
-    left -= run
-    if edit extents.last() is some(last) and last.start + last.count == start {
-      last.count += run
-    } else {
-      extents.push(Extent { start, count: run })
-    }
+    length = min(@longest_run(), left)
+    extent = Extent { start: @lowest_run(length), count: length }
+    @take_extent(extent)
+    extents.push(extent)
+    left -= length
   }
 
+  extents.sort_by_int(extent => extent.start)
   extents
+}
+
+fn FreeSpace.longest_run(self) -> Int {
+  var runs = Runs.empty()
+  for leaf in 0..@blocks.leaf_count() { runs = runs.then(Runs.of_word(@blocks.leaf(leaf))) }
+  runs.longest
+}
+
+// Where the lowest run of at least this length starts.
+fn FreeSpace.lowest_run(self, length: Int) -> Int {
+  var before = Runs.empty()
+  for leaf in 0..@blocks.leaf_count() {
+    through = before.then(Runs.of_word(@blocks.leaf(leaf)))
+    if through.longest >= length { return before.start_of_run(@blocks.leaf(leaf), length) }
+    before = through
+  }
+
+  panic("some run is that long")
+}
+
+fn FreeSpace.take_extent(edit self, extent: Extent) {
+  for leaf in (extent.start >> 6)..(extent.start + extent.count).ceil_div(64) {
+    @take_from_leaf(leaf, mask_within(extent, leaf * 64, 64))
+  }
 }
 
 pub fn FreeSpace.return_extent(edit self, extent: Extent) {

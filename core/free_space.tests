@@ -31,14 +31,10 @@ test "every block of a disk of any size goes to a group, and can come back" {
   expect space == FreeSpace.new(geometry)
 }
 
-test "extents are taken lowest first, and joined across leaves" {
+test "the longest run is taken first, across leaves, and the rest from the lowest that holds it" {
   var space = space_with(300, [(3, 1), (60, 140), (250, 20)])
-  expect space.take_extents(146) == [
-    Extent { start: 3, count: 1 },
-    Extent { start: 60, count: 140 },
-    Extent { start: 250, count: 5 },
-  ]
-
+  expect space.take_extents(146)
+    == [Extent { start: 60, count: 140 }, Extent { start: 250, count: 6 }]
   expect space.count == 15
 }
 

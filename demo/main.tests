@@ -14,8 +14,8 @@ test "comments use every hole between the maps, and then give them back" {
     "Comments fill every hole:",
     "  8224 records in 250 groups (243 partial)",
     "  blocks: 514 of records, 486 of data, 0 free",
-    `Record 3522 says "Muddy at mile 2000", and took 1 read.`,
-    "Record 3554 is rejected: the record number is in a part of its group that has no blocks.",
+    `Record 3634 says "Muddy at mile 2000", and took 1 read.`,
+    "Record 3666 is rejected: the record number is in a part of its group that has no blocks.",
     "The comments are deleted, and their groups return their blocks:",
     "  162 records in 6 groups (0 partial)",
     "  blocks: 24 of records, 486 of data, 490 free",

@@ -28,7 +28,7 @@ pub fn BitTree.full(limit: Size) -> BitTree {
 }
 
 // The number of bits that each level uses.
-fn level_sizes(limit: Size) -> List<Size> {
+pub fn level_sizes(limit: Size) -> List<Size> {
   claim result.size > 0 and result[0] == limit and result[result.size - 1] <= 64
   claim every height in 1..result.size {
     result[height - 1] > 64 and result[height] == result[height - 1].ceil_div(64)

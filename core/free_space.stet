@@ -2,7 +2,7 @@
 import ./bit_tree { BitTree }
 import ./bits { RunShift }
 import ./geometry { BlockCount, Geometry }
-import ./runs { Runs }
+import ./run_tree { RunTree }
 
 part proofs/free_space
 
@@ -23,7 +23,7 @@ pub fn mask_within(extent: Extent, start: Int, size: bits.Count) -> u64 {
 }
 
 pub type FreeSpace {
-  blocks: BitTree,
+  blocks: RunTree,
   // The leaves of `blocks` that have room for a whole group. A span never crosses two leaves.
   roomy_leaves: BitTree,
   pub readonly block_count: BlockCount,
@@ -47,7 +47,7 @@ pub fn FreeSpace.new(geometry: Geometry) -> FreeSpace {
   count = geometry.block_count
   leaf_count = count.ceil_div(64)
   var space = FreeSpace {
-    blocks: BitTree.full(count),
+    blocks: RunTree.full(count),
     roomy_leaves: BitTree.full(leaf_count),
     block_count: count,
     group_shift: geometry.group_shift(),
@@ -185,8 +185,8 @@ pub fn FreeSpace.take_extents(edit self, count: Size) -> List<Extent> {
   while left > 0 {
     decreases left
 
-    length = min(@longest_run(), left)
-    extent = Extent { start: @lowest_run(length), count: length }
+    (start, length) = @blocks.find_run(left)
+    extent = Extent { start, count: length }
     @take_extent(extent)
     extents.push(extent)
     left -= length
@@ -194,24 +194,6 @@ pub fn FreeSpace.take_extents(edit self, count: Size) -> List<Extent> {
 
   extents.sort_by_int(extent => extent.start)
   extents
-}
-
-fn FreeSpace.longest_run(self) -> Int {
-  var runs = Runs.empty()
-  for leaf in 0..@blocks.leaf_count() { runs = runs.then(Runs.of_word(@blocks.leaf(leaf))) }
-  runs.longest
-}
-
-// Where the lowest run of at least this length starts.
-fn FreeSpace.lowest_run(self, length: Int) -> Int {
-  var before = Runs.empty()
-  for leaf in 0..@blocks.leaf_count() {
-    through = before.then(Runs.of_word(@blocks.leaf(leaf)))
-    if through.longest >= length { return before.start_of_run(@blocks.leaf(leaf), length) }
-    before = through
-  }
-
-  panic("some run is that long")
 }
 
 fn FreeSpace.take_extent(edit self, extent: Extent) {

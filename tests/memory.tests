@@ -27,3 +27,26 @@ test "a record or a data block takes little more than its block, wherever it lie
   volume.release_blocks(Extent { start: rng.below(block_count), count: 1 })
   expect sim.bytes_allocated(() => { _ = volume.create("c") }) <= allowed
 }
+
+// That's a bit for each block and for each group's span, and an eighth of a bit for the indexes.
+test "a volume's own tables take one or two bits for each block" {
+  per_block = each(1, 16, 64)
+  block_count = (1 << 22) + each(0, 1)
+  taken = sim.bytes_allocated(() => {
+    var volume = Volume.new(block_count, 4096, 4096 / per_block)
+    _ = volume.allocate_blocks(block_count)
+  })
+
+  expect taken * 8 <= block_count + block_count * per_block / 64 + block_count / 8
+}
+
+test "holes take no memory, and nor does passing over them" {
+  var volume = Volume.new(1 << 16)
+  _ = volume.allocate_blocks(50_000)
+  taken = sim.bytes_allocated(() => {
+    for start in 0..50_000 by 2 { volume.release_blocks(Extent { start, count: 1 }) }
+    _ = volume.allocate_blocks(2)
+  })
+
+  expect taken < 1024
+}

@@ -1,22 +1,39 @@
 // Sums up the runs of set bits in a stretch of bits, so that a search can pass over it at once.
 import ./bits
 
-pub data Runs {
-  size: Int,
+part proofs/runs
+
+pub type Runs {
+  pub readonly size: Int,
   // How many set bits the stretch starts with, and how many it ends with.
-  head: Int,
-  tail: Int,
-  longest: Int,
+  pub readonly head: Int,
+  pub readonly tail: Int,
+  pub readonly longest: Int,
 }
+  claim @exact().is_possible()
 
 pub fn Runs.empty() -> Runs { Runs { size: 0, head: 0, tail: 0, longest: 0 } }
 
 pub fn Runs.of_word(word: u64) -> Runs {
+  claim never panics
+  claim terminates
+  claim result.size == 64
+  claim has_row(word, 0, result.head) and not has_bit(word, result.head)
+  claim has_row(word, 64 - result.tail, result.tail) and not has_bit(word, 63 - result.tail)
+  claim any start in 0..64 { has_row(word, start, result.longest) }
+  claim every start in 0..64 { not has_row(word, start, result.longest + 1) }
+
   if word == u64.max_value() { return Runs { size: 64, head: 64, tail: 64, longest: 64 } }
 
   // Each pass takes one bit off every run.
   var longest = 0, rest = word
   while rest != 0 {
+    invariant 0 <= longest <= 64 and marks_rows(rest, word, longest + 1)
+    invariant any start in 0..64 { has_row(word, start, longest) }
+    decreases 64 - longest
+
+    prove has_row(word, bits.lowest(rest), longest + 1)
+    proof rows_grow(rest, word, longest + 1)
     rest &= rest >> 1
     longest += 1
   }
@@ -26,6 +43,8 @@ pub fn Runs.of_word(word: u64) -> Runs {
 
 // This stretch and the one that follows it, as one.
 pub fn Runs.then(self, next: Runs) -> Runs {
+  claim result.exact() == @exact().then(next.exact())
+
   Runs {
     size: @size + next.size,
     head: if @head == @size { @size + next.head } else { @head },
@@ -36,9 +55,30 @@ pub fn Runs.then(self, next: Runs) -> Runs {
 
 // Where the lowest run of at least `length` starts, if this stretch has none until `word` is added.
 pub fn Runs.start_of_run(self, word: u64, length: Int) -> Int {
+  require @longest < length <= @then(Runs.of_word(word)).longest
+
+  claim never panics
+  claim @size - @tail <= result < @size + 64
+  claim has_row(word, max(result - @size, 0), length - max(@size - result, 0))
+  claim every start in @size - @tail..result {
+    not has_row(word, max(start - @size, 0), length - max(@size - start, 0))
+  }
+
   if @tail + (~word).trailing_zeros() >= length { return @size - @tail }
 
   var starts = word
-  for _ in 1..length { starts &= starts >> 1 }
+  for done in 1..length {
+    invariant marks_rows(starts, word, done)
+
+    proof rows_grow(starts, word, done)
+    starts &= starts >> 1
+  }
+
   @size + bits.lowest(starts)
+}
+
+// The claims are written in these terms.
+
+pub spec fn has_row(word: u64, start: Int, length: Int) -> Bool {
+  every at in start..start + length { has_bit(word, at) }
 }

@@ -1,14 +1,13 @@
 // Looks at one bit at a time.
 fn plain_runs(words: [u64]) -> Runs {
-  var runs = Runs.empty()
+  var head = 0, tail = 0, longest = 0
   for at in 0..words.size * 64 {
-    runs.size += 1
-    runs.tail = if bits.has(words[at / 64], at % 64) { runs.tail + 1 } else { 0 }
-    if runs.tail == runs.size { runs.head = runs.size }
-    runs.longest = max(runs.longest, runs.tail)
+    tail = if bits.has(words[at / 64], at % 64) { tail + 1 } else { 0 }
+    if tail == at + 1 { head = tail }
+    longest = max(longest, tail)
   }
 
-  runs
+  Runs { size: words.size * 64, head, tail, longest }
 }
 
 test "a word's runs are found wherever they lie" {

@@ -185,7 +185,7 @@ pub fn FreeSpace.take_extents(edit self, count: Size) -> List<Extent> {
   while left > 0 {
     decreases left
 
-    (start, length) = @blocks.find_run(left)
+    (start, length) = @blocks.find_run(left) else panic("the count of free blocks matches the tree")
     extent = Extent { start, count: length }
     @take_extent(extent)
     extents.push(extent)

@@ -1,5 +1,4 @@
 import random
-import ./bits
 
 fn RunTree.set(edit self, start: Int, end: Int, are_members: Bool) {
   for index in start / 64..end.ceil_div(64) {
@@ -13,6 +12,12 @@ test "a full tree is one run" {
   var tree = RunTree.full(limit)
   expect tree.find_run(1) == (0, 1)
   expect tree.find_run(limit + 1) == (0, limit)
+}
+
+test "an empty tree has no run" {
+  var tree = RunTree.full(each(0, 4097))
+  tree.set(0, tree.leaf_count() * 64, false)
+  expect tree.find_run(1) is none
 }
 
 // These lie on both sides of the edge of a node at each of three levels.
@@ -32,16 +37,20 @@ test "the run that's found is a plain list's" (seed: u32) {
       tree.set(edges[piece], edges[piece + 1], pieces[piece])
     }
 
-    var runs = List<(Int, Int)>()
+    var plain = List<(Int, Int)>()
     for piece, is_member in pieces {
       if not is_member { continue }
-      if piece == 0 or not pieces[piece - 1] { runs.push((edges[piece], 0)) }
-      runs[runs.size - 1].1 += edges[piece + 1] - edges[piece]
+      if piece == 0 or not pieces[piece - 1] { plain.push((edges[piece], 0)) }
+      plain[plain.size - 1].1 += edges[piece + 1] - edges[piece]
     }
 
-    longest = runs.min_by(((start, count)) => (-count, start)) else continue
-    for wanted in runs.flat_map(run => List.filled_by(2, extra => run.1 + extra)) {
-      fit = runs.first_where(run => run.1 >= wanted)
+    longest = plain.min_by(((start, count)) => (-count, start)) else {
+      expect tree.find_run(1) is none
+      continue
+    }
+
+    for wanted in plain.flat_map(run => List.filled_by(2, extra => run.1 + extra)) {
+      fit = plain.first_where(run => run.1 >= wanted)
       expect tree.find_run(wanted) == if fit is some(run) { (run.0, wanted) } else { longest }
     }
   }

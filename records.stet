@@ -306,6 +306,10 @@ pub fn Volume.allocate_blocks(edit self, count: Int) -> List<Extent> fails Full 
   // No other choice of free blocks has fewer extents.
   claim if succeeds { (old @allocator).needs_extents(count, result.size) }
 
+  // They're the longest runs, the lowest of equals, and then the rest from the lowest that holds
+  // it.
+  claim if succeeds { (old @allocator).takes_longest_first(result) }
+
   // If a run holds them all, they come from the start of the lowest such run.
   claim every start: Int {
     if succeeds and count > 0 and (old @allocator).is_all_free(Extent { start, count }) {

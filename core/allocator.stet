@@ -418,6 +418,7 @@ pub fn Allocator.allocate_blocks(edit self, count: Int) -> List<Extent> fails Fu
     free_space.are_apart(result) and (old self).needs_extents(count, result.size)
   }
 
+  claim if succeeds { (old self).takes_longest_first(result) }
   claim every start: Int {
     if succeeds and count > 0 and (old self).is_all_free(Extent { start, count }) {
       result.size == 1 and result[0].start <= start
@@ -527,6 +528,10 @@ pub spec fn Allocator.is_all_free(self, extent: Extent) -> Bool { @space.is_all_
 
 pub spec fn Allocator.needs_extents(self, count: Int, least: Int) -> Bool {
   @space.needs_extents(count, least)
+}
+
+pub spec fn Allocator.takes_longest_first(self, extents: [Extent]) -> Bool {
+  @space.takes_longest_first(extents)
 }
 
 pub spec fn Allocator.has_free_block(self) -> Bool {

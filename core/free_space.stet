@@ -4,7 +4,7 @@ import ./bits { RunShift }
 import ./geometry { BlockCount, Geometry }
 import ./run_tree { RunTree }
 
-part proofs/free_space
+part proofs/free_space, proofs/placement
 
 // Some of the blocks in the span of the disk that a group covers. Bit 0 is the span's first block.
 pub data GroupBlocks { group: Size, mask: u64 }
@@ -175,6 +175,7 @@ pub fn FreeSpace.take_extents(edit self, count: Size) -> List<Extent> {
   }
 
   claim are_apart(result) and (old self).needs_extents(count, result.size)
+  claim (old self).takes_longest_first(result)
   claim every start: Int {
     if count > 0 and (old self).is_all_free(Extent { start, count }) {
       result.size == 1 and result[0].start <= start
@@ -183,23 +184,68 @@ pub fn FreeSpace.take_extents(edit self, count: Size) -> List<Extent> {
 
   var extents = List<Extent>(), left = count
   while left > 0 {
+    invariant 0 <= left <= @count and @count == old @count - (count - left)
+    invariant extents.sum(extent => extent.count) == count - left
+    invariant (old self).has_given(extents, self) and never_touch(extents)
+    invariant (old self).needs_extents(count, extents.size)
+    invariant if left > 0 {
+      (old self).are_longest_runs(extents, none)
+    } else {
+      (old self).takes_longest_first(extents)
+    }
+
+    invariant every start: Int {
+      if extents.size > 0 and (old self).is_all_free(Extent { start, count }) {
+        left == 0 and extents.size == 1 and extents[0].start <= start
+      }
+    }
+
     decreases left
 
-    (start, length) = @blocks.find_run(left) else panic("the count of free blocks matches the tree")
-    extent = Extent { start, count: length }
-    @take_extent(extent)
+    spec before = self
+    extent = @take_run(left)
+    proof one_more_is_needed(old self, extents, count)
+    proof next_run_keeps_rule(old self, before, extents, extent, left)
     extents.push(extent)
-    left -= length
+    left -= extent.count
   }
 
+  spec unsorted = extents
   extents.sort_by_int(extent => extent.start)
+  proof order_is_ignored(old self, self, unsorted, extents)
   extents
 }
 
-fn FreeSpace.take_extent(edit self, extent: Extent) {
-  for leaf in (extent.start >> 6)..(extent.start + extent.count).ceil_div(64) {
+// Takes `wanted` blocks from the lowest run that holds them, or else all of the longest run.
+fn FreeSpace.take_run(edit self, wanted: Size) -> Extent {
+  require 0 < wanted <= @count
+
+  claim never panics
+  claim (old self).is_next_run(result, wanted) and @count == old @count - result.count
+  claim every block: Int {
+    @is_free(block) == ((old self).is_free(block) and not result.has(block))
+  }
+
+  proof count_is_zero(self)
+  (start, count) = @blocks.find_run(wanted) else panic("the count of free blocks matches the tree")
+  extent = Extent { start, count }
+  proof found_run_is_next(old self, self, extent, wanted)
+  prove @is_free(start) and @is_free(start + count - 1)
+  for leaf in (start >> 6)..(start + count).ceil_div(64) {
+    invariant @count == old @count - (leaf * 64 - start).clamp(0, count)
+    invariant every block: Int {
+      @is_free(block)
+        == ((old self).is_free(block) and not (extent.has(block) and block < leaf * 64))
+    }
+
+    prove every at in 0..64 {
+      if extent.has(leaf * 64 + at) { @is_free(leaf * 64 + at) and has_bit(@blocks.leaf(leaf), at) }
+    }
+
     @take_from_leaf(leaf, mask_within(extent, leaf * 64, 64))
   }
+
+  extent
 }
 
 pub fn FreeSpace.return_extent(edit self, extent: Extent) {
@@ -304,6 +350,45 @@ pub spec fn FreeSpace.needs_extents(self, count: Int, least: Int) -> Bool {
   every choice: List<Extent> {
     if @could_give(choice) and choice.sum(extent => extent.count) >= count { choice.size >= least }
   }
+}
+
+// All but one of the extents are the longest runs, and that one is as low as those leave room for.
+pub spec fn FreeSpace.takes_longest_first(self, extents: [Extent]) -> Bool {
+  extents.is_empty() or any rest in extents {
+    @are_longest_runs(extents, rest) and @is_lowest_fit(extents, rest)
+  }
+}
+
+// Apart from the rest, each is a whole run, and anything else that's free is shorter, or else as
+// long and higher.
+spec fn FreeSpace.are_longest_runs(self, extents: [Extent], rest: Extent?) -> Bool {
+  every run in extents {
+    run == rest
+      or (@is_run(run) and every other: Extent {
+        if @is_left_by(extents, rest, other) {
+          other.count < run.count or (other.count == run.count and run.start < other.start)
+        }
+      })
+  }
+}
+
+spec fn FreeSpace.is_lowest_fit(self, extents: [Extent], rest: Extent) -> Bool {
+  every other: Extent {
+    if @is_left_by(extents, rest, other) and other.count >= rest.count { rest.start <= other.start }
+  }
+}
+
+// These blocks are free, and aren't in any of the extents that come before the rest.
+spec fn FreeSpace.is_left_by(self, extents: [Extent], rest: Extent?, blocks: Extent) -> Bool {
+  blocks.count > 0
+    and @is_all_free(blocks)
+    and every run in extents { run == rest or not run.has(blocks.start) }
+}
+
+spec fn FreeSpace.is_run(self, extent: Extent) -> Bool {
+  @is_all_free(extent)
+    and not @is_free(extent.start - 1)
+    and not @is_free(extent.start + extent.count)
 }
 
 pub spec fn Extent.has(self, block: Int) -> Bool { @start <= block < @start + @count }

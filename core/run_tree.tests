@@ -29,7 +29,8 @@ test "the run that's found is a plain list's" (seed: u32) {
   var rng = random.new(seed), tree = RunTree.full(edges[edges.size - 1])
 
   // Whether the numbers from each edge to the next are members.
-  var pieces = List.filled(edges.size - 1, true)
+  var pieces = List.filled(edges.size - 1, rng.below(2) == 0)
+  tree.set(0, edges[edges.size - 1], pieces[0])
   for _ in 0..12 {
     for _ in 0..rng.below(4) {
       piece = rng.below(pieces.size)

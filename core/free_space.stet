@@ -186,6 +186,8 @@ pub fn FreeSpace.take_extents(edit self, count: Size) -> List<Extent> {
   while left > 0 {
     invariant 0 <= left <= @count and @count == old @count - (count - left)
     invariant extents.sum(extent => extent.count) == count - left
+
+    // So far no extent could have been joined to another, or saved by another choice.
     invariant (old self).has_given(extents, self) and never_touch(extents)
     invariant (old self).needs_extents(count, extents.size)
     invariant if left > 0 {

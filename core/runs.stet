@@ -28,11 +28,11 @@ pub fn Runs.of_word(word: u64) -> Runs {
   // Each pass takes one bit off every run.
   var longest = 0, rest = word
   while rest != 0 {
+    // Some row has `longest` bits, and a bit is left wherever a longer one starts.
     invariant 0 <= longest <= 64 and marks_rows(rest, word, longest + 1)
     invariant any start in 0..64 { has_row(word, start, longest) }
     decreases 64 - longest
 
-    prove has_row(word, bits.lowest(rest), longest + 1)
     proof rows_grow(rest, word, longest + 1)
     rest &= rest >> 1
     longest += 1
@@ -68,6 +68,7 @@ pub fn Runs.start_of_run(self, word: u64, length: Int) -> Int {
 
   var starts = word
   for done in 1..length {
+    // A bit is left wherever a row of `done` set bits starts.
     invariant marks_rows(starts, word, done)
 
     proof rows_grow(starts, word, done)

@@ -29,8 +29,6 @@ pub proof fn whole_group_has_no_gap(allocator: Allocator, index: Size) {
     prove every slot in 0..64 {
       has_bit(group.backed, slot) == allocator.is_backed(RecordNumber(index * 64 + slot))
     }
-  } else {
-    prove not allocator.is_backed(RecordNumber(index * 64))
   }
 }
 

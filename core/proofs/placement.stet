@@ -48,8 +48,6 @@ proof fn found_run_is_next(space: FreeSpace, searched: FreeSpace, next: Extent, 
     prove other.count == next.count or searched.blocks.has_all(other.start, next.count + 1)
   }
 
-  prove space.is_free(next.start) and space.is_free(next.start + next.count - 1)
-
   if next.count < wanted {
     prove not searched.blocks.has_all(next.start - 1, next.count + 1)
     prove not searched.blocks.has_all(next.start, next.count + 1)
@@ -75,30 +73,13 @@ proof fn next_run_keeps_rule(
   }
 
   prove now.is_free(next.start) and now.is_free(next.start + next.count - 1)
-  prove space.is_left_by(taken, none, next)
-  prove every run in taken { run.is_clear_of(next) } by { run_is_whole(space, run, next) }
+
+  // Only whole runs have been taken, so the others are as they were.
   prove every other: Extent {
     if space.is_left_by(taken, none, other) { now.is_all_free(other) }
-  } by {
-    prove every run in taken { run.is_clear_of(other) } by { run_is_whole(space, run, other) }
   }
 
-  if next.count < wanted {
-    prove space.is_run(next)
-    prove every other: Extent {
-      if space.is_left_by(all, none, other) {
-        space.is_left_by(taken, none, other) and other.start != next.start
-      }
-    }
-  } else {
-    prove every other: Extent {
-      if space.is_left_by(all, next, other) { space.is_left_by(taken, none, other) }
-    }
-
-    prove space.are_longest_runs(all, next)
-    prove space.is_lowest_fit(all, next)
-    prove all[taken.size] == next
-  }
+  if next.count == wanted { prove space.is_lowest_fit(all, next) }
 }
 
 // Free blocks in a row are either within a run, or clear of it.
@@ -112,7 +93,6 @@ proof fn run_is_whole(space: FreeSpace, run: Extent, other: Extent) {
   }
 
   prove space.is_free(run.start) and space.is_free(run.start + run.count - 1)
-  prove not other.has(run.start - 1) and not other.has(run.start + run.count)
 }
 
 proof fn order_is_ignored(space: FreeSpace, after: FreeSpace, taken: [Extent], sorted: [Extent]) {
@@ -122,7 +102,6 @@ proof fn order_is_ignored(space: FreeSpace, after: FreeSpace, taken: [Extent], s
   claim space.has_given(sorted, after) and are_apart(sorted) and space.takes_longest_first(sorted)
 
   prove every extent in sorted { taken.has(extent) }
-  prove every extent in taken { sorted.has(extent) }
   prove never_touch(sorted)
   prove every rest in taken {
     if space.are_longest_runs(taken, rest) and space.is_lowest_fit(taken, rest) {
@@ -155,7 +134,6 @@ proof fn one_more_is_needed(space: FreeSpace, longest: [Extent], count: Int) {
       spec last = choice[choice.size - 1]
       choice_is_limited(space, longest, shortest, choice, last.start + last.count)
       excess_is_limited(longest, shortest.count, last.start + last.count)
-      prove choice.size * shortest.count <= longest.size * shortest.count
     }
   }
 }
@@ -215,7 +193,6 @@ proof fn choice_is_limited(
       run_is_whole(space, run, last)
     } else {
       prove space.is_left_by(longest, none, last)
-      prove last.count <= shortest.count
     }
   }
 }

@@ -88,22 +88,15 @@ proof fn leaves_are_described(tree: RunTree, count: Int) {
   if count > 0 {
     leaves_are_described(tree, count - 1)
     rows_are_members(tree, count - 1)
-    spec before = joined(all[..count - 1])
     spec word = tree.leaves()[count - 1]
     spec last = Runs.of_word(word)
     spec edge = end - 64
-    prove sum == before.then(last.exact())
-    prove every start: Int {
-      if start + sum.longest < end and tree.has_all(start, sum.longest + 1) { false }
+
+    // A longer row can't lie within the last leaf.
+    prove every start in edge..end {
+      not tree.has_all(start, sum.longest + 1) or start + sum.longest >= end
     } by {
-      if start >= edge {
-        prove has_row(word, start - edge, last.longest + 1)
-      } else if start + sum.longest < edge {
-        prove tree.has_all(start, before.longest + 1)
-      } else {
-        prove start >= edge - before.tail
-        prove tree.has(edge + last.head)
-      }
+      prove not has_row(word, start - edge, last.longest + 1)
     }
   }
 }

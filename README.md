@@ -36,7 +36,7 @@ demo/main.stet is a longer one, which keeps each map's extents in its record. Bu
 | `update(number, contents)` | Replaces them | `BadNumber`, `TooLarge` |
 | `remove(number)` | Frees a record, but not any data blocks that it refers to | `BadNumber` |
 | `locate(number)` | Returns a record's block and offset, with no read | `BadNumber` |
-| `allocate_blocks(count)` | Takes blocks for data, wherever they are, and returns their extents | `Full` |
+| `allocate_blocks(count)` | Takes blocks for data, in as few extents as the free space allows, and returns those | `Full` |
 | `release_blocks(extent)` | Frees any run of data blocks | `BadBlock` |
 | `read_block(block)`, `write_block(block, contents)` | Reads or replaces a data block | `BadBlock`, and for a write `TooLarge` |
 | `usage()`, `reads()`, `writes()` | Count records, groups, blocks and the disk's operations | |
@@ -50,8 +50,11 @@ A number is only a location, so a removed record's number is given out again. Dr
 - **Two trees.** A radix tree has every group, and a tree of bits has those with a free record. Both are in memory, so a number is checked without a read.
 - **Growing.** When no record is free, the volume takes a wholly free span. If there's none, it takes whatever is free in one span, as a new partial group or to fill the gaps of the one that's there.
 - **Data.** A free run is a stretch of neighboring free blocks, as long as it can be, whatever spans and gaps it crosses. If a run holds all that a request still needs, that comes from the start of the lowest such run. Otherwise the request takes the whole of the longest run, the lowest of equals, and goes on in the same way. The extents are returned in order.
+- **Finding runs.** A third tree has the longest free run in each part of the disk, so a request passes over any number of holes at once. Other calls only mark the parts that they change, and the next request brings those up to date.
 
-With four million records, a `create`, or a `find` in random order, takes 100 to 200 ns. test/real_size.stet measures that. Memory is the blocks that were written, one or two bits for each block of the disk, and the trees' nodes for what's stored.
+With four million records, a `create`, or a `find` in random order, takes 100 to 200 ns. test/real_size.stet measures that. A request for blocks takes from half a microsecond to three for each short extent, however many holes it passes over. It also reads the free bits once for each 4,096 blocks in which one has changed since the last request, so a volume's first request reads them all, which for 2^32 blocks takes about 0.2 s.
+
+Memory is the blocks that were written, one or two bits for each block of the disk, and the trees' nodes for what's stored.
 
 ## What's proved
 These hold for every size of volume and every order of calls. The claims are at the top of each function in records.stet, and below the types there and in core/. The lemmas are in core/proofs/.
@@ -59,7 +62,8 @@ These hold for every size of volume and every order of calls. The claims are at 
 - No block is taken for records while a record is free. Otherwise `create` takes blocks only for the new record's group, and that group is whole if any span was wholly free.
 - `create` returns the lowest free record. When it needs blocks, they're in the lowest wholly free span, or if there's none, the lowest with any free block.
 - Removing a group's last record frees exactly that group's blocks, and not the data in its gaps. Removing any other record frees none.
-- A block is free, a group's or a file's, and never two of those. A slot is a gap exactly if its group doesn't hold its block. `allocate_blocks` hands out just as many blocks as were asked for, all of them free, and fails only if there are too few. They're the lowest free blocks, in order, and neighbors come as one extent. `release_blocks`, `read_block` and `write_block` accept data blocks, and no others.
+- A block is free, a group's or a file's, and never two of those. A slot is a gap exactly if its group doesn't hold its block. `allocate_blocks` hands out just as many blocks as were asked for, all of them free, and fails only if there are too few. `release_blocks`, `read_block` and `write_block` accept data blocks, and no others.
+- `allocate_blocks` returns as few extents as any choice of free blocks could, in order, and neighbors come as one. If a run holds the whole request, it comes from the start of the lowest such run. Otherwise the extents are the longest runs, the lowest of equals, and the rest from the start of the lowest other run that holds it.
 - `find`, `update`, `remove` and `locate` reject a number in a gap, whatever is stored there, and any other that isn't a live record's. They accept every live record's.
 - `find` takes exactly one read, at the place that the number encodes.
 - `find` and `read_block` return what was last written there, padded with zeros. A newly allocated data block reads as zeros. No call changes a record or a data block other than those that it names or returns.
@@ -76,7 +80,8 @@ Two things are checked at run time, and panic: a negative count for `allocate_bl
 
 ## What's only tested
 - Which reason a refusal gives, when more than one is true.
-- A record or a data block takes little more memory than its block, wherever it lies.
+- A record or a data block takes little more memory than its block, wherever it lies, and a volume's own tables take one or two bits for each block.
+- A request doesn't grow slow with the holes that it passes over.
 - The demo.
 
-tests/model.tests compares a Volume with a plain version, in every answer and in its counts of reads and writes. It does that at each number of records to a block, with contents of varying length, and on scattered volumes of up to 20,000 blocks. It also tries every scattering of nine blocks. tests/memory.tests measures what a write allocates. test/real_size.stet runs four million records, and a volume of 2^32 blocks. test/importer.sh proves a claim in a program that imports the package.
+tests/model.tests compares a Volume with a plain version, in every answer and in its counts of reads and writes. It does that at each number of records to a block, with contents of varying length, and on scattered volumes of up to 20,000 blocks. It also tries every scattering of nine blocks for records, and of ten for data. tests/memory.tests measures what a new volume, a request and a write allocate. test/real_size.stet runs four million records, and a volume of 2^32 blocks. test/many_holes.stet times requests on a disk with two million holes. test/importer.sh proves a claim in a program that imports the package.

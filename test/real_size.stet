@@ -87,6 +87,12 @@ fn largest_volume() {
 
   volume.remove(number)
   verify(volume.usage().free_blocks == map_size + 1, "every block comes back")
+  verify(volume.allocate_blocks(map_size + 1).size == 1, "the whole disk is one run again")
+
+  hole = Extent { start: 7, count: 9 }
+  last_run = Extent { start: map_size - 9, count: 10 }
+  for extent in [hole, last_run] { volume.release_blocks(extent) }
+  verify(volume.allocate_blocks(10) == [last_run], "a run is found at the end of the disk")
 }
 
 fn main() {

@@ -38,6 +38,8 @@ fn encode(extents: [Extent]) -> List<u8> {
 
 // The record's padding reads as empty extents.
 fn decode(record: [u8]) -> List<Extent> {
+  require record.size % 8 == 0
+
   record.chunks(8)
     .map(pair => Extent { start: pair.load_le32(0), count: pair.load_le32(4) })
     .filter(extent => extent.count > 0)

@@ -9,7 +9,7 @@
 6. I read back what I wrote: no record or block has two owners, and none shows its last owner's bytes.
 7. A call that's refused changes nothing.
 8. No volume has a block larger than 16 MiB.
-9. The blocks that I ask for, or that a file needs, come in as few extents as the free space allows. The exception is that a growing file first takes the free blocks straight after its last one.
+9. My data comes in as few extents as the free space allows, and a growing file gains as few.
 10. A request for blocks is refused only if too few are free, however scattered they are.
 11. I read back from a file exactly what I wrote, and zeros elsewhere, whatever happens to other files, records and blocks.
 12. A file's blocks are its alone, and I get them all back when I remove its record.

@@ -429,6 +429,16 @@ pub fn Allocator.allocate_blocks(edit self, count: Int) -> List<Extent> fails Fu
   @space.take_extents(count)
 }
 
+// Takes blocks for a file to grow by, in the file's order. `next` is the block after its last one.
+pub fn Allocator.allocate_growth(edit self, next: Size?, count: Size) -> List<Extent> fails Full {
+  if count > @space.count { fail Full {} }
+  start = next else return @space.take_extents(count)
+  adjoining = @space.take_from(start, count)
+  var extents = @space.take_extents(count - adjoining.count)
+  if adjoining.count > 0 { extents.insert(0, adjoining) }
+  extents
+}
+
 pub fn Allocator.release_blocks(edit self, extent: Extent) fails BadBlock {
   claim never panics
   claim succeeds == (old self).is_all_data(extent)

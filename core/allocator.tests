@@ -107,3 +107,14 @@ test "an extent that isn't on the disk is refused" {
   (start, count) = each((-1, 2), (99, 2), (5, -1), (101, 0), (Int.max_value(), Int.max_value()))
   expect allocator.release_blocks(Extent { start, count }) fails :out_of_range
 }
+
+test "growth takes the blocks straight after a file, and then the rest as a request does" {
+  var allocator = allocator_with_free([3, 20, 21, 22, 50, 51, 70])
+  before = copy allocator
+  expect allocator.allocate_growth(50, 8) fails Full {}
+  expect allocator == before
+
+  expect allocator.allocate_growth(50, 6).map(extent => (extent.start, extent.count))
+    == [(50, 2), (3, 1), (20, 3)]
+  expect allocator.allocate_growth(each(none, 23), 1) == [Extent { start: 70, count: 1 }]
+}

@@ -233,6 +233,35 @@ fn FreeSpace.take_run(edit self, wanted: Size) -> Extent {
   extent = Extent { start, count }
   proof found_run_is_next(old self, self, extent, wanted)
   prove @is_free(start) and @is_free(start + count - 1)
+  @take_extent(extent)
+  extent
+}
+
+// Takes the free blocks in a row from `start`, as many as are wanted or there are.
+pub fn FreeSpace.take_from(edit self, start: Size, wanted: Size) -> Extent {
+  require start <= @block_count
+
+  extent = Extent { start, count: @count_from(start, wanted) }
+  @take_extent(extent)
+  extent
+}
+
+// How many blocks in a row are free from `start`. It looks no further than `limit` of them.
+fn FreeSpace.count_from(self, start: Size, limit: Size) -> Int {
+  require start <= @block_count
+
+  wanted = Extent { start, count: min(limit, @block_count - start) }
+  for leaf in (start >> 6)..(start + wanted.count).ceil_div(64) {
+    in_use = ~@blocks.leaf(leaf) & mask_within(wanted, leaf * 64, 64)
+    if in_use != 0 { return leaf * 64 + bits.lowest(in_use) - start }
+  }
+
+  wanted.count
+}
+
+// All of its blocks have to be free.
+fn FreeSpace.take_extent(edit self, extent: Extent) {
+  Extent { start, count } = extent
   for leaf in (start >> 6)..(start + count).ceil_div(64) {
     invariant @count == old @count - (leaf * 64 - start).clamp(0, count)
     invariant every block: Int {
@@ -246,8 +275,6 @@ fn FreeSpace.take_run(edit self, wanted: Size) -> Extent {
 
     @take_from_leaf(leaf, mask_within(extent, leaf * 64, 64))
   }
-
-  extent
 }
 
 pub fn FreeSpace.return_extent(edit self, extent: Extent) {

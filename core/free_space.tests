@@ -44,3 +44,14 @@ test "an extent overlaps free space if even one of its blocks is free" {
   expect not space.overlaps(Extent { start: 0, count: 130 })
   expect not space.overlaps(Extent { start: 131, count: 169 })
 }
+
+test "blocks in a row are taken up to what's wanted, a block in use, or the end of the disk" {
+  block_count = each(300, 320)
+  var space = space_with(block_count, [(60, 140), (290, block_count - 290)])
+  expect space.take_from(59, 5) == Extent { start: 59, count: 0 }
+  expect space.take_from(62, 70) == Extent { start: 62, count: 70 }
+  expect space.take_from(132, 99) == Extent { start: 132, count: 68 }
+  expect space.take_from(290, 99) == Extent { start: 290, count: block_count - 290 }
+  expect space.take_from(block_count, 1) == Extent { start: block_count, count: 0 }
+  expect space.count == 2
+}

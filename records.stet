@@ -1,14 +1,15 @@
 // A file system core that makes its tables of file records as they're needed.
 //
 // Records and data blocks share one simulated disk. Records come in groups of 64, which take blocks
-// when there's no free record and give them back when they're empty. A call that fails changes
-// nothing.
+// when there's no free record and give them back when they're empty. Each record owns a file, which
+// is empty at first. A call that fails changes nothing.
 
 pub module
 
 import ./core/allocator { Allocator }
 import ./core/bits
 import ./core/disk { Disk, counter_is_full, padded }
+import ./core/files { Files }
 import ./core/free_space
 import ./core/geometry
 
@@ -29,7 +30,7 @@ TooLarge is Shown {
   fn text(self) -> Text { "{@size} bytes don't fit in {@limit}" }
 }
 
-pub type Volume { allocator: Allocator, disk: Disk }
+pub type Volume { allocator: Allocator, disk: Disk, files: Files }
   claim every pub method { @allocator.geometry == old @allocator.geometry }
   claim @disk.block_size == @allocator.geometry.block_size
   // No volume has a block larger than 16 MiB.
@@ -57,7 +58,11 @@ pub fn Volume.new(block_count: Int, block_size: Int = 4096, record_size: Int = 2
   }
 
   sizes = geometry.Geometry.new(block_count, block_size, record_size)
-  Volume { allocator: Allocator.new(sizes), disk: Disk.new(block_size) }
+  Volume {
+    allocator: Allocator.new(sizes),
+    disk: Disk.new(block_size),
+    files: Files.new(sizes.block_count),
+  }
 }
 
 pub fn Volume.block_size(self) -> Int { @allocator.geometry.block_size }
@@ -221,8 +226,8 @@ pub fn Volume.update(edit self, number: RecordNumber, contents: [u8]) fails BadN
   @disk.write(location.block, location.offset, @record_size(), contents)
 }
 
-// Frees a record, and its group's blocks if it was the last one there. The volume doesn't know
-// which data blocks a record refers to, so release those yourself.
+// Frees a record and its file, and its group's blocks if it was the last one there. Blocks that you
+// allocated by hand are yours to release.
 pub fn Volume.remove(edit self, number: RecordNumber) fails BadNumber {
   claim never panics
   claim terminates
@@ -255,6 +260,8 @@ pub fn Volume.remove(edit self, number: RecordNumber) fails BadNumber {
     }
   }
 
+  if @files.get(number) is not none { @cut_file(number, 0) }
+
   // The next owner of these blocks mustn't see the old records.
   returned = @allocator.release_record(number) else return
   start = returned.group << @allocator.geometry.group_shift()
@@ -275,8 +282,49 @@ pub fn Volume.remove(edit self, number: RecordNumber) fails BadNumber {
   }
 }
 
-// Takes `count` free blocks for a file's data, in as few extents as the free space allows. They
-// read as zeros until they're written.
+// The length of a record's file, in bytes.
+pub fn Volume.file_length(self, number: RecordNumber) -> Int fails BadNumber {
+  _ = @locate(number)
+  @files.length(number)
+}
+
+// Where a record's file lies, in the file's order. An extent that ends at the next one's start is
+// joined to it.
+pub fn Volume.file_extents(self, number: RecordNumber) -> List<Extent> fails BadNumber {
+  _ = @locate(number)
+  @files.get(number)?.extents() else []
+}
+
+// Cuts a record's file, or lengthens it with zeros.
+pub fn Volume.set_file_length(edit self, number: RecordNumber, length: Int) fails BadNumber | Full {
+  require length >= 0 or @is_rejected(number)
+
+  before = @file_length(number)
+  if length < before { @cut_file(number, length) }
+  if length > before { @lengthen_file(number, length) }
+}
+
+// A free block is blank, and so is the rest of a file's last block, so there's nothing to write.
+fn Volume.lengthen_file(edit self, number: RecordNumber, length: Int) fails Full {
+  count = length.ceil_div(@block_size()) - @files.block_count(number)
+  extents = @allocator.allocate_growth(@files.get(number)?.next_block(), count)
+  @files.lengthen(number, length, extents)
+}
+
+fn Volume.cut_file(edit self, number: RecordNumber, length: Size) {
+  for extent in @files.cut(number, length, length.ceil_div(@block_size())) {
+    @release_blocks(extent) catch _ { panic("the blocks that a file gives up are data") }
+  }
+}
+
+// A wrong number is rejected even if the call also has a negative argument.
+fn Volume.is_rejected(self, number: RecordNumber) -> Bool {
+  _ = @locate(number) catch _ { return true }
+  false
+}
+
+// Takes `count` free blocks for you to use by hand, in as few extents as the free space allows.
+// They read as zeros until they're written.
 pub fn Volume.allocate_blocks(edit self, count: Int) -> List<Extent> fails Full {
   require count >= 0
 
@@ -322,7 +370,8 @@ pub fn Volume.allocate_blocks(edit self, count: Int) -> List<Extent> fails Full 
   @allocator.allocate_blocks(count)
 }
 
-// Frees any run of data blocks, even if it's only part of what was allocated.
+// Frees any run of blocks that were allocated by hand, even if it's only part of what was
+// allocated.
 pub fn Volume.release_blocks(edit self, extent: Extent) fails BadBlock {
   claim never panics
   claim terminates
@@ -343,6 +392,7 @@ pub fn Volume.release_blocks(edit self, extent: Extent) fails BadBlock {
     and @reads() == (old self).reads()
     and @writes() == (old self).writes()
 
+  @check_is_by_hand(extent)
   @allocator.release_blocks(extent)
   for block in extent.start..extent.start + extent.count {
     invariant every other: Int {
@@ -374,7 +424,7 @@ pub fn Volume.read_block(edit self, block: Int) -> List<u8> fails BadBlock {
   claim @reads() == (old self).reads() + Int(succeeds) and @writes() == (old self).writes()
   claim if fails { identical(self, old self) }
 
-  @allocator.check_is_data(Extent { start: block, count: 1 })
+  @check_is_by_hand(Extent { start: block, count: 1 })
   @disk.read(block, 0, @block_size())
 }
 
@@ -396,12 +446,17 @@ pub fn Volume.write_block(edit self, block: Int, contents: [u8]) fails BadBlock 
   claim @reads() == (old self).reads() and @writes() == (old self).writes() + Int(succeeds)
   claim if fails { identical(self, old self) }
 
-  @allocator.check_is_data(Extent { start: block, count: 1 })
+  @check_is_by_hand(Extent { start: block, count: 1 })
   check_fits(contents, @block_size())
   @disk.write(block, 0, @block_size(), contents)
   prove every number: RecordNumber { @record(number) == (old self).record(number) } by {
     allocator.live_record_has_its_block(old @allocator, number)
   }
+}
+
+fn Volume.check_is_by_hand(self, extent: Extent) fails BadBlock {
+  @allocator.check_is_data(extent)
+  if @files.overlaps(extent) { fail :belongs_to_file }
 }
 
 fn check_fits(contents: [u8], limit: Int) {

@@ -29,8 +29,8 @@ BadNumber is Shown {
   }
 }
 
-// Why some blocks aren't a file's data.
-pub type BadBlock = out_of_range | not_in_use | holds_records
+// Why some blocks aren't data that the caller allocated.
+pub type BadBlock = out_of_range | not_in_use | holds_records | belongs_to_file
 
 BadBlock is Shown {
   fn text(self) -> Text {
@@ -38,6 +38,7 @@ BadBlock is Shown {
       :out_of_range => "the block is outside the volume"
       :not_in_use => "the block is free"
       :holds_records => "the block holds records"
+      :belongs_to_file => "the block belongs to a file"
     }
   }
 }
@@ -607,6 +608,7 @@ pub spec fn Allocator.explains_extent(self, why: BadBlock, extent: Extent) -> Bo
     :out_of_range => not 0 <= extent.start <= extent.start + extent.count <= @geometry.block_count
     :not_in_use => any block: Int { extent.has(block) and @is_free(block) }
     :holds_records => any block: Int { extent.has(block) and @holds_records(block) }
+    :belongs_to_file => false  // An Allocator can't tell a file's blocks from other data.
   }
 }
 

@@ -1,10 +1,10 @@
-// Where one file's blocks lie on the disk, in the file's order.
+// One file's length, and where its blocks lie on the disk, in the file's order.
 import ./free_space { Extent }
 
 // An extent, and how many of the file's blocks come before it.
 data Piece { before: Int, extent: Extent }
 
-pub type File { pieces: List<Piece> = [] }
+pub type File { pub length: Size = 0, pieces: List<Piece> = [] }
 
 pub fn File.new() -> File { File {} }
 

@@ -9,6 +9,7 @@ pub module
 import ./core/allocator { Allocator }
 import ./core/bits
 import ./core/disk { Disk, counter_is_full, padded }
+import ./core/file_bytes
 import ./core/files { Files }
 import ./core/free_space
 import ./core/geometry
@@ -260,7 +261,7 @@ pub fn Volume.remove(edit self, number: RecordNumber) fails BadNumber {
     }
   }
 
-  if @files.get(number) is not none { @cut_file(number, 0) }
+  @cut_file(number, 0)  // Only a live record has a file, so a wrong number still changes nothing.
 
   // The next owner of these blocks mustn't see the old records.
   returned = @allocator.release_record(number) else return
@@ -295,6 +296,30 @@ pub fn Volume.file_extents(self, number: RecordNumber) -> List<Extent> fails Bad
   @files.get(number)?.extents() else []
 }
 
+// Returns `count` bytes of a record's file, or as many as there are before its end.
+pub fn Volume.read_file(edit self, number: RecordNumber, offset: Int, count: Int) -> List<u8>
+    fails BadNumber {
+  require (offset >= 0 and count >= 0) or @is_rejected(number)
+
+  _ = @locate(number)
+  file = @files.get(number) else return []
+  if offset >= file.length { return [] }
+  file_bytes.read(edit @disk, file, offset, min(count, file.length - offset))
+}
+
+// Puts bytes in a record's file, and lengthens it if they pass its end. Any gap reads as zeros.
+pub fn Volume.write_file(edit self, number: RecordNumber, offset: Int, bytes: [u8])
+    fails BadNumber | Full {
+  require offset >= 0 or @is_rejected(number)
+
+  length = @file_length(number)
+  if bytes.is_empty() { return }
+  end = offset.checked_add(bytes.size) else fail Full {}
+  if end > length { @lengthen_file(number, end) }
+  file = @files.get(number) else panic("the file reaches the end of the bytes")
+  file_bytes.write(edit @disk, file, offset, bytes)
+}
+
 // Cuts a record's file, or lengthens it with zeros.
 pub fn Volume.set_file_length(edit self, number: RecordNumber, length: Int) fails BadNumber | Full {
   require length >= 0 or @is_rejected(number)
@@ -312,6 +337,8 @@ fn Volume.lengthen_file(edit self, number: RecordNumber, length: Int) fails Full
 }
 
 fn Volume.cut_file(edit self, number: RecordNumber, length: Size) {
+  file = @files.get(number) else return
+  file_bytes.clear_rest_of_block(edit @disk, file, length)
   for extent in @files.cut(number, length, length.ceil_div(@block_size())) {
     @release_blocks(extent) catch _ { panic("the blocks that a file gives up are data") }
   }

@@ -50,6 +50,14 @@ pub fn Disk.write(edit self, block: Size, offset: Int, size: Int, contents: [u8]
   bytes[offset + contents.size..offset + size].fill(0)
 }
 
+// Sets a block's bytes to zeros from this offset on. That's a write, but it takes no memory.
+pub fn Disk.clear_from(edit self, block: Int, offset: Int) {
+  require 0 <= offset <= @block_size
+
+  @writes = @writes.checked_add(1) else counter_is_full()
+  if edit @blocks.get(block) is some(bytes) { bytes[offset..].fill(0) }
+}
+
 // Forgets what a block holds, as a TRIM command does.
 pub fn Disk.discard(edit self, block: Int) {
   claim @is_blank(block) and @reads == old @reads and @writes == old @writes

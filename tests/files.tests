@@ -1,5 +1,7 @@
 // A record's file, as a caller sees it.
 import records { BadBlock, BadNumber, Extent, Full, RecordNumber, Volume }
+import sim
+import tasks
 
 fn Volume.pairs(self, number: RecordNumber) -> List<(Int, Int)> {
   @file_extents(number).map(extent => (extent.start, extent.count))
@@ -16,7 +18,7 @@ test "a file grows in place while it can, and a cut frees its blocks" {
   expect volume.allocate_blocks(3) == [Extent { start: 6, count: 3 }]
   expect volume.allocate_blocks(1) == [Extent { start: 9, count: 1 }]
   volume.release_blocks(Extent { start: 6, count: 3 })
-  volume.set_file_length(number, 8193)
+  volume.write_file(number, 8192, "x")
   expect volume.pairs(number) == [(4, 3)]
   volume.set_file_length(number, 36_864)
   expect volume.pairs(number) == [(4, 5), (10, 4)] and volume.usage().data_blocks == 10
@@ -75,4 +77,56 @@ test "a wrong number is rejected before anything else is looked at" {
   expect volume.file_length(number) fails reason
   expect volume.file_extents(number) fails reason
   expect volume.set_file_length(number, amount) fails BadNumber(why) and why == reason
+  expect volume.read_file(number, amount, amount) fails reason
+  expect volume.write_file(number, amount, each("", "x")) fails BadNumber(why) and why == reason
+}
+
+test "a read or a write counts each block that it touches, wherever it starts and ends" {
+  var volume = Volume.new(100, 4, 4)
+  number = volume.create("")
+  volume.write_file(number, 0, "abcdefghij")
+  offset = each(0..=13)
+  size = each(1..=9)
+
+  before = volume.writes()
+  volume.write_file(number, offset, "X".repeat(size))
+  expect volume.writes() - before == (offset + size - 1) / 4 - offset / 4 + 1
+  expect volume.reads() == 0
+  expect volume.read_file(number, offset, size) == "X".repeat(size).bytes
+  expect volume.reads() == volume.writes() - before
+
+  padded = "abcdefghij\0\0\0"
+  after = if offset + size < 10 { padded[offset + size..10] } else { "" }
+  expect volume.read_file(number, 0, 99) == concat([padded[..offset], "X".repeat(size), after])
+}
+
+test "a file has nothing of what was cut from it, or of its blocks' last owner" {
+  var volume = Volume.new(12)
+  (first, second) = (volume.create(""), volume.create(""))
+  volume.write_file(first, 0, "x".repeat(8 * 4096))
+  volume.set_file_length(first, 10)
+  volume.set_file_length(second, 4 * 4096)
+  volume.set_file_length(first, 4 * 4096)
+  expect volume.read_file(first, 0, 99_999) == ("x".repeat(10) + "\0".repeat(16_374)).bytes
+  expect volume.read_file(second, 0, 99_999) == "\0".repeat(16_384).bytes
+}
+
+type Mistake = read_offset | read_count | write_offset | empty_write_offset | length
+
+test "a negative offset, count or length panics, even if the file is empty" {
+  sim.allow_panics(1)
+  mistake = each(Mistake.all)
+  length = each(0, 5)
+  expect tasks.isolated(() => {
+    var volume = Volume.new(12)
+    number = volume.create("")
+    volume.set_file_length(number, length)
+    match mistake {
+      :read_offset => _ = volume.read_file(number, -1, 0)
+      :read_count => _ = volume.read_file(number, 9, -1)
+      :write_offset => volume.write_file(number, -1, "x")
+      :empty_write_offset => volume.write_file(number, -1, "")
+      :length => volume.set_file_length(number, -1)
+    }
+  }) fails tasks.StopReport(_)
 }

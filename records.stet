@@ -283,6 +283,21 @@ pub fn Volume.remove(edit self, number: RecordNumber) fails BadNumber {
   }
 }
 
+// Stores a new record together with its file. The file's blocks are placed first.
+pub fn Volume.save(edit self, contents: [u8], file: [u8]) -> RecordNumber fails TooLarge | Full {
+  check_fits(contents, @record_size())
+  count = file.size.ceil_div(@block_size())
+  room = @usage()
+  if count + Int(room.free_records == 0) > room.free_blocks { fail Full {} }
+
+  extents = @allocator.allocate_growth(none, count)
+  number = @create(contents)
+  if file.is_empty() { return number }
+  @files.lengthen(number, file.size, extents)
+  @overwrite_file(number, 0, file)
+  number
+}
+
 // The length of a record's file, in bytes.
 pub fn Volume.file_length(self, number: RecordNumber) -> Int fails BadNumber {
   _ = @locate(number)
@@ -316,8 +331,7 @@ pub fn Volume.write_file(edit self, number: RecordNumber, offset: Int, bytes: [u
   if bytes.is_empty() { return }
   end = offset.checked_add(bytes.size) else fail Full {}
   if end > length { @lengthen_file(number, end) }
-  file = @files.get(number) else panic("the file reaches the end of the bytes")
-  file_bytes.write(edit @disk, file, offset, bytes)
+  @overwrite_file(number, offset, bytes)
 }
 
 // Cuts a record's file, or lengthens it with zeros.
@@ -334,6 +348,11 @@ fn Volume.lengthen_file(edit self, number: RecordNumber, length: Int) fails Full
   count = length.ceil_div(@block_size()) - @files.block_count(number)
   extents = @allocator.allocate_growth(@files.get(number)?.next_block(), count)
   @files.lengthen(number, length, extents)
+}
+
+fn Volume.overwrite_file(edit self, number: RecordNumber, offset: Size, bytes: [u8]) {
+  file = @files.get(number) else panic("the file reaches the end of the bytes")
+  file_bytes.write(edit @disk, file, offset, bytes)
 }
 
 fn Volume.cut_file(edit self, number: RecordNumber, length: Size) {

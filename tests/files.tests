@@ -1,5 +1,5 @@
 // A record's file, as a caller sees it.
-import records { BadBlock, BadNumber, Extent, Full, RecordNumber, Volume }
+import records { BadBlock, BadNumber, Extent, Full, RecordNumber, TooLarge, Volume }
 import sim
 import tasks
 
@@ -129,4 +129,104 @@ test "a negative offset, count or length panics, even if the file is empty" {
       :length => volume.set_file_length(number, -1)
     }
   }) fails tasks.StopReport(_)
+}
+
+fn image_of(size: Int) -> List<u8> { List.filled_by(size, at => u8(at % 251)) }
+
+test "a map is saved with its record, read in pieces, and removed" {
+  var volume = Volume.new(1000)
+  image = image_of(10_000)
+  number = volume.save("Ridge map", image)
+  expect number == RecordNumber(64) and volume.pairs(number) == [(0, 3)]
+  expect volume.file_length(number) == 10_000 and volume.writes() == 4 and volume.reads() == 0
+
+  expect volume.find(number) == "Ridge map".pad_end(256, '\0').bytes and volume.reads() == 1
+  expect volume.read_file(number, 4000, 200) == image[4000..4200] and volume.reads() == 3
+  expect volume.read_file(number, 9990, Int.max_value()) == image[9990..] and volume.reads() == 4
+  expect volume.read_file(number, each(10_000, 20_000, Int.max_value()), Int.max_value()) == []
+  expect volume.read_file(number, 5, 0) == [] and volume.reads() == 4
+
+  volume.remove(number)
+  expect volume.usage().free_blocks == 1000
+}
+
+test "a save uses every scattered block, and is refused if none is left for its record" {
+  var volume = Volume.new(1000)
+  _ = volume.allocate_blocks(1000)
+  for start in 0..1000 by 2 { volume.release_blocks(Extent { start, count: 1 }) }
+  before = copy volume
+  expect volume.save("", image_of(500 * 4096)) fails Full {}
+  expect volume.save(image_of(257), image_of(500 * 4096)) fails TooLarge { size: 257, limit: 256 }
+  expect volume == before and volume.usage().free_blocks == 500
+
+  image = image_of(499 * 4096)
+  number = volume.save("", image)
+  expect number == RecordNumber(15_968)
+  expect volume.pairs(number) == List.filled_by(499, i => (2 * i, 1))
+  expect volume.read_file(number, 0, image.size) == image
+  expect volume.file_length(RecordNumber(15_984)) fails BadNumber.gap
+
+  expect volume.save("", "x") fails Full {}
+  empty = volume.save("", "")
+  expect empty == RecordNumber(15_969)
+  for saved in [number, empty] { volume.remove(saved) }
+  expect volume.usage().free_blocks == 500
+}
+
+test "a file that can't grow in place goes on lower down, and is unchanged by a refusal" {
+  var volume = Volume.new(12)
+  _ = volume.allocate_blocks(4)
+  number = volume.save("", image_of(16_384))
+  expect number == RecordNumber(128) and volume.pairs(number) == [(4, 4)]
+  volume.release_blocks(Extent { start: 0, count: 4 })
+  volume.write_file(number, 16_384, image_of(5000))
+  expect volume.pairs(number) == [(4, 4), (0, 2)]
+
+  before = copy volume
+  expect volume.set_file_length(number, 32_769) fails Full {}
+  expect volume.write_file(number, 32_767, "ab") fails Full {}
+  expect volume.write_file(number, Int.max_value() - each(0, 1), "a") fails Full {}
+  expect volume == before
+  expect volume.file_length(number) == 21_384 and volume.usage().free_blocks == 2
+
+  volume.write_file(number, 32_767, "a")
+  expect volume.pairs(number) == [(4, 4), (0, 4)]
+}
+
+test "bytes that a file gains without a write read as zeros" {
+  var volume = Volume.new(12)
+  number = volume.save("", "x".repeat(6000))
+  volume.set_file_length(number, 10)
+  volume.set_file_length(number, 5000)
+  expect volume.read_file(number, 0, 99_999) == ("x".repeat(10) + "\0".repeat(4990)).bytes
+
+  volume.set_file_length(number, 3)
+  volume.write_file(number, 9000, "y")
+  expect volume.read_file(number, 0, 99_999) == ("xxx" + "\0".repeat(8997) + "y").bytes
+
+  before = copy volume
+  volume.write_file(number, each(1_000_000, Int.max_value()), "")
+  expect volume.file_length(number) == 9001 and volume == before
+}
+
+test "a file is safe from wrong releases and from updates, and leaves nothing behind" {
+  var volume = Volume.new(12)
+  _ = volume.allocate_blocks(2)
+  number = volume.save("", "x".repeat(8192))
+  expect number == RecordNumber(64) and volume.pairs(number) == [(2, 2)]
+  expect volume.read_block(2) fails BadBlock.belongs_to_file
+  expect volume.write_block(2, "y") fails BadBlock.belongs_to_file
+  expect volume.release_blocks(Extent { start: 0, count: 4 }) fails BadBlock.belongs_to_file
+  volume.release_blocks(Extent { start: 0, count: 2 })
+
+  volume.update(number, List.filled(256, u8(255)))
+  expect volume.read_file(number, 0, 99_999) == "x".repeat(8192).bytes
+  expect volume.pairs(number) == [(2, 2)]
+
+  expect volume.create("") == RecordNumber(65)
+  volume.remove(number)
+  expect volume.read_file(number, 0, 1) fails BadNumber.not_in_use
+  expect volume.create("") == number and volume.file_length(number) == 0
+  expect volume.allocate_blocks(4) == [Extent { start: 0, count: 4 }]
+  for block in 0..4 { expect volume.read_block(block) == List.filled(4096, u8(0)) }
 }

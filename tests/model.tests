@@ -3,10 +3,13 @@
 import random
 import records { BadBlock, BadNumber, Extent, Full, RecordNumber, TooLarge, Usage, Volume }
 
-// A block holds a record or none for each of its slots, or else a file's data.
-type Block = free | file(List<u8>) | slots(List<List<u8>?>)
+// A block holds a record or none for each of its slots, or else data.
+type Block = free | by_hand(List<u8>) | in_file | slots(List<List<u8>?>)
 
-type Model { record_size: Int, per_block: Int, blocks: List<Block> }
+// A file's bytes are kept whole, and not in its blocks.
+type File { bytes: List<u8> = [], blocks: List<Int> = [] }
+
+type Model { record_size: Int, per_block: Int, blocks: List<Block>, files: Map<Int, File> = Map() }
 
 fn padded(contents: [u8], size: Int) -> List<u8> {
   List.filled_by(size, at => contents.get(at) else 0)
@@ -72,6 +75,10 @@ fn Model.find(self, number: Int) -> Answer {
 
 fn Model.remove(edit self, number: Int) {
   @set(number, none)
+  if @files.swap_remove(number) is some(file) {
+    for block in file.blocks { @blocks[block] = :free }
+  }
+
   first = number / 64 * 64
   for other in first..first + 64 {
     if @find(other) is :found(_) { return }
@@ -108,11 +115,54 @@ fn Model.next_extents(self, count: Int) -> List<Extent> {
   extents.sorted_by(extent => extent.start)
 }
 
+fn Model.free_count(self) -> Int { @blocks.count(block => block is :free) }
+
+fn Model.file(self, number: Int) -> File { @files.get(number) else File {} }
+
+fn Model.has_room(self, file: File, length: Int) -> Bool {
+  length <= (file.blocks.size + @free_count()) * @block_size()
+}
+
+// There has to be room.
+fn Model.resized(edit self, take file: File, length: Int) -> File {
+  count = length.ceil_div(@block_size())
+  for block in file.blocks.split_off(min(count, file.blocks.size)) { @blocks[block] = :free }
+  while file.blocks.size < count and file.blocks.last() is some(last) {
+    if @blocks.get(last + 1) != Block.free { break }
+    @blocks[last + 1] = :in_file
+    file.blocks.push(last + 1)
+  }
+
+  for extent in @next_extents(count - file.blocks.size) {
+    for block in extent.start..extent.start + extent.count {
+      @blocks[block] = :in_file
+      file.blocks.push(block)
+    }
+  }
+
+  File { bytes: padded(file.bytes, length), blocks: file.blocks }
+}
+
+fn File.extents(self) -> List<Extent> {
+  var extents = List<Extent>()
+  for at, block in @blocks {
+    if at == 0 or @blocks[at - 1] != block - 1 { extents.push(Extent { start: block, count: 0 }) }
+    extents[extents.size - 1].count += 1
+  }
+
+  extents
+}
+
+fn Model.blocks_touched(self, offset: Int, count: Int) -> Int {
+  Set.of(List.filled_by(count, i => (offset + i) / @block_size())).size
+}
+
 fn Model.refusal(self, start: Int, count: Int) -> BadBlock? {
   if start < 0 or start + count > @blocks.size { return :out_of_range }
   blocks = @blocks[start..start + count]
   if blocks.any(block => block is :free) { return :not_in_use }
-  if blocks.any(block => block is :slots(_)) { :holds_records } else { none }
+  if blocks.any(block => block is :slots(_)) { return :holds_records }
+  if blocks.any(block => block is :in_file) { :belongs_to_file } else { none }
 }
 
 fn Model.usage(self) -> Usage {
@@ -123,7 +173,7 @@ fn Model.usage(self) -> Usage {
     groups: sizes.count(size => size > 0),
     partial_groups: sizes.count(size => 0 < size < 64),
     record_blocks: @blocks.count(block => block is :slots(_)),
-    data_blocks: @blocks.count(block => block is :file(_)),
+    data_blocks: @blocks.count(block => block is :by_hand(_) | :in_file),
     free_blocks: @blocks.count(block => block is :free),
   }
 }
@@ -197,7 +247,7 @@ fn Pair.allocate_blocks(edit self, count: Size) {
   expect @volume.allocate_blocks(count) == extents
   for extent in extents {
     for block in extent.start..extent.start + extent.count {
-      @model.blocks[block] = :file(padded([], @model.block_size()))
+      @model.blocks[block] = :by_hand(padded([], @model.block_size()))
     }
   }
 }
@@ -218,9 +268,75 @@ fn Pair.write_block(edit self, block: Int, contents: [u8]) {
     expect @volume.write_block(block, contents) fails TooLarge(_)
   } else {
     @volume.write_block(block, contents)
-    @model.blocks[block] = :file(padded(contents, @model.block_size()))
+    @model.blocks[block] = :by_hand(padded(contents, @model.block_size()))
     @writes += 1
   }
+}
+
+fn Pair.save(edit self, contents: [u8], bytes: [u8]) {
+  count = bytes.size.ceil_div(@model.block_size())
+  if contents.size > @model.record_size {
+    expect @volume.save(contents, bytes) fails TooLarge(_)
+  } else if @model.free_count() < count + Int(@model.numbers(false).is_empty()) {
+    expect @volume.save(contents, bytes) fails Full {}
+  } else {
+    blocks = @model.resized(File {}, bytes.size).blocks
+    number = @model.next_numbers()[0]
+    expect @volume.save(contents, bytes) == RecordNumber(number)
+    @model.set(number, padded(contents, @model.record_size))
+    @model.files[number] = File { bytes, blocks }
+    @writes += 1 + count
+  }
+}
+
+fn Pair.read_file(edit self, number: Int, offset: Int, count: Int) {
+  if @model.find(number) is :rejected(reason) {
+    expect @volume.read_file(RecordNumber(number), offset, count) fails reason
+  } else {
+    file = @model.file(number)
+    bytes = file.bytes[min(offset, file.bytes.size)..].first_items(count)
+    expect @volume.read_file(RecordNumber(number), offset, count) == bytes
+    @reads += @model.blocks_touched(offset, bytes.size)
+  }
+}
+
+fn Pair.write_file(edit self, number: Int, offset: Int, bytes: [u8]) {
+  record = RecordNumber(number)
+  var file = @model.file(number)
+  if @model.find(number) is :rejected(reason) {
+    expect @volume.write_file(record, offset, bytes) fails BadNumber(why) and why == reason
+  } else if bytes.is_empty() {
+    @volume.write_file(record, offset, bytes)
+  } else if not @model.has_room(file, offset + bytes.size) {
+    expect @volume.write_file(record, offset, bytes) fails Full {}
+  } else {
+    @volume.write_file(record, offset, bytes)
+    file = @model.resized(file, max(file.bytes.size, offset + bytes.size))
+    for at, byte in bytes { file.bytes[offset + at] = byte }
+    @model.files[number] = file
+    @writes += @model.blocks_touched(offset, bytes.size)
+  }
+}
+
+fn Pair.set_file_length(edit self, number: Int, length: Int) {
+  record = RecordNumber(number)
+  file = @model.file(number)
+  if @model.find(number) is :rejected(reason) {
+    expect @volume.set_file_length(record, length) fails BadNumber(why) and why == reason
+  } else if not @model.has_room(file, length) {
+    expect @volume.set_file_length(record, length) fails Full {}
+  } else {
+    @volume.set_file_length(record, length)
+    @model.files[number] = @model.resized(file, length)
+    @writes += Int(length < file.bytes.size and length % @model.block_size() != 0)
+  }
+}
+
+fn Pair.compare_file(edit self, number: Int) {
+  file = @model.file(number)
+  expect @volume.file_length(RecordNumber(number)) == file.bytes.size
+  expect @volume.file_extents(RecordNumber(number)) == file.extents()
+  @read_file(number, 0, Int.max_value())
 }
 
 // Looks up every number and block, and one past each end.
@@ -233,10 +349,13 @@ fn Pair.compare_everything(edit self) {
         location = @volume.locate(RecordNumber(number))
         expect location.block * @model.block_size() + location.offset == number * @model.record_size
         @reads += 1
+        @compare_file(number)
       }
       :rejected(reason) => {
         expect @volume.find(RecordNumber(number)) fails reason
         expect @volume.locate(RecordNumber(number)) fails reason
+        expect @volume.file_length(RecordNumber(number)) fails reason
+        expect @volume.file_extents(RecordNumber(number)) fails reason
       }
     }
 
@@ -247,7 +366,7 @@ fn Pair.compare_everything(edit self) {
     if @model.refusal(block, 1) is some(reason) {
       expect @volume.read_block(block) fails reason
     } else {
-      expect @model.blocks[block] == :file(@volume.read_block(block))
+      expect @model.blocks[block] == :by_hand(@volume.read_block(block))
       @reads += 1
     }
   }
@@ -292,6 +411,57 @@ test "a volume agrees with the plain version through random steps" (seed: u32) {
   for _ in 0..45 {
     pair.take_random_step(edit rng)
     pair.compare_everything()
+  }
+}
+
+// A few files get most of the steps, so that they grow around each other.
+fn Pair.take_random_file_step(edit self, edit rng: random.Rng) {
+  stray = rng.below(@model.blocks.size * @model.per_block + 2) - 1
+  number = rng.choice(@model.numbers(true).first_items(5) + [stray]) else stray
+
+  // Sizes run from a byte to just more than all the room that's left.
+  room = @model.free_count() * @model.block_size()
+  length = @model.file(number).bytes.size
+  size = if rng.below(8) == 0 { room + rng.below(2) } else { rng.below((room >> rng.below(6)) + 3) }
+  offset = if rng.below(2) == 0 { length } else { rng.below(length + size + 1) }
+  bytes = List.filled_by(size, _ => u8(1 + rng.below(255)))
+  match rng.below(8) {
+    0 => @save(random_contents(edit rng, @model.record_size), bytes)
+    1 => @read_file(number, rng.below(length + 2), rng.below(length + 2))
+    2 | 3 => @write_file(number, offset, bytes)
+    4 => @set_file_length(number, length + size)
+    5 | 6 => @set_file_length(number, rng.below(length + 1))
+    else => @remove(number)
+  }
+}
+
+test "files agree with the plain version, among records and blocks that come and go" (seed: u32) {
+  var rng = random.new(seed)
+  per_block = 1 << rng.below(7)
+  var pair = Pair.new(rng.below(300 / per_block + 30), per_block, 1 << rng.below(3))
+  for _ in 0..16 {
+    pair.take_random_step(edit rng)
+    for _ in 0..5 { pair.take_random_file_step(edit rng) }
+    pair.compare_everything()
+  }
+}
+
+// The file's first block is the last but three of a leaf, and some of the eight around it are free.
+test "however the free blocks are scattered, a file grows as in the plain version" {
+  free = each(0..1 << 8)
+  var scattered = Pair.new(67, 1, 1)
+  scattered.allocate_blocks(67)
+  for start in [60, 66] { scattered.release_blocks(start, 1) }
+  scattered.save([], [1])
+  for i, start in [57, 58, 59, 61, 62, 63, 64, 65] {
+    if (free >> i) & 1 == 1 { scattered.release_blocks(start, 1) }
+  }
+
+  for length in 0..=10 {
+    var pair = copy scattered
+    pair.set_file_length(66, length)
+    pair.compare_file(66)
+    expect pair.volume.usage() == pair.model.usage()
   }
 }
 

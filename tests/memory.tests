@@ -50,3 +50,54 @@ test "holes take no memory, and nor does passing over them" {
 
   expect taken < 1024
 }
+
+test "a file takes a bit for each block of the disk, and no more for blocks that aren't written" {
+  block_count = 1 << 22
+  var volume = Volume.new(block_count)
+  number = volume.create("")
+  taken = sim.bytes_allocated(() => {
+    volume.set_file_length(number, 1 << 33)
+    for block in 1..=1000 { volume.set_file_length(number, (1 << 33) - block * 4096 - 1) }
+    _ = volume.read_file(number, 1 << 32, 1)
+  })
+
+  // Each cut also makes a short list of the extents that it frees.
+  expect taken <= block_count / 8 + 1000 * 128
+}
+
+// This counts all that's allocated, even if it's then freed.
+test "a file of 32 GiB with one byte written takes under 100 MB" {
+  set_time_limit(120s)
+  taken = sim.bytes_allocated(() => {
+    var volume = Volume.new(1 << 24)
+    number = volume.create("")
+    volume.set_file_length(number, 1 << 35)
+    volume.write_file(number, (1 << 35) - 1, "z")
+    expect volume.read_file(number, (1 << 35) - 2, 2) == "\0z".bytes
+    volume.remove(number)
+  })
+
+  expect taken < 100_000_000
+}
+
+test "an empty file takes no memory" {
+  var volume = Volume.new(1 << 20)
+  _ = volume.create("")
+  taken = sim.bytes_allocated(() => {
+    for _ in 1..16 {
+      number = volume.save("c", "")
+      volume.write_file(number, 5, "")
+      volume.set_file_length(number, 0)
+    }
+  })
+
+  expect taken == 0
+}
+
+test "a file takes little memory for its record, however high the number is" {
+  block_count = 1 << 22
+  var volume = Volume.new(block_count, 64, 1)
+  _ = volume.allocate_blocks(block_count - 2)
+  number = volume.create("")
+  expect sim.bytes_allocated(() => volume.set_file_length(number, 1)) <= block_count / 8 + 1024
+}

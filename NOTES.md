@@ -26,4 +26,4 @@
 - Record 0 and block 0 are ordinary, and nothing on the disk is reserved.
 - Allocating no blocks, or releasing an empty extent that's on the disk, succeeds and does nothing.
 - Cutting a file to a length that ends inside a block counts one write, which clears the rest of that block. Any other change of length counts none.
-- An extent is only refused as belonging to a file if it's on the disk and has no free block and no block of records.
+- An extent that's on the disk and has a file's block is refused for that reason, even if it also has a free block or a block of records.

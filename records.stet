@@ -261,7 +261,8 @@ pub fn Volume.remove(edit self, number: RecordNumber) fails BadNumber {
     }
   }
 
-  @cut_file(number, 0)  // Only a live record has a file, so a wrong number still changes nothing.
+  // Only a live record has a file, so a wrong number still changes nothing.
+  if @files.length(number) > 0 { @cut_file(number, 0) }
 
   // The next owner of these blocks mustn't see the old records.
   returned = @allocator.release_record(number) else return
@@ -356,7 +357,7 @@ fn Volume.overwrite_file(edit self, number: RecordNumber, offset: Size, bytes: [
 }
 
 fn Volume.cut_file(edit self, number: RecordNumber, length: Size) {
-  file = @files.get(number) else return
+  file = @files.get(number) else panic("a file that's cut isn't empty")
   file_bytes.clear_rest_of_block(edit @disk, file, length)
   for extent in @files.cut(number, length, length.ceil_div(@block_size())) {
     @release_blocks(extent) catch _ { panic("the blocks that a file gives up are data") }
@@ -438,7 +439,7 @@ pub fn Volume.release_blocks(edit self, extent: Extent) fails BadBlock {
     and @reads() == (old self).reads()
     and @writes() == (old self).writes()
 
-  @check_is_by_hand(extent)
+  @check_is_in_no_file(extent)
   @allocator.release_blocks(extent)
   for block in extent.start..extent.start + extent.count {
     invariant every other: Int {
@@ -470,7 +471,8 @@ pub fn Volume.read_block(edit self, block: Int) -> List<u8> fails BadBlock {
   claim @reads() == (old self).reads() + Int(succeeds) and @writes() == (old self).writes()
   claim if fails { identical(self, old self) }
 
-  @check_is_by_hand(Extent { start: block, count: 1 })
+  @check_is_in_no_file(Extent { start: block, count: 1 })
+  @allocator.check_is_data(Extent { start: block, count: 1 })
   @disk.read(block, 0, @block_size())
 }
 
@@ -492,7 +494,8 @@ pub fn Volume.write_block(edit self, block: Int, contents: [u8]) fails BadBlock 
   claim @reads() == (old self).reads() and @writes() == (old self).writes() + Int(succeeds)
   claim if fails { identical(self, old self) }
 
-  @check_is_by_hand(Extent { start: block, count: 1 })
+  @check_is_in_no_file(Extent { start: block, count: 1 })
+  @allocator.check_is_data(Extent { start: block, count: 1 })
   check_fits(contents, @block_size())
   @disk.write(block, 0, @block_size(), contents)
   prove every number: RecordNumber { @record(number) == (old self).record(number) } by {
@@ -500,9 +503,11 @@ pub fn Volume.write_block(edit self, block: Int, contents: [u8]) fails BadBlock 
   }
 }
 
-fn Volume.check_is_by_hand(self, extent: Extent) fails BadBlock {
-  @allocator.check_is_data(extent)
-  if @files.overlaps(extent) { fail :belongs_to_file }
+// To the allocator, a file's blocks are data like any other.
+fn Volume.check_is_in_no_file(self, extent: Extent) fails BadBlock {
+  if free_space.is_on_disk(extent, @allocator.geometry.block_count) and @files.overlaps(extent) {
+    fail :belongs_to_file
+  }
 }
 
 fn check_fits(contents: [u8], limit: Int) {

@@ -461,10 +461,7 @@ pub fn Allocator.check_is_data(self, extent: Extent) fails BadBlock {
   claim succeeds == @is_all_data(extent)
   claim if fails BadBlock(why) { @explains_extent(why, extent) }
 
-  if extent.count < 0 or not 0 <= extent.start <= @geometry.block_count - extent.count {
-    fail :out_of_range
-  }
-
+  if not free_space.is_on_disk(extent, @geometry.block_count) { fail :out_of_range }
   if @space.overlaps(extent) { fail :not_in_use }
   if @overlaps_records(extent) { fail :holds_records }
 }

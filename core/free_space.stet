@@ -12,6 +12,10 @@ pub data GroupBlocks { group: Size, mask: u64 }
 // A run of blocks.
 pub data Extent { start: Int, count: Int }
 
+pub fn is_on_disk(extent: Extent, block_count: BlockCount) -> Bool {
+  extent.count >= 0 and 0 <= extent.start <= block_count - extent.count
+}
+
 // The extent's blocks among the `size` that begin at `start`. The two have to overlap.
 pub fn mask_within(extent: Extent, start: Int, size: bits.Count) -> u64 {
   claim every at in 0..64 {

@@ -45,6 +45,8 @@ test "a file's blocks can't be used by their numbers until it gives them up" {
   expect volume.read_block(5) fails BadBlock.belongs_to_file
   expect volume.write_block(4, "") fails BadBlock.belongs_to_file
   expect volume.release_blocks(Extent { start: 5, count: 3 }) fails BadBlock.belongs_to_file
+  expect volume.release_blocks(Extent { start: 0, count: 12 }) fails BadBlock.belongs_to_file
+  expect volume.release_blocks(Extent { start: 4, count: 9 }) fails BadBlock.out_of_range
   expect volume == before and "{BadBlock.belongs_to_file}" == "the block belongs to a file"
 
   volume.set_file_length(number, 1)

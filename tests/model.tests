@@ -160,9 +160,9 @@ fn Model.blocks_touched(self, offset: Int, count: Int) -> Int {
 fn Model.refusal(self, start: Int, count: Int) -> BadBlock? {
   if start < 0 or start + count > @blocks.size { return :out_of_range }
   blocks = @blocks[start..start + count]
+  if blocks.any(block => block is :in_file) { return :belongs_to_file }
   if blocks.any(block => block is :free) { return :not_in_use }
-  if blocks.any(block => block is :slots(_)) { return :holds_records }
-  if blocks.any(block => block is :in_file) { :belongs_to_file } else { none }
+  if blocks.any(block => block is :slots(_)) { :holds_records } else { none }
 }
 
 fn Model.usage(self) -> Usage {

@@ -1,49 +1,6 @@
 // A trail website's disk fills up with maps, and then with comments in the space that's left
-// between them. A comment fits in its record, and a map's record lists the blocks that hold it.
-import records { Extent, RecordNumber, Volume }
-
-fn save_map(edit volume: Volume, image: [u8]) -> RecordNumber {
-  extents = volume.allocate_blocks(image.size.ceil_div(volume.block_size()))
-  number = volume.create(encode(extents)) catch e {
-    for extent in extents { volume.release_blocks(extent) }
-    fail e
-  }
-
-  var rest = image
-  for extent in extents {
-    for block in extent.start..extent.start + extent.count {
-      piece = rest.first_items(volume.block_size())
-      volume.write_block(block, piece)
-      rest = rest[piece.size..]
-    }
-  }
-
-  number
-}
-
-fn delete_map(edit volume: Volume, number: RecordNumber) {
-  for extent in decode(volume.find(number)) { volume.release_blocks(extent) }
-  volume.remove(number)
-}
-
-fn encode(extents: [Extent]) -> List<u8> {
-  var record = List<u8>()
-  for extent in extents {
-    record.put_le32(u32(extent.start))
-    record.put_le32(u32(extent.count))
-  }
-
-  record
-}
-
-// The record's padding reads as empty extents.
-fn decode(record: [u8]) -> List<Extent> {
-  require record.size % 8 == 0
-
-  record.chunks(8)
-    .map(pair => Extent { start: pair.load_le32(0), count: pair.load_le32(4) })
-    .filter(extent => extent.count > 0)
-}
+// between them. A comment fits in its record, and a map is its record's file.
+import records { RecordNumber, Volume }
 
 fn report(title: Str, volume: Volume) {
   usage = volume.usage()
@@ -60,12 +17,12 @@ fn main() {
   var volume = Volume.new(1000), maps = List<RecordNumber>(), comments = List<RecordNumber>()
   image = "contour ".repeat(1500)
   loop {
-    maps.push(save_map(edit volume, image) catch records.Full(_) { break })
+    maps.push(volume.save("Map {maps.size}", image) catch records.Full(_) { break })
   }
 
   report("Maps fill the disk:", volume)
 
-  for i in 0..maps.size by 2 { delete_map(edit volume, maps[i]) }
+  for i in 0..maps.size by 2 { volume.remove(maps[i]) }
   report("Every other map is deleted, which leaves holes too small for a whole group:", volume)
 
   loop {
@@ -81,6 +38,11 @@ fn main() {
 
   in_a_map = RecordNumber(Int(number) + 32)  // This is in the same group, two blocks on.
   _ = volume.find(in_a_map) catch e { Console.print("Record {in_a_map} is rejected: {e}.") }
+
+  map = maps[1]
+  title = volume.find(map).utf8_lossy().trim_chars("\0")
+  start = volume.read_file(map, 0, 7).utf8_lossy()
+  Console.print("{title} still has its {volume.file_length(map)} bytes, and starts \"{start}\".")
 
   for each_comment in comments { volume.remove(each_comment) }
   report("The comments are deleted, and their groups return their blocks:", volume)

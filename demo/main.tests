@@ -1,3 +1,4 @@
+import records { Extent }
 import system { FakeLog, FakeStdout }
 
 test "comments use every hole between the maps, and then give them back" {
@@ -16,6 +17,7 @@ test "comments use every hole between the maps, and then give them back" {
     "  blocks: 514 of records, 486 of data, 0 free",
     `Record 3634 says "Muddy at mile 2000", and took 1 read.`,
     "Record 3666 is rejected: the record number is in a part of its group that has no blocks.",
+    `Map 1 still has its 12000 bytes, and starts "contour".`,
     "The comments are deleted, and their groups return their blocks:",
     "  162 records in 6 groups (0 partial)",
     "  blocks: 24 of records, 486 of data, 490 free",
@@ -28,7 +30,7 @@ test "a map is saved on a nearly empty disk that starts with many holes" {
   for start in 0..66 by 2 { volume.release_blocks(Extent { start, count: 1 }) }
 
   image = List.filled_by(33 * 4096, at => u8(at % 251))
-  number = save_map(edit volume, image)
-  expect decode(volume.find(number)) == [Extent { start: 66, count: 33 }]
-  for i, piece in image.chunks(4096).list() { expect volume.read_block(66 + i) == piece }
+  number = volume.save("Ridge map", image)
+  expect volume.file_extents(number) == [Extent { start: 66, count: 33 }]
+  expect volume.read_file(number, 0, image.size) == image
 }

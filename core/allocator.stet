@@ -432,11 +432,40 @@ pub fn Allocator.allocate_blocks(edit self, count: Int) -> List<Extent> fails Fu
 
 // Takes blocks for a file to grow by, in the file's order. `next` is the block after its last one.
 pub fn Allocator.allocate_growth(edit self, next: Size?, count: Size) -> List<Extent> fails Full {
+  require if next is some(start) { start <= @geometry.block_count }
+
+  claim never panics
+  claim fails == (count > old @space.count)
+  claim if fails { identical(self, old self) }
+  claim identical(self, Allocator { ..old self, space: @space })
+  claim if succeeds {
+    @space.count == old @space.count - count
+      and result.sum(extent => extent.count) == count
+      and free_space.are_distinct(result)
+  }
+
+  claim if succeeds {
+    every block: Int {
+      if free_space.any_has(result, block) {
+        (old self).is_free(block) and @holds_data(block)
+      } else {
+        @is_free(block) == (old self).is_free(block)
+      }
+    }
+  }
+
   if count > @space.count { fail Full {} }
   start = next else return @space.take_extents(count)
   adjoining = @space.take_from(start, count)
   var extents = @space.take_extents(count - adjoining.count)
-  if adjoining.count > 0 { extents.insert(0, adjoining) }
+  if adjoining.count == 0 { return extents }
+  prove every extent in extents {
+    free_space.any_has(extents, extent.start)
+      and not adjoining.has(extent.start)
+      and not extent.has(adjoining.start)
+  }
+
+  extents.insert(0, adjoining)
   extents
 }
 

@@ -54,6 +54,11 @@ pub fn Disk.write(edit self, block: Size, offset: Int, size: Int, contents: [u8]
 pub fn Disk.clear_from(edit self, block: Int, offset: Int) {
   require 0 <= offset <= @block_size
 
+  claim @writes == old @writes + 1 and @reads == old @reads
+  claim @bytes(block) == padded((old self).bytes(block)[..offset], @block_size)
+  claim every other: Int { other == block or @bytes(other) == (old self).bytes(other) }
+  claim (@blocks.get(block) is none) == ((old @blocks).get(block) is none)
+
   @writes = @writes.checked_add(1) else counter_is_full()
   if edit @blocks.get(block) is some(bytes) { bytes[offset..].fill(0) }
 }

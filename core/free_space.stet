@@ -178,6 +178,7 @@ pub fn FreeSpace.take_extents(edit self, count: Size) -> List<Extent> {
     }
   }
 
+  claim are_distinct(result)
   claim are_apart(result) and (old self).needs_extents(count, result.size)
   claim (old self).takes_longest_first(result)
   claim every start: Int {
@@ -245,6 +246,14 @@ fn FreeSpace.take_run(edit self, wanted: Size) -> Extent {
 pub fn FreeSpace.take_from(edit self, start: Size, wanted: Size) -> Extent {
   require start <= @block_count
 
+  claim never panics
+  claim result.start == start and 0 <= result.count <= wanted and (old self).is_all_free(result)
+  claim result.count == wanted or not (old self).is_free(start + result.count)
+  claim @count == old @count - result.count
+  claim every block: Int {
+    @is_free(block) == ((old self).is_free(block) and not result.has(block))
+  }
+
   extent = Extent { start, count: @count_from(start, wanted) }
   @take_extent(extent)
   extent
@@ -254,8 +263,17 @@ pub fn FreeSpace.take_from(edit self, start: Size, wanted: Size) -> Extent {
 fn FreeSpace.count_from(self, start: Size, limit: Size) -> Int {
   require start <= @block_count
 
+  claim never panics
+  claim 0 <= result <= min(limit, @block_count - start)
+  claim @is_all_free(Extent { start, count: result })
+  claim result == limit or not @is_free(start + result)
+
   wanted = Extent { start, count: min(limit, @block_count - start) }
   for leaf in (start >> 6)..(start + wanted.count).ceil_div(64) {
+    invariant every block: Int {
+      if wanted.has(block) and block < leaf * 64 { @is_free(block) }
+    }
+
     in_use = ~@blocks.leaf(leaf) & mask_within(wanted, leaf * 64, 64)
     if in_use != 0 { return leaf * 64 + bits.lowest(in_use) - start }
   }
@@ -263,8 +281,16 @@ fn FreeSpace.count_from(self, start: Size, limit: Size) -> Int {
   wanted.count
 }
 
-// All of its blocks have to be free.
 fn FreeSpace.take_extent(edit self, extent: Extent) {
+  require is_on_disk(extent, @block_count)
+  proved require @is_all_free(extent)
+
+  claim never panics
+  claim @count == old @count - extent.count
+  claim every block: Int {
+    @is_free(block) == ((old self).is_free(block) and not extent.has(block))
+  }
+
   Extent { start, count } = extent
   for leaf in (start >> 6)..(start + count).ceil_div(64) {
     invariant @count == old @count - (leaf * 64 - start).clamp(0, count)
@@ -430,6 +456,20 @@ pub spec fn Extent.has(self, block: Int) -> Bool { @start <= block < @start + @c
 pub spec fn are_apart(extents: [Extent]) -> Bool {
   every at in 1..extents.size {
     extents[at - 1].start + extents[at - 1].count < extents[at].start
+  }
+}
+
+pub spec fn any_has(extents: [Extent], block: Int) -> Bool {
+  extents.any(extent => extent.has(block))
+}
+
+// None of the extents is empty, and no block is in two of them.
+pub spec fn are_distinct(extents: [Extent]) -> Bool {
+  every j in 0..extents.size {
+    extents[j].count > 0 and every i in 0..j {
+      extents[i].start + extents[i].count <= extents[j].start
+        or extents[j].start + extents[j].count <= extents[i].start
+    }
   }
 }
 

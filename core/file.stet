@@ -1,23 +1,58 @@
 // One file's length, and where its blocks lie on the disk, in the file's order.
-import ./free_space { Extent }
+import ./free_space { Extent, any_has, are_distinct, is_on_disk }
+import ./geometry { max_blocks }
 
 // An extent, and how many of the file's blocks come before it.
 data Piece { before: Int, extent: Extent }
 
-pub type File { pub length: Size = 0, pieces: List<Piece> = [] }
+pub type File { pub readonly length: Size = 0, pieces: List<Piece> = [] }
+  // The pieces lie end to end.
+  claim @blocks().size == blocks_before(@pieces, @pieces.size) and @blocks().size <= max_blocks
+  claim every at, piece in @pieces {
+    piece.before == blocks_before(@pieces, at) and piece.is_within(@blocks())
+  }
+  claim every j in 0..@pieces.size {
+    every i in 0..j {
+      @pieces[i].before + @pieces[i].extent.count <= @pieces[j].before
+    }
+  }
+  // Neighbors are joined.
+  claim every at in 1..@pieces.size {
+    @pieces[at - 1].extent.start + @pieces[at - 1].extent.count != @pieces[at].extent.start
+  }
+  // No block comes twice.
+  claim every j in 0..@blocks().size {
+    0 <= @blocks()[j] < max_blocks and every i in 0..j { @blocks()[i] != @blocks()[j] }
+  }
 
-pub fn File.new() -> File { File {} }
+pub fn File.new() -> File {
+  claim result.length == 0 and result.blocks().is_empty()
+
+  File {}
+}
 
 pub fn File.block_count(self) -> Int {
+  claim never panics
+  claim result == @blocks().size
+
   last = @pieces.last() else return 0
   last.before + last.extent.count
 }
 
-pub fn File.extents(self) -> List<Extent> { @pieces.map(piece => piece.extent) }
+pub fn File.extents(self) -> List<Extent> {
+  claim never panics
+  claim are_extents_of(result, @blocks())
+
+  @pieces.map(piece => piece.extent)
+}
 
 // The disk's block for this one of the file's. It takes a binary search of the extents.
 pub fn File.block(self, index: Int) -> Int {
   require 0 <= index < @block_count()
+
+  claim never panics
+  claim terminates
+  claim result == @blocks()[index]
 
   piece = @pieces[@pieces.partition_point(each => each.before <= index) - 1]
   piece.extent.start + (index - piece.before)
@@ -25,25 +60,102 @@ pub fn File.block(self, index: Int) -> Int {
 
 // The block of the disk that's straight after the file's last one.
 pub fn File.next_block(self) -> Int? {
+  claim never panics
+  claim (result is none) == @blocks().is_empty()
+  claim if result is some(next) { next == @blocks()[@blocks().size - 1] + 1 }
+
   last = try @pieces.last()
   last.extent.start + last.extent.count
 }
 
-// Adds blocks at the end. They join the last extent if they start where it ends.
-pub fn File.append(edit self, extent: Extent) {
-  require extent.count > 0
+// Gives the file a new length, and adds these blocks at its end.
+pub fn File.lengthen(edit self, length: Size, extents: [Extent]) {
+  proved require are_distinct(extents)
+  proved require every block: Int {
+    if any_has(extents, block) { 0 <= block < max_blocks and not @blocks().has(block) }
+  }
 
+  claim never panics
+  claim @length == length and (old self).blocks().is_prefix_of(@blocks())
+  claim @blocks().size == (old self).blocks().size + extents.sum(extent => extent.count)
+  claim every block: Int {
+    @blocks().has(block) == ((old self).blocks().has(block) or any_has(extents, block))
+  }
+
+  @length = length
+  for at, extent in extents {
+    invariant @length == length and (old self).blocks().is_prefix_of(@blocks())
+    invariant @blocks().size == (old self).blocks().size + extents[..at].sum(each => each.count)
+    invariant every block: Int {
+      @blocks().has(block) == ((old self).blocks().has(block) or any_has(extents[..at], block))
+    }
+
+    prove any_has(extents, extent.start)
+    prove any_has(extents, min(extent.start + extent.count - 1, max_blocks))
+    @append(extent)
+  }
+}
+
+// The blocks join the last extent if they start where it ends.
+fn File.append(edit self, extent: Extent) {
+  require extent.count > 0, is_on_disk(extent, max_blocks)
+  proved require every block in @blocks() { not extent.has(block) }
+
+  claim never panics
+  claim @length == old @length
+  claim @blocks() == (old self).blocks() + range_list(extent.start, extent.start + extent.count)
+
+  claim every block: Int {
+    @blocks().has(block) == ((old self).blocks().has(block) or extent.has(block))
+  }
+
+  spec blocks = @blocks() + range_list(extent.start, extent.start + extent.count)
+  proof pigeonhole_in_range(blocks, block => block, 0, max_blocks)
   if @next_block() == extent.start {
     @pieces[@pieces.size - 1].extent.count += extent.count
   } else {
     @pieces.push(Piece { before: @block_count(), extent })
   }
+
+  prove @blocks() == blocks
+  prove every block: Int {
+    if extent.has(block) {
+      blocks[(old self).blocks().size + block - extent.start] == block
+    }
+  }
 }
 
-// Keeps the first `count` blocks, and returns the others, last extent first.
-pub fn File.cut(edit self, count: Size) -> List<Extent> {
+// Gives the file a new length, keeps its first `count` blocks, and returns the others, last extent
+// first.
+pub fn File.cut(edit self, length: Size, count: Size) -> List<Extent> {
+  require count <= @block_count()
+
+  claim never panics
+  claim terminates
+  claim @length == length and @blocks() == (old self).blocks()[..count] and are_distinct(result)
+  claim every block: Int {
+    any_has(result, block) == ((old self).blocks().has(block) and not @blocks().has(block))
+  }
+
+  @length = length
   var dropped = List<Extent>()
-  while @block_count() > count { dropped.push(@drop_last(count)) }
+  while @block_count() > count {
+    invariant count <= @blocks().size <= (old self).blocks().size
+      and @blocks() == (old self).blocks()[..@blocks().size]
+    invariant @length == length and are_distinct(dropped)
+    invariant every block: Int {
+      any_has(dropped, block) == ((old self).blocks().has(block) and not @blocks().has(block))
+    }
+
+    decreases @block_count()
+
+    extent = @drop_last(count)
+    prove every other in dropped {
+      any_has(dropped, other.start) and not extent.has(other.start) and not other.has(extent.start)
+    }
+
+    dropped.push(extent)
+  }
 
   // A file that has lost most of its extents shouldn't keep their memory.
   if dropped.size > @pieces.size { @pieces.shrink_to_fit() }
@@ -54,8 +166,67 @@ pub fn File.cut(edit self, count: Size) -> List<Extent> {
 fn File.drop_last(edit self, count: Size) -> Extent {
   require count < @block_count()
 
+  claim never panics
+  claim @length == old @length and result.count > 0
+  claim count <= @blocks().size < (old self).blocks().size
+    and @blocks() == (old self).blocks()[..@blocks().size]
+  claim every block: Int {
+    (old self).blocks().has(block) == (@blocks().has(block) or result.has(block))
+      and not (@blocks().has(block) and result.has(block))
+  }
+
   last = @pieces[@pieces.size - 1]
   kept = max(count - last.before, 0)
   if kept > 0 { @pieces[@pieces.size - 1].extent.count = kept } else { _ = @pieces.pop() }
-  Extent { start: last.extent.start + kept, count: last.extent.count - kept }
+  prove @blocks() == (old self).blocks()[..last.before + kept]
+  dropped = Extent { start: last.extent.start + kept, count: last.extent.count - kept }
+  prove (old self).blocks() == @blocks() + range_list(dropped.start, dropped.start + dropped.count)
+  prove every block: Int {
+    if dropped.has(block) {
+      (old self).blocks()[@blocks().size + block - dropped.start] == block
+        and not @blocks().has(block)
+    }
+  }
+
+  dropped
+}
+
+// The claims are written in these terms.
+
+// Each of the file's blocks in turn.
+pub spec fn File.blocks(self) -> [Int] { blocks_of(@pieces) }
+
+// The extents cover these blocks in order. None is empty, or ends at the next one's start.
+pub spec fn are_extents_of(extents: [Extent], blocks: [Int]) -> Bool {
+  blocks_in(extents) == blocks
+    and (every extent in extents { extent.count > 0 })
+    and every at in 1..extents.size {
+      extents[at - 1].start + extents[at - 1].count != extents[at].start
+    }
+}
+
+spec fn blocks_in(extents: [Extent]) -> [Int] {
+  extents.flat_map(extent => range_list(extent.start, extent.start + extent.count))
+}
+
+spec fn blocks_of(pieces: [Piece]) -> [Int] {
+  claim result == blocks_in(pieces.map(piece => piece.extent))
+
+  last = pieces.last() else return []
+  blocks_of(pieces[..pieces.size - 1])
+    + range_list(last.extent.start, last.extent.start + last.extent.count)
+}
+
+spec fn blocks_before(pieces: [Piece], at: Int) -> Int {
+  require 0 <= at <= pieces.size
+
+  if at == 0 { 0 } else { pieces[at - 1].before + pieces[at - 1].extent.count }
+}
+
+spec fn Piece.is_within(self, blocks: [Int]) -> Bool {
+  0 <= @before < @before + @extent.count <= blocks.size
+    and 0 <= @extent.start <= max_blocks - @extent.count
+    and every index in @before..@before + @extent.count {
+      blocks[index] == @extent.start + (index - @before)
+    }
 }

@@ -4,11 +4,11 @@ fn extents_of(pairs: [(Int, Int)]) -> List<Extent> {
 
 fn file_of(pairs: [(Int, Int)]) -> File {
   var file = File.new()
-  for extent in extents_of(pairs) { file.append(extent) }
+  file.lengthen(99, extents_of(pairs))
   file
 }
 
-fn blocks_in(extents: [Extent]) -> List<Int> {
+fn listed(extents: [Extent]) -> List<Int> {
   extents.flat_map(extent => List.filled_by(extent.count, i => extent.start + i))
 }
 
@@ -27,8 +27,8 @@ test "extents keep the file's order, and join only where one ends at the next on
 test "a cut returns just the blocks past it, wherever it falls" {
   count = each(0..=9)
   var file = file_of([(4, 4), (0, 4), (9, 1)])
-  blocks = blocks_in(file.extents())
-  expect blocks_in(file.cut(count).reversed()) == blocks[count..]
-  expect blocks_in(file.extents()) == blocks[..count] and file.block_count() == count
-  expect file.extents().all(extent => extent.count > 0)
+  blocks = listed(file.extents())
+  expect listed(file.cut(7, count).reversed()) == blocks[count..]
+  expect listed(file.extents()) == blocks[..count] and file.block_count() == count
+  expect file.extents().all(extent => extent.count > 0) and file.length == 7
 }

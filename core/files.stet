@@ -1,7 +1,7 @@
 // The length and the blocks of every record's file. It never touches the disk.
 import ./block_set { BlockSet }
 import ./file { File }
-import ./free_space { Extent }
+import ./free_space { Extent, any_has, are_distinct, is_on_disk }
 import ./geometry { BlockCount, RecordNumber }
 
 pub type Files {
@@ -10,8 +10,33 @@ pub type Files {
   by_number: Map<RecordNumber, File> = Map(),
   in_files: BlockSet,
 }
+  claim every number: RecordNumber {
+    if @by_number.get(number) is some(file) { file.length > 0 }
+  }
+  // No block is in two files.
+  claim every number: RecordNumber {
+    every other: RecordNumber {
+      every block: Int {
+        other == number or not (@has(number, block) and @has(other, block))
+      }
+    }
+  }
+  // The set has just the files' blocks.
+  claim every number: RecordNumber {
+    every block: Int {
+      if @has(number, block) { @owns(block) and block < @disk_size() }
+    }
+  }
+  claim every block: Int {
+    if @owns(block) {
+      any number: RecordNumber { @has(number, block) }
+    }
+  }
 
 pub fn Files.new(block_count: BlockCount) -> Files {
+  claim result.disk_size() == block_count and every block: Int { not result.owns(block) }
+  claim every number: RecordNumber { result.get(number) is none }
+
   Files { in_files: BlockSet.empty(block_count) }
 }
 
@@ -23,26 +48,93 @@ pub fn Files.length(self, number: RecordNumber) -> Size { @get(number)?.length e
 pub fn Files.block_count(self, number: RecordNumber) -> Int { @get(number)?.block_count() else 0 }
 
 // Whether any of an extent's blocks is a file's. It has to be on the disk.
-pub fn Files.overlaps(self, extent: Extent) -> Bool { @in_files.overlaps(extent) }
+pub fn Files.overlaps(self, extent: Extent) -> Bool {
+  require is_on_disk(extent, @in_files.block_count)
+
+  claim result == any block: Int { extent.has(block) and @owns(block) }
+
+  @in_files.overlaps(extent)
+}
 
 // Gives a file a greater length, and the blocks that it needs for that.
 pub fn Files.lengthen(edit self, number: RecordNumber, length: Size, extents: [Extent]) {
   require length > 0
+  proved require are_distinct(extents)
+  proved require every block: Int {
+    if any_has(extents, block) { 0 <= block < @disk_size() and not @owns(block) }
+  }
 
-  edit file = @by_number.get_or_insert(number, File.new())
-  file.length = length
-  for extent in extents {
-    file.append(extent)
+  claim never panics
+  claim @disk_size() == (old self).disk_size() and @differs_only_in(old self, number)
+  claim @length(number) == length and (old self).blocks(number).is_prefix_of(@blocks(number))
+  claim @blocks(number).size == (old self).blocks(number).size + extents.sum(extent => extent.count)
+  claim every block: Int {
+    @has(number, block) == ((old self).has(number, block) or any_has(extents, block))
+      and @owns(block) == ((old self).owns(block) or any_has(extents, block))
+  }
+
+  @by_number.get_or_insert(number, File.new()).lengthen(length, extents)
+  for at, extent in extents {
+    invariant @in_files.block_count == old @in_files.block_count
+    invariant every block: Int {
+      @in_files.has(block) == ((old self).owns(block) or any_has(extents[..at], block))
+    }
+
+    prove any_has(extents, extent.start)
+    prove any_has(extents, min(extent.start + extent.count - 1, @in_files.block_count))
     @in_files.add(extent)
   }
 }
 
 // Gives a file a smaller length, and returns all but its first `block_count` blocks.
 pub fn Files.cut(edit self, number: RecordNumber, length: Size, block_count: Size) -> List<Extent> {
-  edit file = @by_number.get(number) else return []
-  file.length = length
-  dropped = file.cut(block_count)
+  require block_count <= @block_count(number),
+    length < @length(number),
+    length > 0 or block_count == 0
+
+  claim never panics
+  claim terminates
+  claim @disk_size() == (old self).disk_size() and @differs_only_in(old self, number)
+  claim @length(number) == length and @blocks(number) == (old self).blocks(number)[..block_count]
+  claim are_distinct(result)
+  claim every block: Int {
+    any_has(result, block) == ((old self).has(number, block) and not @has(number, block))
+      and @owns(block) == ((old self).owns(block) and not any_has(result, block))
+  }
+
+  edit file = @by_number.get(number) else panic("a file that's cut isn't empty")
+  dropped = file.cut(length, block_count)
   if length == 0 { @by_number.swap_remove(number) }
-  for extent in dropped { @in_files.remove(extent) }
+  for at, extent in dropped {
+    invariant @in_files.block_count == old @in_files.block_count
+    invariant every block: Int {
+      @in_files.has(block) == ((old self).owns(block) and not any_has(dropped[..at], block))
+    }
+
+    prove any_has(dropped, extent.start)
+    prove any_has(dropped, min(extent.start + extent.count - 1, @in_files.block_count))
+    @in_files.remove(extent)
+  }
+
   dropped
+}
+
+// The claims are written in these terms.
+
+pub spec fn Files.disk_size(self) -> Int { @in_files.block_count }
+
+// Each of a file's blocks in turn.
+pub spec fn Files.blocks(self, number: RecordNumber) -> [Int] {
+  if @by_number.get(number) is some(file) { file.blocks() } else { [] }
+}
+
+pub spec fn Files.has(self, number: RecordNumber, block: Int) -> Bool { @blocks(number).has(block) }
+
+// The block is some file's.
+pub spec fn Files.owns(self, block: Int) -> Bool { @in_files.has(block) }
+
+pub spec fn Files.differs_only_in(self, other: Files, changed: RecordNumber) -> Bool {
+  every number: RecordNumber {
+    number == changed or identical(@by_number.get(number), other.by_number.get(number))
+  }
 }

@@ -92,6 +92,10 @@ pub spec fn Disk.is_blank(self, block: Int) -> Bool {
   @bytes(block) == repeated_byte(0, @block_size)
 }
 
+pub spec fn Disk.has_only_been_read(self, before: Disk) -> Bool {
+  identical(self, Disk { ..before, reads: @reads })
+}
+
 pub spec fn padded(contents: [u8], size: Int) -> [u8] {
   contents + repeated_byte(0, size - contents.size)
 }

@@ -431,7 +431,8 @@ pub fn Allocator.allocate_blocks(edit self, count: Int) -> List<Extent> fails Fu
 }
 
 // Takes blocks for a file to grow by, in the file's order. `next` is the block after its last one.
-pub fn Allocator.allocate_growth(edit self, next: Size?, count: Size) -> List<Extent> fails Full {
+pub fn Allocator.allocate_growth(edit self, next: Size?, count: Int) -> List<Extent> fails Full {
+  require count >= 0
   require if next is some(start) { start <= @geometry.block_count }
 
   claim never panics

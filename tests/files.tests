@@ -36,6 +36,13 @@ test "a length that needs more blocks than are free is refused, however large" {
   expect volume == before
 }
 
+test "a huge length or offset is refused as full even if the blocks are tiny" {
+  var volume = Volume.new(100, each(1, 16), 1)
+  number = volume.save("", each("", "x"))
+  expect volume.set_file_length(number, Int.max_value()) fails Full {}
+  expect volume.write_file(number, Int.max_value() - 1, "x") fails Full {}
+}
+
 test "a file's blocks can't be used by their numbers until it gives them up" {
   var volume = Volume.new(12)
   number = volume.create("")

@@ -9,10 +9,13 @@ pub module
 import ./core/allocator { Allocator }
 import ./core/bits
 import ./core/disk { Disk, counter_is_full, padded }
-import ./core/file_bytes
+import ./core/file { Length, are_extents_of }
+import ./core/file_bytes { blocks_touched, byte_at }
 import ./core/files { Files }
-import ./core/free_space
+import ./core/free_space { any_has }
 import ./core/geometry
+
+part core/proofs/volume
 
 pub type RecordNumber = geometry.RecordNumber
 pub type Location = geometry.Location
@@ -40,6 +43,20 @@ pub type Volume { allocator: Allocator, disk: Disk, files: Files }
   claim every block: Int {
     if @allocator.is_free(block) { @disk.is_blank(block) }
   }
+  claim @files.disk_size() == @allocator.geometry.block_count
+  // A file's blocks aren't free, or a group's. `Files` claims that they aren't another file's.
+  claim every block: Int {
+    if @files.owns(block) { @allocator.holds_data(block) }
+  }
+  // Only a live record has a file, which has just enough blocks for its length.
+  claim every number: RecordNumber {
+    (@files.length(number) == 0 or @allocator.is_live(number))
+      and @file_blocks(number).size == @files.length(number).ceil_div(@disk.block_size)
+  }
+  // Nothing is left past a file's end, where a growth would show it.
+  claim every number: RecordNumber {
+    every at: Int { at < @files.length(number) or @file_byte(number, at) == 0 }
+  }
 
 // Makes an empty volume. The sizes are in bytes, and have to be powers of two that put from 1 to 64
 // records in a block of at most 16 MiB.
@@ -55,7 +72,9 @@ pub fn Volume.new(block_count: Int, block_size: Int = 4096, record_size: Int = 2
       and result.reads() == 0
       and result.writes() == 0
       and (every block: Int { result.is_free(block) == (0 <= block < block_count) })
-      and every number: RecordNumber { result.record(number) is none }
+      and every number: RecordNumber {
+        result.record(number) is none and result.file_size(number) == 0
+      }
   }
 
   sizes = geometry.Geometry.new(block_count, block_size, record_size)
@@ -139,7 +158,8 @@ pub fn Volume.create(edit self, contents: [u8]) -> RecordNumber fails TooLarge |
     }
   }
 
-  claim @has_same_data(before)
+  claim @has_same_data(before) and @has_same_files(before)
+  claim if succeeds { @file_size(result) == 0 }
   claim @reads() == before.reads() and @writes() == before.writes() + Int(succeeds)
 
   claim if succeeds {
@@ -160,6 +180,7 @@ pub fn Volume.create(edit self, contents: [u8]) -> RecordNumber fails TooLarge |
   proof allocator.live_record_has_its_block(@allocator, number)
   location = @allocator.geometry.locate(number)
   @disk.write(location.block, location.offset, @record_size(), contents)
+  proof no_file_was_written(@disk, old self)
   number
 }
 
@@ -219,12 +240,15 @@ pub fn Volume.update(edit self, number: RecordNumber, contents: [u8]) fails BadN
     }
   }
 
-  claim @has_same_data(old self) and identical(@allocator, old @allocator)
+  claim @has_same_data(old self)
+    and @has_same_files(old self)
+    and identical(@allocator, old @allocator)
   claim @reads() == (old self).reads() and @writes() == (old self).writes() + Int(succeeds)
 
   location = @locate(number)
   check_fits(contents, @record_size())
   @disk.write(location.block, location.offset, @record_size(), contents)
+  proof no_file_was_written(@disk, old self)
 }
 
 // Frees a record and its file, and its group's blocks if it was the last one there. Blocks that you
@@ -250,11 +274,14 @@ pub fn Volume.remove(edit self, number: RecordNumber) fails BadNumber {
     and @reads() == (old self).reads()
     and @writes() == (old self).writes()
 
-  // A group's blocks come free with its last record, and no other block ever does.
+  claim @file_size(number) == 0 and @has_same_other_files(old self, number)
+
+  // All of its file's blocks come free, and so do a group's with its last record. No other does.
   claim if succeeds {
     every block: Int {
       @is_free(block)
         == ((old self).is_free(block)
+          or (old self).file_blocks(number).has(block)
           or ((old @allocator).holds_records(block)
             and @group_of(block) == Int(number) / 64
             and @has_no_records(Int(number) / 64)))
@@ -263,6 +290,7 @@ pub fn Volume.remove(edit self, number: RecordNumber) fails BadNumber {
 
   // Only a live record has a file, so a wrong number still changes nothing.
   if @files.length(number) > 0 { @cut_file(number, 0) }
+  spec emptied = self
 
   // The next owner of these blocks mustn't see the old records.
   returned = @allocator.release_record(number) else return
@@ -276,16 +304,68 @@ pub fn Volume.remove(edit self, number: RecordNumber) fails BadNumber {
       if has_bit(returned.mask, block - start) {
         has_bit(_rest.left, block - start) or @disk.is_blank(block)
       } else {
-        @disk.bytes(block) == (old @disk).bytes(block)
+        @disk.bytes(block) == emptied.disk.bytes(block)
       }
     }
 
     @disk.discard(start + position)
   }
+
+  proof no_file_was_written(@disk, emptied)
 }
 
 // Stores a new record together with its file. The file's blocks are placed first.
 pub fn Volume.save(edit self, contents: [u8], file: [u8]) -> RecordNumber fails TooLarge | Full {
+  spec before = old self
+  spec needed = file.size.ceil_div(before.block_size())
+
+  claim never panics except [counter_is_full]
+  claim before counter_is_full() { before.writes() + 1 + needed > Int.max_value() }
+  claim terminates
+
+  // It's only full if there are too few blocks for the file, and for the record if none is free.
+  claim if contents.size > before.record_size() {
+    fails TooLarge
+  } else if before.usage().free_blocks >= needed + Int(before.usage().free_records == 0) {
+    succeeds
+  } else {
+    fails Full
+  }
+
+  claim if fails TooLarge(why) { why.explains(contents, @record_size()) }
+  claim if fails { identical(self, old self) }
+  claim if succeeds {
+    before.record(result) is none
+      and @record(result) == padded(contents, @record_size())
+      and @allocator.is_lowest_record(result)
+  }
+
+  claim if succeeds {
+    @file_size(result) == file.size and every at, byte in file { @file_byte(result, at) == byte }
+  }
+
+  claim if succeeds {
+    @has_same_data(before)
+      and @has_same_other_files(before, result)
+      and every other: RecordNumber { other == result or @record(other) == before.record(other) }
+  }
+
+  // Blocks are only taken for the file, and for the record's group if no record was free.
+  claim if succeeds {
+    every block: Int {
+      @is_free(block) == before.is_free(block)
+        or @file_blocks(result).has(block)
+        or (before.usage().free_records == 0
+          and @allocator.holds_records(block)
+          and @group_of(block) == Int(result) / 64)
+    }
+  }
+
+  claim if succeeds {
+    @reads() == before.reads() and @writes() == before.writes() + 1 + needed
+  }
+
+  proof allocator.usage_shows_room(@allocator)
   check_fits(contents, @record_size())
   count = file.size.ceil_div(@block_size())
   room = @usage()
@@ -294,13 +374,20 @@ pub fn Volume.save(edit self, contents: [u8], file: [u8]) -> RecordNumber fails 
   extents = @allocator.allocate_growth(none, count)
   number = @create(contents)
   if file.is_empty() { return number }
-  @files.lengthen(number, file.size, extents)
+  @attach_blocks(number, file.size, extents)
   @overwrite_file(number, 0, file)
   number
 }
 
 // The length of a record's file, in bytes.
 pub fn Volume.file_length(self, number: RecordNumber) -> Int fails BadNumber {
+  claim never panics
+  claim terminates
+  claim succeeds == @allocator.is_live(number)
+  claim if @allocator.is_in_gap(number) { fails BadNumber.gap }
+  claim if fails BadNumber(why) { @allocator.explains_number(why, number) }
+  claim if succeeds { result == @file_size(number) }
+
   _ = @locate(number)
   @files.length(number)
 }
@@ -308,6 +395,13 @@ pub fn Volume.file_length(self, number: RecordNumber) -> Int fails BadNumber {
 // Where a record's file lies, in the file's order. An extent that ends at the next one's start is
 // joined to it.
 pub fn Volume.file_extents(self, number: RecordNumber) -> List<Extent> fails BadNumber {
+  claim never panics
+  claim terminates
+  claim succeeds == @allocator.is_live(number)
+  claim if @allocator.is_in_gap(number) { fails BadNumber.gap }
+  claim if fails BadNumber(why) { @allocator.explains_number(why, number) }
+  claim if succeeds { are_extents_of(result, @file_blocks(number)) }
+
   _ = @locate(number)
   @files.get(number)?.extents() else []
 }
@@ -317,9 +411,26 @@ pub fn Volume.read_file(edit self, number: RecordNumber, offset: Int, count: Int
     fails BadNumber {
   require (offset >= 0 and count >= 0) or @is_rejected(number)
 
+  spec size = max(min(count, (old self).file_size(number) - offset), 0)
+  spec touched = blocks_touched(offset, size, (old self).block_size())
+
+  claim never panics except [counter_is_full]
+  claim before counter_is_full() { (old self).reads() + touched > Int.max_value() }
+  claim terminates
+  claim succeeds == (old @allocator).is_live(number)
+  claim if (old @allocator).is_in_gap(number) { fails BadNumber.gap }
+  claim if fails BadNumber(why) { (old @allocator).explains_number(why, number) }
+  claim if succeeds {
+    result.size == size and every at, byte in result { byte == @file_byte(number, offset + at) }
+  }
+
+  claim if succeeds { @reads() == (old self).reads() + touched } else { identical(self, old self) }
+  claim @has_same_contents(old self) and @writes() == (old self).writes()
+
   _ = @locate(number)
   file = @files.get(number) else return []
   if offset >= file.length { return [] }
+  proof file_bytes.blocks_for(file.length, @block_size())
   file_bytes.read(edit @disk, file, offset, min(count, file.length - offset))
 }
 
@@ -328,7 +439,35 @@ pub fn Volume.write_file(edit self, number: RecordNumber, offset: Int, bytes: [u
     fails BadNumber | Full {
   require offset >= 0 or @is_rejected(number)
 
+  spec before = old self
+  spec size = max(before.file_size(number), if bytes.is_empty() { 0 } else { offset + bytes.size })
+  spec touched = blocks_touched(offset, bytes.size, before.block_size())
+
+  claim never panics except [counter_is_full]
+  claim before counter_is_full() { before.writes() + touched > Int.max_value() }
+  claim terminates
+  claim if not before.allocator.is_live(number) {
+    fails BadNumber
+  } else if before.has_room_for(number, size) {
+    succeeds
+  } else {
+    fails Full
+  }
+
+  claim if (old @allocator).is_in_gap(number) { fails BadNumber.gap }
+  claim if fails BadNumber(why) { (old @allocator).explains_number(why, number) }
+  claim if fails or bytes.is_empty() { identical(self, old self) }
+  claim if succeeds {
+    @file_size(number) == size and @has_put(before, number, offset, bytes)
+  }
+
+  claim @has_only_changed_file(before, number)
+  claim if succeeds {
+    @reads() == before.reads() and @writes() == before.writes() + touched
+  }
+
   length = @file_length(number)
+  proof has_room_for_itself(self, number)
   if bytes.is_empty() { return }
   end = offset.checked_add(bytes.size) else fail Full {}
   if end > length { @lengthen_file(number, end) }
@@ -339,33 +478,165 @@ pub fn Volume.write_file(edit self, number: RecordNumber, offset: Int, bytes: [u
 pub fn Volume.set_file_length(edit self, number: RecordNumber, length: Int) fails BadNumber | Full {
   require length >= 0 or @is_rejected(number)
 
-  before = @file_length(number)
-  if length < before { @cut_file(number, length) }
-  if length > before { @lengthen_file(number, length) }
+  spec before = old self
+
+  claim never panics except [counter_is_full]
+  claim before counter_is_full() { before.writes() == Int.max_value() }
+  claim terminates
+  claim if not before.allocator.is_live(number) {
+    fails BadNumber
+  } else if before.has_room_for(number, length) {
+    succeeds
+  } else {
+    fails Full
+  }
+
+  claim if (old @allocator).is_in_gap(number) { fails BadNumber.gap }
+  claim if fails BadNumber(why) { (old @allocator).explains_number(why, number) }
+  claim if fails { identical(self, old self) }
+  claim if succeeds { @has_resized(before, number, length) }
+  claim @has_only_changed_file(before, number)
+  claim @reads() == before.reads() and before.writes() <= @writes() <= before.writes() + 1
+
+  old_length = @file_length(number)
+  proof has_room_for_itself(self, number)
+  if length < old_length { @cut_file(number, length) }
+  if length > old_length { @lengthen_file(number, length) }
 }
 
-// A free block is blank, and so is the rest of a file's last block, so there's nothing to write.
 fn Volume.lengthen_file(edit self, number: RecordNumber, length: Int) fails Full {
+  proved require @allocator.is_live(number) and length > @file_size(number)
+
+  claim never panics
+  claim succeeds == (old self).has_room_for(number, length)
+  claim if succeeds { @has_resized(old self, number, length) } else { identical(self, old self) }
+  claim @has_only_changed_file(old self, number) and identical(@disk, old @disk)
+
+  proof file_bytes.blocks_for(length, @block_size())
+  proof file_bytes.blocks_for(@file_size(number), @block_size())
+  proof allocator.usage_shows_room(@allocator)
   count = length.ceil_div(@block_size()) - @files.block_count(number)
+  prove count >= 0
+  prove if @files.get(number) is some(file) and file.next_block() is some(next) {
+    @files.has(number, next - 1) and 0 <= next <= @allocator.geometry.block_count
+  }
+
   extents = @allocator.allocate_growth(@files.get(number)?.next_block(), count)
+  prove @has_same_records(old self) and @has_same_files(old self)
+  @attach_blocks(number, length, extents)
+}
+
+// Lengthens a file with blocks that have just been allocated. They're blank, and so is the rest of
+// its last block, so there's nothing to write.
+fn Volume.attach_blocks(edit self, number: RecordNumber, length: Length, extents: [Extent]) {
+  proved require @allocator.is_live(number) and length > @file_size(number)
+  proved require @file_blocks(number).size + extents.sum(extent => extent.count)
+    == length.ceil_div(@block_size())
+  proved require free_space.are_distinct(extents) and every block: Int {
+    if any_has(extents, block) { @is_by_hand(block) and @disk.is_blank(block) }
+  }
+
+  claim never panics
+  claim identical(@allocator, old @allocator) and identical(@disk, old @disk)
+  claim @has_resized(old self, number, length) and @has_same_other_files(old self, number)
+  claim (old self).file_blocks(number).is_prefix_of(@file_blocks(number))
+  claim every block: Int {
+    @files.has(number, block) == ((old @files).has(number, block) or any_has(extents, block))
+      and @files.owns(block) == ((old @files).owns(block) or any_has(extents, block))
+  }
+
+  spec fewer = @file_blocks(number)
   @files.lengthen(number, length, extents)
+  spec more = @files.blocks(number)
+  prove every i in fewer.size..more.size {
+    @files.has(number, more[i]) and not fewer.has(more[i]) and any_has(extents, more[i])
+  }
+
+  proof file_bytes.blank_blocks_add_zeros(@disk, fewer, more)
 }
 
-fn Volume.overwrite_file(edit self, number: RecordNumber, offset: Size, bytes: [u8]) {
+fn Volume.overwrite_file(edit self, number: RecordNumber, offset: Length, bytes: [u8]) {
+  proved require bytes.size > 0 and offset + bytes.size <= @file_size(number)
+
+  claim never panics except [counter_is_full]
+  claim @has_put(old self, number, offset, bytes) and @has_only_changed_file(old self, number)
+  claim identical(@allocator, old @allocator) and identical(@files, old @files)
+  claim @reads() == (old self).reads()
+  claim @writes() == (old self).writes() + blocks_touched(offset, bytes.size, @block_size())
+
   file = @files.get(number) else panic("the file reaches the end of the bytes")
+  proof has_room_for_itself(self, number)
   file_bytes.write(edit @disk, file, offset, bytes)
+  proof only_its_blocks_were_written(@disk, old self, number)
 }
 
-fn Volume.cut_file(edit self, number: RecordNumber, length: Size) {
+fn Volume.cut_file(edit self, number: RecordNumber, length: Length) {
+  proved require length < @file_size(number)
+
+  claim @has_resized(old self, number, length) and @has_only_changed_file(old self, number)
+  claim @allocator.has_same_groups(old @allocator) and @reads() == (old self).reads()
+  claim @writes() == (old self).writes() + Int(length % @block_size() > 0)
+
+  dropped = @detach_blocks(number, length)
+  @release_each(dropped)
+}
+
+// Cuts a file, and returns the blocks that it no longer needs, which are still allocated.
+fn Volume.detach_blocks(edit self, number: RecordNumber, length: Length) -> List<Extent> {
+  proved require length < @file_size(number)
+
+  claim @has_resized(old self, number, length) and @has_same_other_files(old self, number)
+  claim @has_same_records(old self) and identical(@allocator, old @allocator)
+  claim @file_blocks(number).is_prefix_of((old self).file_blocks(number))
+  claim free_space.are_distinct(result) and every block: Int {
+    any_has(result, block) == ((old @files).has(number, block) and not @files.has(number, block))
+  }
+
+  claim every block: Int {
+    if any_has(result, block) { @is_by_hand(block) } else { @data(block) == (old self).data(block) }
+  }
+
+  claim @reads() == (old self).reads()
+  claim @writes() == (old self).writes() + Int(length % @block_size() > 0)
+
+  proof file_bytes.blocks_for(length, @block_size())
+  proof file_bytes.blocks_for(@file_size(number), @block_size())
+  count = length.ceil_div(@block_size())
   file = @files.get(number) else panic("a file that's cut isn't empty")
   file_bytes.clear_rest_of_block(edit @disk, file, length)
-  for extent in @files.cut(number, length, length.ceil_div(@block_size())) {
+  proof only_its_blocks_were_written(@disk, old self, number)
+  proof file_bytes.first_blocks_have_first_bytes(@disk, file.blocks(), count)
+  @files.cut(number, length, count)
+}
+
+fn Volume.release_each(edit self, extents: [Extent]) {
+  proved require free_space.are_distinct(extents) and every block: Int {
+    if any_has(extents, block) { @is_by_hand(block) }
+  }
+
+  claim never panics
+  claim terminates
+  claim @has_released(old self, extents)
+
+  for at, extent in extents {
+    invariant @has_released(old self, extents[..at])
+
+    prove every block: Int {
+      if extent.has(block) {
+        any_has(extents, block) and not any_has(extents[..at], block) and @is_by_hand(block)
+      }
+    }
+
+    prove extent.has(extent.start)
+      and extent.has(min(extent.start + extent.count - 1, @allocator.geometry.block_count))
     @release_blocks(extent) catch _ { panic("the blocks that a file gives up are data") }
   }
 }
 
 // A wrong number is rejected even if the call also has a negative argument.
 fn Volume.is_rejected(self, number: RecordNumber) -> Bool {
+  claim result == not @allocator.is_live(number)
+
   _ = @locate(number) catch _ { return true }
   false
 }
@@ -412,7 +683,7 @@ pub fn Volume.allocate_blocks(edit self, count: Int) -> List<Extent> fails Full 
     }
   }
 
-  claim @has_same_records(old self) and identical(@disk, old @disk)
+  claim @has_same_records(old self) and @has_same_files(old self) and identical(@disk, old @disk)
 
   @allocator.allocate_blocks(count)
 }
@@ -422,8 +693,9 @@ pub fn Volume.allocate_blocks(edit self, count: Int) -> List<Extent> fails Full 
 pub fn Volume.release_blocks(edit self, extent: Extent) fails BadBlock {
   claim never panics
   claim terminates
-  claim succeeds == (old @allocator).is_all_data(extent)
-  claim if fails BadBlock(why) { (old @allocator).explains_extent(why, extent) }
+  claim succeeds
+    == ((old @allocator).is_all_data(extent) and not (old self).overlaps_a_file(extent))
+  claim if fails BadBlock(why) { (old self).explains_extent(why, extent) }
   claim if fails { identical(self, old self) }
   claim if succeeds {
     every block: Int {
@@ -435,6 +707,7 @@ pub fn Volume.release_blocks(edit self, extent: Extent) fails BadBlock {
     }
   }
 
+  claim @has_same_files(old self) and @allocator.has_same_groups(old @allocator)
   claim @has_same_records(old self)
     and @reads() == (old self).reads()
     and @writes() == (old self).writes()
@@ -453,6 +726,7 @@ pub fn Volume.release_blocks(edit self, extent: Extent) fails BadBlock {
     @disk.discard(block)
   }
 
+  proof no_file_was_written(@disk, old self)
   prove every number: RecordNumber { @record(number) == (old self).record(number) } by {
     allocator.live_record_has_its_block(old @allocator, number)
   }
@@ -464,7 +738,7 @@ pub fn Volume.read_block(edit self, block: Int) -> List<u8> fails BadBlock {
   claim terminates
   claim if (old self).data(block) is some(bytes) { succeeds and result == bytes } else { fails }
   claim if fails BadBlock(why) {
-    (old @allocator).explains_extent(why, Extent { start: block, count: 1 })
+    (old self).explains_extent(why, Extent { start: block, count: 1 })
   }
 
   claim @has_same_contents(old self)
@@ -484,13 +758,15 @@ pub fn Volume.write_block(edit self, block: Int, contents: [u8]) fails BadBlock 
   claim succeeds
     == ((old self).data(block) is not none and contents.size <= (old self).block_size())
   claim if fails BadBlock(why) {
-    (old @allocator).explains_extent(why, Extent { start: block, count: 1 })
+    (old self).explains_extent(why, Extent { start: block, count: 1 })
   }
 
   claim if fails TooLarge(why) { why.explains(contents, @block_size()) }
   claim if succeeds { @data(block) == padded(contents, @block_size()) }
   claim every other: Int { other == block or @data(other) == (old self).data(other) }
-  claim @has_same_records(old self) and identical(@allocator, old @allocator)
+  claim @has_same_records(old self)
+    and @has_same_files(old self)
+    and identical(@allocator, old @allocator)
   claim @reads() == (old self).reads() and @writes() == (old self).writes() + Int(succeeds)
   claim if fails { identical(self, old self) }
 
@@ -498,6 +774,7 @@ pub fn Volume.write_block(edit self, block: Int, contents: [u8]) fails BadBlock 
   @allocator.check_is_data(Extent { start: block, count: 1 })
   check_fits(contents, @block_size())
   @disk.write(block, 0, @block_size(), contents)
+  proof no_file_was_written(@disk, old self)
   prove every number: RecordNumber { @record(number) == (old self).record(number) } by {
     allocator.live_record_has_its_block(old @allocator, number)
   }
@@ -523,15 +800,48 @@ pub spec fn Volume.record(self, number: RecordNumber) -> [u8]? {
   @disk.bytes(location.block)[location.offset..location.offset + @record_size()]
 }
 
-// The bytes of this block, if it holds a file's data.
+// The bytes of this block, if it was allocated by hand.
 pub spec fn Volume.data(self, block: Int) -> [u8]? {
-  if @allocator.holds_data(block) { @disk.bytes(block) } else { none }
+  if @is_by_hand(block) { @disk.bytes(block) } else { none }
 }
+
+spec fn Volume.is_by_hand(self, block: Int) -> Bool {
+  @allocator.holds_data(block) and not @files.owns(block)
+}
+
+// The length of this number's file. A number that isn't a record's has an empty one.
+pub spec fn Volume.file_size(self, number: RecordNumber) -> Int { @files.length(number) }
+
+// A byte of this number's file, or zero outside it.
+pub spec fn Volume.file_byte(self, number: RecordNumber, at: Int) -> u8 {
+  byte_at(@disk, @file_blocks(number), at)
+}
+
+// Each block of this number's file in turn.
+pub spec fn Volume.file_blocks(self, number: RecordNumber) -> [Int] { @files.blocks(number) }
 
 pub spec fn Volume.is_free(self, block: Int) -> Bool { @allocator.is_free(block) }
 
 spec fn TooLarge.explains(self, contents: [u8], limit: Int) -> Bool {
   @size == contents.size and @limit == limit and contents.size > limit
+}
+
+// Whether a reason for refusing these blocks is true of them. More than one may be.
+spec fn Volume.explains_extent(self, why: BadBlock, extent: Extent) -> Bool {
+  if why == :belongs_to_file {
+    @overlaps_a_file(extent)
+  } else {
+    @allocator.explains_extent(why, extent)
+  }
+}
+
+spec fn Volume.overlaps_a_file(self, extent: Extent) -> Bool {
+  any block: Int { extent.has(block) and @files.owns(block) }
+}
+
+// The blocks that this file has, and all that are free, would hold so many bytes.
+spec fn Volume.has_room_for(self, number: RecordNumber, length: Int) -> Bool {
+  length <= (@file_blocks(number).size + @usage().free_blocks) * @block_size()
 }
 
 // The group whose span of the disk has this block.
@@ -550,5 +860,77 @@ spec fn Volume.has_same_data(self, other: Volume) -> Bool {
 }
 
 spec fn Volume.has_same_contents(self, other: Volume) -> Bool {
-  identical(@allocator, other.allocator) and @has_same_records(other) and @has_same_data(other)
+  identical(@allocator, other.allocator)
+    and @has_same_records(other)
+    and @has_same_data(other)
+    and @has_same_files(other)
+}
+
+spec fn Volume.has_same_files(self, other: Volume) -> Bool {
+  identical(@files, other.files) and every number: RecordNumber { @has_same_bytes(other, number) }
+}
+
+spec fn Volume.has_same_other_files(self, other: Volume, changed: RecordNumber) -> Bool {
+  @files.differs_only_in(other.files, changed)
+    and every number: RecordNumber { number == changed or @has_same_bytes(other, number) }
+}
+
+spec fn Volume.has_same_bytes(self, other: Volume, number: RecordNumber) -> Bool {
+  every at: Int { @file_byte(number, at) == other.file_byte(number, at) }
+}
+
+// Blocks have only passed between this file's end and the free space, and nobody else's bytes have
+// changed.
+spec fn Volume.has_only_changed_file(self, before: Volume, number: RecordNumber) -> Bool {
+  @has_same_records(before)
+    and @has_same_data(before)
+    and @has_same_other_files(before, number)
+    and (before.file_blocks(number).is_prefix_of(@file_blocks(number))
+      or @file_blocks(number).is_prefix_of(before.file_blocks(number)))
+    and every block: Int {
+      (@is_free(block) or @file_blocks(number).has(block))
+        == (before.is_free(block) or before.file_blocks(number).has(block))
+    }
+}
+
+// These extents have come free, and nothing else has changed.
+spec fn Volume.has_released(self, before: Volume, extents: [Extent]) -> Bool {
+  @has_same_files(before)
+    and @has_same_records(before)
+    and @allocator.has_same_groups(before.allocator)
+    and @reads() == before.reads()
+    and @writes() == before.writes()
+    and every block: Int {
+      if any_has(extents, block) {
+        @is_free(block)
+      } else {
+        @is_free(block) == before.is_free(block) and @data(block) == before.data(block)
+      }
+    }
+}
+
+// The file has this length, with the bytes that it had and then zeros.
+spec fn Volume.has_resized(self, before: Volume, number: RecordNumber, length: Int) -> Bool {
+  @file_size(number) == length and every at: Int {
+    @file_byte(number, at)
+      == if at < min(length, before.file_size(number)) { before.file_byte(number, at) } else { 0 }
+  }
+}
+
+// The file has these bytes at this offset, and elsewhere what it had, which past its end is zeros.
+spec fn Volume.has_put(
+  self,
+  before: Volume,
+  number: RecordNumber,
+  offset: Int,
+  bytes: [u8],
+) -> Bool {
+  every at: Int {
+    @file_byte(number, at)
+      == if offset <= at < offset + bytes.size {
+        bytes[at - offset]
+      } else {
+        before.file_byte(number, at)
+      }
+  }
 }

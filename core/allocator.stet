@@ -639,6 +639,10 @@ pub spec fn Allocator.explains_extent(self, why: BadBlock, extent: Extent) -> Bo
   }
 }
 
+pub spec fn Allocator.has_same_groups(self, other: Allocator) -> Bool {
+  identical(@groups, other.groups) and @geometry == other.geometry
+}
+
 pub spec fn Allocator.has_same_owners(self, other: Allocator) -> Bool {
   every block: Int {
     @is_free(block) == other.is_free(block) and @holds_records(block) == other.holds_records(block)

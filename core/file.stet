@@ -2,10 +2,13 @@
 import ./free_space { Extent, any_has, are_distinct, is_on_disk }
 import ./geometry { max_blocks }
 
+// In bytes.
+pub type Length = Int where it >= 0
+
 // An extent, and how many of the file's blocks come before it.
 data Piece { before: Int, extent: Extent }
 
-pub type File { pub readonly length: Size = 0, pieces: List<Piece> = [] }
+pub type File { pub readonly length: Length = 0, pieces: List<Piece> = [] }
   // The pieces lie end to end.
   claim @blocks().size == blocks_before(@pieces, @pieces.size) and @blocks().size <= max_blocks
   claim every at, piece in @pieces {
@@ -69,7 +72,7 @@ pub fn File.next_block(self) -> Int? {
 }
 
 // Gives the file a new length, and adds these blocks at its end.
-pub fn File.lengthen(edit self, length: Size, extents: [Extent]) {
+pub fn File.lengthen(edit self, length: Length, extents: [Extent]) {
   proved require are_distinct(extents)
   proved require every block: Int {
     if any_has(extents, block) { 0 <= block < max_blocks and not @blocks().has(block) }
@@ -127,7 +130,7 @@ fn File.append(edit self, extent: Extent) {
 
 // Gives the file a new length, keeps its first `count` blocks, and returns the others, last extent
 // first.
-pub fn File.cut(edit self, length: Size, count: Size) -> List<Extent> {
+pub fn File.cut(edit self, length: Length, count: Size) -> List<Extent> {
   require count <= @block_count()
 
   claim never panics

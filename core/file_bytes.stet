@@ -1,6 +1,6 @@
 // Reads and writes a file's bytes in the blocks that it has, one block at a time.
 import ./disk { Disk, counter_is_full }
-import ./file { File }
+import ./file { File, Length }
 
 part proofs/file_bytes
 
@@ -69,7 +69,7 @@ pub fn write(edit disk: Disk, file: File, offset: Size, bytes: [u8]) {
 }
 
 // Clears what a cut at this length would leave in the last block, or a later growth would show it.
-pub fn clear_rest_of_block(edit disk: Disk, file: File, length: Size) {
+pub fn clear_rest_of_block(edit disk: Disk, file: File, length: Length) {
   require disk.block_size > 0, length <= file.block_count() * disk.block_size
 
   spec blocks = file.blocks()
@@ -90,6 +90,8 @@ pub fn clear_rest_of_block(edit disk: Disk, file: File, length: Size) {
 
 // The byte at this offset of a file that has these blocks, or zero if they don't reach it.
 pub spec fn byte_at(disk: Disk, blocks: [Int], at: Int) -> u8 {
+  opaque
+
   if 0 <= at and disk.block_size > 0 and at / disk.block_size < blocks.size {
     disk.bytes(blocks[at / disk.block_size])[at % disk.block_size]
   } else {

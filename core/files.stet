@@ -1,6 +1,6 @@
 // The length and the blocks of every record's file. It never touches the disk.
 import ./block_set { BlockSet }
-import ./file { File }
+import ./file { File, Length }
 import ./free_space { Extent, any_has, are_distinct, is_on_disk }
 import ./geometry { BlockCount, RecordNumber }
 
@@ -43,7 +43,7 @@ pub fn Files.new(block_count: BlockCount) -> Files {
 // Returns none if the file is empty.
 pub fn Files.get(self, number: RecordNumber) -> read File? { @by_number.get(number) }
 
-pub fn Files.length(self, number: RecordNumber) -> Size { @get(number)?.length else 0 }
+pub fn Files.length(self, number: RecordNumber) -> Length { @get(number)?.length else 0 }
 
 pub fn Files.block_count(self, number: RecordNumber) -> Int { @get(number)?.block_count() else 0 }
 
@@ -57,7 +57,7 @@ pub fn Files.overlaps(self, extent: Extent) -> Bool {
 }
 
 // Gives a file a greater length, and the blocks that it needs for that.
-pub fn Files.lengthen(edit self, number: RecordNumber, length: Size, extents: [Extent]) {
+pub fn Files.lengthen(edit self, number: RecordNumber, length: Length, extents: [Extent]) {
   require length > 0
   proved require are_distinct(extents)
   proved require every block: Int {
@@ -87,7 +87,12 @@ pub fn Files.lengthen(edit self, number: RecordNumber, length: Size, extents: [E
 }
 
 // Gives a file a smaller length, and returns all but its first `block_count` blocks.
-pub fn Files.cut(edit self, number: RecordNumber, length: Size, block_count: Size) -> List<Extent> {
+pub fn Files.cut(
+  edit self,
+  number: RecordNumber,
+  length: Length,
+  block_count: Size,
+) -> List<Extent> {
   require block_count <= @block_count(number),
     length < @length(number),
     length > 0 or block_count == 0

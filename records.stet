@@ -546,7 +546,30 @@ fn Volume.attach_blocks(edit self, number: RecordNumber, length: Length, extents
   }
 
   spec fewer = @file_blocks(number)
-  @files.lengthen(number, length, extents)
+  @files.lengthen(number, length)
+  for at, extent in extents {
+    invariant @files.disk_size() == (old @files).disk_size()
+      and @files.differs_only_in(old @files, number)
+    invariant @files.length(number) == length and fewer.is_prefix_of(@files.blocks(number))
+    invariant @files.blocks(number).size == fewer.size + extents[..at].sum(each => each.count)
+    invariant every block: Int {
+      @files.has(number, block)
+          == ((old @files).has(number, block) or any_has(extents[..at], block))
+        and @files.owns(block) == ((old @files).owns(block) or any_has(extents[..at], block))
+    }
+
+    prove any_has(extents, extent.start)
+    prove any_has(extents, min(extent.start + extent.count - 1, @allocator.geometry.block_count))
+    prove every block: Int {
+      if extent.has(block) {
+        any_has(extents, block) and not any_has(extents[..at], block) and not @files.owns(block)
+      }
+    }
+
+    // allow(slow-guard): It reads a word for each 64 new blocks, as marking them does.
+    @files.append(number, extent)
+  }
+
   spec more = @files.blocks(number)
   prove every i in fewer.size..more.size {
     @files.has(number, more[i]) and not fewer.has(more[i]) and any_has(extents, more[i])

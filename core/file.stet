@@ -71,36 +71,12 @@ pub fn File.next_block(self) -> Int? {
   last.extent.start + last.extent.count
 }
 
-// Gives the file a new length, and adds these blocks at its end.
-pub fn File.lengthen(edit self, length: Length, extents: [Extent]) {
-  proved require are_distinct(extents)
-  proved require every block: Int {
-    if any_has(extents, block) { 0 <= block < max_blocks and not @blocks().has(block) }
-  }
+pub fn File.set_length(edit self, length: Length) { @length = length }
 
-  claim never panics
-  claim @length == length and (old self).blocks().is_prefix_of(@blocks())
-  claim @blocks().size == (old self).blocks().size + extents.sum(extent => extent.count)
-  claim every block: Int {
-    @blocks().has(block) == ((old self).blocks().has(block) or any_has(extents, block))
-  }
-
-  @length = length
-  for at, extent in extents {
-    invariant @length == length and (old self).blocks().is_prefix_of(@blocks())
-    invariant @blocks().size == (old self).blocks().size + extents[..at].sum(each => each.count)
-    invariant every block: Int {
-      @blocks().has(block) == ((old self).blocks().has(block) or any_has(extents[..at], block))
-    }
-
-    prove any_has(extents, extent.start)
-    prove any_has(extents, min(extent.start + extent.count - 1, max_blocks))
-    @append(extent)
-  }
-}
-
-// The blocks join the last extent if they start where it ends.
-fn File.append(edit self, extent: Extent) {
+// Adds blocks at the end. They join the last extent if they start where it ends.
+//
+// It isn't `pub`, or every program that imports the package would have to prove its condition.
+internal fn File.append(edit self, extent: Extent) {
   require extent.count > 0, is_on_disk(extent, max_blocks)
   proved require every block in @blocks() { not extent.has(block) }
 
@@ -128,24 +104,24 @@ fn File.append(edit self, extent: Extent) {
   }
 }
 
-// Gives the file a new length, keeps its first `count` blocks, and returns the others, last extent
-// first.
-pub fn File.cut(edit self, length: Length, count: Size) -> List<Extent> {
+// Keeps the first `count` blocks, and returns the others, last extent first.
+pub fn File.cut(edit self, count: Size) -> List<Extent> {
   require count <= @block_count()
 
   claim never panics
   claim terminates
-  claim @length == length and @blocks() == (old self).blocks()[..count] and are_distinct(result)
+  claim @length == old @length
+    and @blocks() == (old self).blocks()[..count]
+    and are_distinct(result)
   claim every block: Int {
     any_has(result, block) == ((old self).blocks().has(block) and not @blocks().has(block))
   }
 
-  @length = length
   var dropped = List<Extent>()
   while @block_count() > count {
     invariant count <= @blocks().size <= (old self).blocks().size
       and @blocks() == (old self).blocks()[..@blocks().size]
-    invariant @length == length and are_distinct(dropped)
+    invariant @length == old @length and are_distinct(dropped)
     invariant every block: Int {
       any_has(dropped, block) == ((old self).blocks().has(block) and not @blocks().has(block))
     }

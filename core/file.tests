@@ -4,7 +4,7 @@ fn extents_of(pairs: [(Int, Int)]) -> List<Extent> {
 
 fn file_of(pairs: [(Int, Int)]) -> File {
   var file = File.new()
-  file.lengthen(99, extents_of(pairs))
+  for extent in extents_of(pairs) { file.append(extent) }
   file
 }
 
@@ -28,7 +28,7 @@ test "a cut returns just the blocks past it, wherever it falls" {
   count = each(0..=9)
   var file = file_of([(4, 4), (0, 4), (9, 1)])
   blocks = listed(file.extents())
-  expect listed(file.cut(7, count).reversed()) == blocks[count..]
+  expect listed(file.cut(count).reversed()) == blocks[count..]
   expect listed(file.extents()) == blocks[..count] and file.block_count() == count
-  expect file.extents().all(extent => extent.count > 0) and file.length == 7
+  expect file.extents().all(extent => extent.count > 0)
 }

@@ -56,34 +56,34 @@ pub fn Files.overlaps(self, extent: Extent) -> Bool {
   @in_files.overlaps(extent)
 }
 
-// Gives a file a greater length, and the blocks that it needs for that.
-pub fn Files.lengthen(edit self, number: RecordNumber, length: Length, extents: [Extent]) {
-  require length > 0
-  proved require are_distinct(extents)
-  proved require every block: Int {
-    if any_has(extents, block) { 0 <= block < @disk_size() and not @owns(block) }
-  }
+// Gives a file a greater length. Any blocks that it needs for that are appended afterward.
+pub fn Files.lengthen(edit self, number: RecordNumber, length: Length) {
+  require length > @length(number)
+
+  claim never panics
+  claim identical(@in_files, old @in_files) and @differs_only_in(old self, number)
+  claim @length(number) == length and @blocks(number) == (old self).blocks(number)
+
+  @by_number.get_or_insert(number, File.new()).set_length(length)
+}
+
+pub fn Files.append(edit self, number: RecordNumber, extent: Extent) {
+  require extent.count > 0, is_on_disk(extent, @in_files.block_count), not @overlaps(extent)
+  require @length(number) > 0
 
   claim never panics
   claim @disk_size() == (old self).disk_size() and @differs_only_in(old self, number)
-  claim @length(number) == length and (old self).blocks(number).is_prefix_of(@blocks(number))
-  claim @blocks(number).size == (old self).blocks(number).size + extents.sum(extent => extent.count)
+  claim @length(number) == (old self).length(number)
+  claim @blocks(number)
+    == (old self).blocks(number) + range_list(extent.start, extent.start + extent.count)
   claim every block: Int {
-    @has(number, block) == ((old self).has(number, block) or any_has(extents, block))
-      and @owns(block) == ((old self).owns(block) or any_has(extents, block))
+    @has(number, block) == ((old self).has(number, block) or extent.has(block))
+      and @owns(block) == ((old self).owns(block) or extent.has(block))
   }
 
-  @by_number.get_or_insert(number, File.new()).lengthen(length, extents)
-  for at, extent in extents {
-    invariant @in_files.block_count == old @in_files.block_count
-    invariant every block: Int {
-      @in_files.has(block) == ((old self).owns(block) or any_has(extents[..at], block))
-    }
-
-    prove any_has(extents, extent.start)
-    prove any_has(extents, min(extent.start + extent.count - 1, @in_files.block_count))
-    @in_files.add(extent)
-  }
+  edit file = @by_number.get(number) else panic("the file has been given its length")
+  file.append(extent)
+  @in_files.add(extent)
 }
 
 // Gives a file a smaller length, and returns all but its first `block_count` blocks.
@@ -108,7 +108,8 @@ pub fn Files.cut(
   }
 
   edit file = @by_number.get(number) else panic("a file that's cut isn't empty")
-  dropped = file.cut(length, block_count)
+  file.set_length(length)
+  dropped = file.cut(block_count)
   if length == 0 { @by_number.swap_remove(number) }
   for at, extent in dropped {
     invariant @in_files.block_count == old @in_files.block_count

@@ -1,5 +1,5 @@
 #!/bin/sh
-# Adds the package to a new program, which proves a claim of its own from the package's. An
+# Adds the package to a new program, which proves claims of its own from the package's. An
 # importer's prover assumes less than the package's own does, so `stet prove` here doesn't show that.
 set -e
 package=$PWD
@@ -19,11 +19,20 @@ fn round_trip(edit volume: Volume, contents: [u8]) -> List<u8> {
   volume.find(volume.create(contents))
 }
 
+fn file_round_trip(edit volume: Volume, image: [u8]) -> List<u8> {
+  claim if succeeds { result == image }
+
+  number = volume.save("map", image)
+  volume.remove(volume.save("map", "another"))
+  volume.read_file(number, 0, Int.max_value())
+}
+
 fn main() {
-  var volume = Volume.new(1, 8, 4)
+  var volume = Volume.new(1, 8, 4), larger = Volume.new(100, 8, 4)
   Console.print(round_trip(edit volume, "oak!").utf8_lossy())
+  Console.print(file_round_trip(edit larger, "a map of the elms").utf8_lossy())
 }
 END
 
 stet prove --thorough
-test "$(stet run src/main.stet)" = "oak!"
+test "$(stet run src/main.stet)" = "$(printf 'oak!\na map of the elms')"

@@ -72,6 +72,7 @@ proof fn next_run_keeps_rule(
     space.takes_longest_first(all)
   }
 
+  prove next.has(next.start) and next.has(next.start + next.count - 1)
   prove now.is_free(next.start) and now.is_free(next.start + next.count - 1)
 
   // Only whole runs have been taken, so the others are as they were.
@@ -121,7 +122,7 @@ proof fn order_is_ignored(space: FreeSpace, after: FreeSpace, taken: [Extent], s
 // theirs.
 proof fn one_more_is_needed(space: FreeSpace, longest: [Extent], count: Int) {
   require space.are_longest_runs(longest, none), every run in longest { run.count > 0 }
-  require longest.sum(run => run.count) < count
+  require longest.sum(run => run.count) < count, longest.size <= Size.max_items()
 
   claim space.needs_extents(count, longest.size + 1)
 

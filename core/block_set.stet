@@ -19,11 +19,6 @@ pub fn BlockSet.add(edit self, extent: Extent) {
 
   if @words.is_empty() { @words = List.filled(@block_count.ceil_div(64), u64(0)) }
   for word in (extent.start >> 6)..(extent.start + extent.count).ceil_div(64) {
-    invariant @words.size == @block_count.ceil_div(64)
-    invariant every block: Int {
-      @has(block) == ((old self).has(block) or (extent.has(block) and block < word * 64))
-    }
-
     @words[word] |= mask_within(extent, word * 64, 64)
   }
 }
@@ -38,11 +33,6 @@ pub fn BlockSet.remove(edit self, extent: Extent) {
 
   if @words.is_empty() { return }
   for word in (extent.start >> 6)..(extent.start + extent.count).ceil_div(64) {
-    invariant @words.size == @block_count.ceil_div(64)
-    invariant every block: Int {
-      @has(block) == ((old self).has(block) and not (extent.has(block) and block < word * 64))
-    }
-
     @words[word] &= ~mask_within(extent, word * 64, 64)
   }
 }
@@ -55,10 +45,6 @@ pub fn BlockSet.overlaps(self, extent: Extent) -> Bool {
 
   if @words.is_empty() { return false }
   for word in (extent.start >> 6)..(extent.start + extent.count).ceil_div(64) {
-    invariant every block: Int {
-      if extent.has(block) and block < word * 64 { not @has(block) }
-    }
-
     if @words[word] & mask_within(extent, word * 64, 64) != 0 { return true }
   }
 

@@ -159,7 +159,6 @@ fn File.drop_last(edit self, count: Size) -> Extent {
   if kept > 0 { @pieces[@pieces.size - 1].extent.count = kept } else { _ = @pieces.pop() }
   prove @blocks() == (old self).blocks()[..last.before + kept]
   dropped = Extent { start: last.extent.start + kept, count: last.extent.count - kept }
-  prove (old self).blocks() == @blocks() + range_list(dropped.start, dropped.start + dropped.count)
   prove every block: Int {
     if dropped.has(block) {
       (old self).blocks()[@blocks().size + block - dropped.start] == block

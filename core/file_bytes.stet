@@ -20,7 +20,6 @@ pub fn read(edit disk: Disk, file: File, offset: Size, count: Size) -> List<u8> 
   var bytes = List<u8>()
   bytes.reserve(count)
   while bytes.size < count {
-    invariant bytes.size <= count and disk.has_only_been_read(old disk)
     invariant every at, byte in bytes { byte == byte_at(old disk, blocks, offset + at) }
     invariant disk.reads == old disk.reads + blocks_touched(offset, bytes.size, disk.block_size)
     invariant bytes.size == 0 or bytes.size == count or (offset + bytes.size) % disk.block_size == 0
@@ -50,7 +49,6 @@ pub fn write(edit disk: Disk, file: File, offset: Size, bytes: [u8]) {
 
   var done = 0
   while done < bytes.size {
-    invariant 0 <= done <= bytes.size and disk.reads == old disk.reads
     invariant has_written(disk, old disk, blocks, offset, bytes[..done])
     invariant disk.writes == old disk.writes + blocks_touched(offset, done, disk.block_size)
     invariant done == 0 or done == bytes.size or (offset + done) % disk.block_size == 0

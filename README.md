@@ -1,5 +1,5 @@
 # records
-A file system core that makes its tables of file records as they're needed, and releases them when they're empty. Records and file data share one simulated disk, so the same volume can fill up with a few large maps or with millions of tiny comments. The disk is in memory, and nothing is saved.
+A file system core that makes its tables of file records as they're needed, and releases them when they're empty. Each record owns a file, which is empty at first. Records and file data share one simulated disk, so the same volume can fill up with a few large maps or with millions of tiny comments. The disk is in memory, and nothing is saved.
 
 Add it to a program with `stet add PATH/TO/THIS/FOLDER trail/records`, and then:
 
@@ -11,22 +11,22 @@ fn main() {
   var volume = Volume.new(1000)
 
   // A large map leaves one block free, which is too little for a whole group.
-  extents = volume.allocate_blocks(999)
-  volume.write_block(extents[0].start, "the map's first block")
+  map = volume.save("Ridge map", "contour ".repeat(999 * 512))
+  Console.print(volume.read_file(map, 8, 7).utf8_lossy())  // contour
 
   number = volume.create("Muddy after the bridge")
   comment = volume.find(number).utf8_lossy().trim_chars("\0")
-  Console.print("{number}: {comment}")  // 15984: Muddy after the bridge
+  Console.print("{number}: {comment}")  // 15985: Muddy after the bridge
 
   // This number is in the same group, but the map has its block.
   _ = volume.find(RecordNumber(15983)) catch e { Console.print("{e}") }
 
-  volume.remove(number)
-  Console.print("{volume.usage().free_blocks} block is free again")
+  volume.remove(map)
+  Console.print("{volume.usage().free_blocks} blocks are free again")  // 999
 }
 ```
 
-demo/main.stet is a longer one, which keeps each map's extents in its record. Build it with `stet build demo/main.stet -o tmp/demo`, and run tmp/demo.
+demo/main.stet is a longer one, which fills a disk with maps and then with comments. Build it with `stet build demo/main.stet -o tmp/demo`, and run tmp/demo.
 
 | Call | What it does | Fails with |
 |-|-|-|
@@ -34,13 +34,20 @@ demo/main.stet is a longer one, which keeps each map's extents in its record. Bu
 | `create(contents)` | Stores a record, padded with zeros, and returns its number | `Full`, `TooLarge` |
 | `find(number)` | Returns all of a record's bytes, with one read | `BadNumber` |
 | `update(number, contents)` | Replaces them | `BadNumber`, `TooLarge` |
-| `remove(number)` | Frees a record, but not any data blocks that it refers to | `BadNumber` |
+| `remove(number)` | Frees a record and its file, but not any blocks that you allocated by hand | `BadNumber` |
 | `locate(number)` | Returns a record's block and offset, with no read | `BadNumber` |
-| `allocate_blocks(count)` | Takes blocks for data, in as few extents as the free space allows, and returns those | `Full` |
-| `release_blocks(extent)` | Frees any run of data blocks | `BadBlock` |
-| `read_block(block)`, `write_block(block, contents)` | Reads or replaces a data block | `BadBlock`, and for a write `TooLarge` |
+| `save(contents, file)` | Stores a record together with its file, and returns its number | `Full`, `TooLarge` |
+| `read_file(number, offset, count)` | Returns those bytes of a record's file, stopping at its end, with one read for each block | `BadNumber` |
+| `write_file(number, offset, bytes)` | Puts bytes there, and lengthens the file if they pass its end, with one write for each block | `BadNumber`, `Full` |
+| `set_file_length(number, length)` | Cuts the file, or lengthens it, which claims its room | `BadNumber`, `Full` |
+| `file_length(number)`, `file_extents(number)` | Return its length, or its extents in the file's order, with no read | `BadNumber` |
+| `allocate_blocks(count)` | Takes blocks for you to use by hand, in as few extents as the free space allows, and returns those | `Full` |
+| `release_blocks(extent)` | Frees any run of those blocks | `BadBlock` |
+| `read_block(block)`, `write_block(block, contents)` | Reads or replaces one of those blocks | `BadBlock`, and for a write `TooLarge` |
 | `usage()`, `reads()`, `writes()` | Count records, groups, blocks and the disk's operations | |
 | `block_size()`, `record_size()`, `records_per_block()` | Return the volume's sizes | |
+
+Bytes that a file gains without a write read as zeros. A file's blocks count as data in `usage`, but can't be read, written or released by their numbers, which fails with `BadBlock.belongs_to_file`.
 
 A number is only a location, so a removed record's number is given out again. Drop your references to a record when you remove it.
 
@@ -50,38 +57,47 @@ A number is only a location, so a removed record's number is given out again. Dr
 - **Two trees.** A radix tree has every group, and a tree of bits has those with a free record. Both are in memory, so a number is checked without a read.
 - **Growing.** When no record is free, the volume takes a wholly free span. If there's none, it takes whatever is free in one span, as a new partial group or to fill the gaps of the one that's there.
 - **Data.** A free run is a stretch of neighboring free blocks, as long as it can be, whatever spans and gaps it crosses. If a run holds all that a request still needs, that comes from the start of the lowest such run. Otherwise the request takes the whole of the longest run, the lowest of equals, and goes on in the same way. The extents are returned in order.
+- **Files.** A file has just enough blocks for its length, and they never move. A growing file first takes the free blocks straight after its last one, and the rest as a request for data does. `save` places the file before the record. Each file that isn't empty has its length and its extents in a hash map, and a read or a write finds each block by a binary search of those. One more bit for each block says whether it's a file's.
 - **Finding runs.** A third tree has the longest free run in each part of the disk, so a request passes over any number of holes at once. Other calls only mark the parts that they change, and the next request brings those up to date.
 
 With four million records, a `create`, or a `find` in random order, takes 100 to 200 ns. test/real_size.stet measures that. A request for blocks takes from half a microsecond to three for each short extent, however many holes it passes over. It also reads the free bits once for each 4,096 blocks in which one has changed since the last request, so a volume's first request reads them all, which for 2^32 blocks takes about 0.2 s.
 
-Memory is the blocks that were written, one or two bits for each block of the disk, and the trees' nodes for what's stored.
+In a file of 200,000 extents, a small read or write takes about a microsecond. test/large_files.stet measures that. Cutting or removing a file takes about 2 ns for each block that it frees, even one that was never written.
+
+Memory is the blocks that were written, one or two bits for each block of the disk, and the trees' nodes for what's stored. Once any file has had a block, there's one more bit for each block. A file that isn't empty also takes an entry in the map, and a list with 24 bytes for each extent.
 
 ## What's proved
 These hold for every size of volume and every order of calls. The claims are at the top of each function in records.stet, and below the types there and in core/. The lemmas are in core/proofs/.
 - `create` succeeds whenever the contents fit and there's a free record or a free block, however scattered the space is. It never returns a number that's in use.
-- No block is taken for records while a record is free. Otherwise `create` takes blocks only for the new record's group, and that group is whole if any span was wholly free.
+- No block is taken for records while a record is free, by `create` or by `save`. Otherwise `create` takes blocks only for the new record's group, and that group is whole if any span was wholly free.
 - `create` returns the lowest free record. When it needs blocks, they're in the lowest wholly free span, or if there's none, the lowest with any free block.
-- Removing a group's last record frees exactly that group's blocks, and not the data in its gaps. Removing any other record frees none.
-- A block is free, a group's or a file's, and never two of those. A slot is a gap exactly if its group doesn't hold its block. `allocate_blocks` hands out just as many blocks as were asked for, all of them free, and fails only if there are too few. `release_blocks`, `read_block` and `write_block` accept data blocks, and no others.
+- Removing a record frees all of its file's blocks. If it's its group's last, that group's blocks come free too, but not the data in its gaps. No other block does. A record from `create` has an empty file.
+- A block is free, a group's, one file's or yours by hand, and never two of those. A slot is a gap exactly if its group doesn't hold its block. `allocate_blocks` hands out just as many blocks as were asked for, all of them free, and fails only if there are too few. `release_blocks`, `read_block` and `write_block` accept the blocks that are yours by hand, and no others.
 - `allocate_blocks` returns as few extents as any choice of free blocks could, in order, and neighbors come as one. If a run holds the whole request, it comes from the start of the lowest such run. Otherwise the extents are the longest runs, the lowest of equals, and the rest from the start of the lowest other run that holds it.
-- `find`, `update`, `remove` and `locate` reject a number in a gap, whatever is stored there, and any other that isn't a live record's. They accept every live record's.
+- `read_file` returns what `save` and `write_file` last put there, and zeros elsewhere, up to the file's end. What's cut from a file never comes back. No call changes a file's bytes, length or blocks unless it names that file's record, and `update` never does.
+- A file has just enough blocks for its length, and none twice. A cut frees those past its new end. They never move, and `file_extents` lists them in order, with neighbors joined. Which free blocks a file is given is only tested.
+- `save` is full exactly if fewer blocks are free than its file needs, plus one if no record is free. Contents that are too large are refused as that first. A write or a new length is full exactly if it needs more blocks than are free, however large it is.
+- `find`, `update`, `remove`, `locate` and the calls on a record's file reject a number in a gap, whatever is stored there, and any other that isn't a live record's. They never reject a live record's number. A call on a file rejects a wrong number before anything else.
 - `find` takes exactly one read, at the place that the number encodes.
-- `find` and `read_block` return what was last written there, padded with zeros. A newly allocated data block reads as zeros. No call changes a record or a data block other than those that it names or returns.
-- A `find` or a `read_block` that succeeds counts one read, and a `create`, an `update` or a `write_block` one write. Nothing else counts either.
+- `find` and `read_block` return what was last written there, padded with zeros. A newly allocated block reads as zeros. No call changes a record, or a block that's yours by hand, other than those that it names or returns.
+- A `find` or a `read_block` that succeeds counts one read, and a `create`, an `update` or a `write_block` one write. `read_file` and `write_file` count one for each block that they touch, `save` one write for the record and one for each block, and `set_file_length` one write at most. Nothing else counts either.
 - Each number in `usage` is what a count of every record, group or block would find.
 - `Volume.new` accepts exactly the sizes in the table, and starts with every block free. No volume has a block larger than 16 MiB.
 - The radix trees keep no empty node, apart from one spare branch and leaf each, and the disk keeps nothing of a block that it discards.
 - A call that fails changes nothing, and the reason that it gives is true, as are the sizes in a `TooLarge`.
 - Every call of a Volume ends, and none panics, with the exceptions below. The four that just return a field have no claim of that.
 
-The proofs stop at memory: they don't cover running out of it, as writing more blocks than the machine can hold would. They say nothing about time. Discarding a freed block's bytes isn't counted as a write.
+The proofs stop at memory: they don't cover running out of it, as writing or reading more bytes than the machine can hold would. They say nothing about time. Discarding a freed block's bytes isn't counted as a write.
 
-Two things are checked at run time, and panic: a negative count for `allocate_blocks`, and a disk that's read or written 2^63 times. The code keeps its other guards too, which `stet add` counts, but it's proved that no call of a Volume trips one.
+Two things are checked at run time, and panic: a negative count, offset or length, and a disk that's read or written 2^63 times. The code keeps its other guards too, which `stet add` counts, but it's proved that no call of a Volume trips one.
 
 ## What's only tested
-- Which reason a refusal gives, when more than one is true.
+- Which reason a refusal of blocks or of a number gives, when more than one is true.
+- Which free blocks a file is given, and that `save` places them before its record, whose group goes where `create` would put it.
+- Which changes of length count a write.
 - A record or a data block takes little more memory than its block, wherever it lies, and a volume's own tables take one or two bits for each block.
-- A request doesn't grow slow with the holes that it passes over.
+- An empty file takes no memory, and a file's block that's never written takes only its bit.
+- A request doesn't grow slow with the holes that it passes over, nor a small read or write with a file's extents.
 - The demo.
 
-tests/model.tests compares a Volume with a plain version, in every answer and in its counts of reads and writes. It does that at each number of records to a block, with contents of varying length, and on scattered volumes of up to 20,000 blocks. It also tries every scattering of nine blocks for records, and of ten for data. tests/memory.tests measures what a new volume, a request and a write allocate. test/real_size.stet runs four million records, and a volume of 2^32 blocks. test/many_holes.stet times requests on a disk with two million holes. test/importer.sh proves a claim in a program that imports the package.
+tests/model.tests compares a Volume with a plain version, in every answer and in its counts of reads and writes. It does that at each number of records to a block, with contents of varying length, and on scattered volumes of up to 20,000 blocks. It also tries every scattering of nine blocks for records, of ten for data, and of eight around a growing file. tests/files.tests has examples of each call on a file. tests/memory.tests measures what a new volume, a request, a write and a file allocate. test/real_size.stet runs four million records, and a volume of 2^32 blocks. test/many_holes.stet times requests on a disk with two million holes. test/large_files.stet runs files of 200,000 extents and of 32 GiB, and a million small ones. test/importer.sh proves claims in a program that imports the package.

@@ -1,10 +1,13 @@
 # Notes
 
+## Open question
+- Should a restore make a group while a record is free elsewhere? The ticket for `restore` makes the group whenever the number's block is free. But rule 2 below, and SPEC.md's "Existing free records are used before a new group is made", forbid that, and the ticket doesn't lift them: its "even if a lower one is free" says which record is taken, and none of its cases takes blocks while a record is free. So the rule is kept, and such a restore is rejected because there's no group there. The cost is that a record that was the last of its group can only be restored while no other record is free.
+
 ## Rules that must always hold
 1. I can always make a record while the disk has a free record or a free block, however scattered the space is.
 2. No more blocks are taken for records while a free record exists.
 3. When I remove a group's last record, I get all of its blocks back.
-4. A number in an unbacked gap is always rejected, whatever bytes are stored there. So is any other number that isn't a live record's.
+4. A number in an unbacked gap is always rejected, whatever bytes are stored there. So is any other number that isn't a live record's, except by a restore.
 5. Finding a record by its number takes one read.
 6. I read back what I wrote: no record or block has two owners, and none shows its last owner's bytes.
 7. A call that's refused changes nothing.
@@ -14,11 +17,14 @@
 11. I read back from a file exactly what I wrote, and zeros elsewhere, whatever happens to other files, records and blocks.
 12. A file's blocks are its alone, and I get them all back when I remove its record.
 13. A save or a growth is refused as full only if too few blocks are free.
+14. A restored record has exactly the number that I asked for.
+15. Restoring never changes another record, a file, or a block that I allocated by hand.
+16. Nothing of a removed record or its file comes back with a restore, except what I give.
 
 ## Other rules
-- For records, the lowest comes first: the lowest free record, the lowest wholly free span, and the lowest span with any free block.
+- When I create or save a record, the lowest comes first: the lowest free record, the lowest wholly free span, and the lowest span with any free block.
 - A whole group is made in preference to filling a partial group's gaps.
-- A block that comes free in a gap stays a gap until the volume needs more records, and data may take it meanwhile.
+- A block that comes free in a gap stays a gap until the volume needs more records, and data may take it meanwhile. A restore never fills a gap.
 - A volume lives in memory, and isn't saved. Its trees, and its files' lengths and extents, take no blocks, so every free block is usable.
 - A group starts at a multiple of its own size. So a free run that straddles such a boundary is used for two partial groups.
 - A group keeps all of its blocks until its last record goes. So a request for data blocks can be refused while there are free records.

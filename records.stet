@@ -184,6 +184,16 @@ pub fn Volume.create(edit self, contents: [u8]) -> RecordNumber fails TooLarge |
   number
 }
 
+// Stores a new record under exactly this number, padded with zeros and with an empty file.
+pub fn Volume.restore(edit self, number: RecordNumber, contents: [u8]) fails BadNumber | TooLarge {
+  // The number is judged first, but nothing is taken until the contents are known to fit.
+  @allocator.check_is_available(number)
+  check_fits(contents, @record_size())
+  @allocator.allocate_record_at(number)
+  location = @allocator.geometry.locate(number)
+  @disk.write(location.block, location.offset, @record_size(), contents)
+}
+
 // Says where a record is, without reading the disk.
 pub fn Volume.locate(self, number: RecordNumber) -> Location fails BadNumber {
   claim never panics

@@ -15,8 +15,8 @@ Full is Shown {
   fn text(self) -> Text { "the volume is full" }
 }
 
-// Why a number isn't that of a record.
-pub type BadNumber = out_of_range | no_group | gap | not_in_use
+// Why a number isn't that of a record, or can't be given to a new one.
+pub type BadNumber = out_of_range | no_group | gap | not_in_use | in_use
 
 BadNumber is Shown {
   fn text(self) -> Text {
@@ -25,6 +25,7 @@ BadNumber is Shown {
       :no_group => "there's no group at that record number"
       :gap => "the record number is in a part of its group that has no blocks"
       :not_in_use => "the record is free"
+      :in_use => "the record is in use"
     }
   }
 }
@@ -184,6 +185,26 @@ pub fn Allocator.allocate_record(edit self) -> RecordNumber fails Full {
   @record_count += 1
   proof one_group_changed(old @groups, @groups, @geometry.group_count(), index)
   RecordNumber(index * 64 + slot)
+}
+
+// Takes the record with this number, even if a lower one is free.
+pub fn Allocator.allocate_record_at(edit self, number: RecordNumber) fails BadNumber {
+  @check_is_available(number)
+  index = Int(number) >> 6
+  edit group = @groups.get(index) else panic("a free record has a group")
+  group.allocate_at(Int(number) & 63)
+  if not group.has_free() { @groups_with_free.remove(index) }
+  @record_count += 1
+}
+
+// A new record can have the number of a free one.
+pub fn Allocator.check_is_available(self, number: RecordNumber) fails BadNumber {
+  _ = @locate(number) catch why {
+    if why == :not_in_use { return }
+    fail why
+  }
+
+  fail :in_use
 }
 
 // Turns free blocks into records, and takes the first of them. If the blocks lie in the gaps of a
@@ -626,6 +647,7 @@ pub spec fn Allocator.explains_number(self, why: BadNumber, number: RecordNumber
     :no_group => @geometry.covers(number) and not @has_group(Int(number) / 64)
     :gap => @is_in_gap(number)
     :not_in_use => @is_free_record(number)
+    :in_use => @is_live(number)
   }
 }
 

@@ -57,8 +57,14 @@ pub fn Group.allocate(edit self) -> Position {
   claim every slot in 0..64 { slot == result or @state(slot) == (old self).state(slot) }
 
   slot = bits.lowest(@backed & ~@used)
-  @used |= bits.bit(slot)
+  @allocate_at(slot)
   slot
+}
+
+pub fn Group.allocate_at(edit self, slot: Position) {
+  require @state(slot) == :free
+
+  @used |= bits.bit(slot)
 }
 
 pub fn Group.release(edit self, slot: Position) {

@@ -184,7 +184,8 @@ pub fn Volume.create(edit self, contents: [u8]) -> RecordNumber fails TooLarge |
   number
 }
 
-// Stores a new record under exactly this number, padded with zeros and with an empty file.
+// Stores a new record under exactly this number, padded with zeros and with an empty file. If the
+// number has no group, one is made, provided that its block is free and that no record is.
 pub fn Volume.restore(edit self, number: RecordNumber, contents: [u8]) fails BadNumber | TooLarge {
   // The number is judged first, but nothing is taken until the contents are known to fit.
   @allocator.check_is_available(number)

@@ -187,24 +187,35 @@ pub fn Allocator.allocate_record(edit self) -> RecordNumber fails Full {
   RecordNumber(index * 64 + slot)
 }
 
-// Takes the record with this number, even if a lower one is free.
+// Takes the record with this number, even if a lower one is free. If it has no group, that's made
+// from all the free blocks of its span.
 pub fn Allocator.allocate_record_at(edit self, number: RecordNumber) fails BadNumber {
   @check_is_available(number)
   index = Int(number) >> 6
-  edit group = @groups.get(index) else panic("a free record has a group")
-  group.allocate_at(Int(number) & 63)
+  slot = Int(number) & 63
+  edit group = @groups.get(index) else {
+    blocks = @space.take_span_of(@geometry.locate(number).block)
+    return @allocate_in_blocks(blocks, slot)
+  }
+
+  group.allocate_at(slot)
   if not group.has_free() { @groups_with_free.remove(index) }
   @record_count += 1
 }
 
-// A new record can have the number of a free one.
+// A new record can have the number of a free one, or one whose group can be made.
 pub fn Allocator.check_is_available(self, number: RecordNumber) fails BadNumber {
   _ = @locate(number) catch why {
-    if why == :not_in_use { return }
+    if why == :not_in_use or (why == :no_group and @can_make_group_for(number)) { return }
     fail why
   }
 
   fail :in_use
+}
+
+// No blocks are taken for records while one is free, even for a number that's asked for.
+fn Allocator.can_make_group_for(self, number: RecordNumber) -> Bool {
+  @groups_with_free.lowest() is none and @space.has(@geometry.locate(number).block)
 }
 
 // Turns free blocks into records, and takes the first of them. If the blocks lie in the gaps of a
@@ -237,6 +248,13 @@ fn Allocator.allocate_in_new_blocks(edit self) -> RecordNumber fails Full {
   proof counters_are_small(self)
   proof free_space.count_is_zero(@space)
   blocks = @space.take_for_group() else fail Full {}
+  slot = bits.lowest(blocks.mask) << @geometry.record_shift
+  @allocate_in_blocks(blocks, slot)
+  RecordNumber(blocks.group * 64 + slot)
+}
+
+// Gives a group some blocks that have just been taken, and takes one of the records in them.
+fn Allocator.allocate_in_blocks(edit self, blocks: GroupBlocks, slot: bits.Position) {
   var group = @groups.get(blocks.group) else Group.new(0)
   if group.is_empty() { @group_count += 1 }
   spec before = group
@@ -258,7 +276,7 @@ fn Allocator.allocate_in_new_blocks(edit self) -> RecordNumber fails Full {
 
   prove slots != 0 and slots & group.backed == 0
   group.back(slots)
-  slot = group.allocate()
+  group.allocate_at(slot)
   proof grows_by_blocks(before, group, blocks.mask, shift)
   @groups.put(blocks.group, group)
   proof free_space.span_is_aligned(blocks.group, @geometry.group_shift())
@@ -303,7 +321,6 @@ fn Allocator.allocate_in_new_blocks(edit self) -> RecordNumber fails Full {
   @record_block_count += blocks.mask.count_ones()
   @record_count += 1
   proof one_group_changed(old @groups, @groups, @geometry.group_count(), blocks.group)
-  RecordNumber(blocks.group * 64 + slot)
 }
 
 // If that empties the group, returns the blocks that are now free.

@@ -66,6 +66,9 @@ pub fn FreeSpace.new(geometry: Geometry) -> FreeSpace {
   space
 }
 
+// Whether a block is free. It has to be on the disk.
+pub fn FreeSpace.has(self, block: Int) -> Bool { bits.has(@blocks.leaf(block >> 6), block & 63) }
+
 // Takes the lowest span that's wholly free, or else all that's free of the lowest span that has
 // anything. Returns none only if no block is free.
 pub fn FreeSpace.take_for_group(edit self) -> GroupBlocks? {
@@ -97,6 +100,13 @@ pub fn FreeSpace.take_for_group(edit self) -> GroupBlocks? {
 
   proof count_is_zero(self)
   block = @lowest_whole_span() else try @blocks.lowest()
+  @take_span_of(block)
+}
+
+// Takes all that's free of the span that has this free block.
+pub fn FreeSpace.take_span_of(edit self, block: Int) -> GroupBlocks {
+  require @has(block)
+
   group = block >> @group_shift
   start = group << @group_shift
   mask = @free_in_span(group)

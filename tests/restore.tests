@@ -1,5 +1,5 @@
 // Putting a record back under its old number, as a caller sees it.
-import records { BadNumber, RecordNumber, TooLarge, Volume }
+import records { BadNumber, Extent, RecordNumber, TooLarge, Volume }
 
 fn padded(text: Str, size: Int) -> List<u8> { copy text.pad_end(size, '\0').bytes }
 
@@ -60,6 +60,80 @@ test "restoring a group's last free record fills it" {
   var volume = volume_with_records(63)
   volume.restore(RecordNumber(63), "ok")
   expect volume.create("") == RecordNumber(64)
+}
+
+test "a group that went with its last record is made again" {
+  var volume = volume_with_records(65)
+  volume.remove(RecordNumber(64))
+  expect volume.usage().groups == 1 and volume.usage().free_blocks == 8
+
+  volume.restore(RecordNumber(64), "ok")
+  usage = volume.usage()
+  expect usage.records == 65 and usage.free_records == 63 and usage.free_blocks == 4
+  expect usage.groups == 2 and usage.partial_groups == 0
+
+  volume.remove(RecordNumber(64))
+  expect volume.usage().free_blocks == 8
+}
+
+test "a restore makes a partial group of all that's free in its span, and never fills a gap" {
+  var volume = Volume.new(12)
+  _ = volume.allocate_blocks(12)
+  volume.release_blocks(Extent { start: 4, count: 1 })
+  volume.release_blocks(Extent { start: 6, count: 2 })
+  volume.restore(RecordNumber(100), "ok")
+  usage = volume.usage()
+  expect usage.groups == 1 and usage.partial_groups == 1 and usage.record_blocks == 3
+  expect usage.free_records == 47 and usage.free_blocks == 0
+
+  expect volume.restore(RecordNumber(80), "ok") fails BadNumber.gap
+  volume.release_blocks(Extent { start: 5, count: 1 })
+  expect volume.restore(RecordNumber(80), "ok") fails BadNumber.gap
+  expect volume.create("") == RecordNumber(64)
+
+  // It's still a gap once no record is free.
+  for _ in 0..46 { _ = volume.create("") }
+  expect volume.usage().free_records == 0
+  expect volume.restore(RecordNumber(80), "ok") fails BadNumber.gap
+}
+
+test "a restore leaves the blocks that were allocated by hand alone" {
+  var volume = Volume.new(12)
+  _ = volume.allocate_blocks(2)
+  volume.write_block(1, "x")
+  expect volume.restore(RecordNumber(16), "ok") fails BadNumber.no_group
+  expect volume.restore(RecordNumber(32), "x".repeat(257)) fails TooLarge(_)
+  expect volume.usage().free_blocks == 10
+
+  volume.restore(RecordNumber(32), "ok")
+  usage = volume.usage()
+  expect usage.groups == 1 and usage.partial_groups == 1 and usage.record_blocks == 2
+  expect usage.free_blocks == 8 and volume.read_block(1) == padded("x", 4096)
+}
+
+test "a number whose block has gone to a file can't be restored" {
+  var volume = volume_with_records(65)
+  volume.remove(RecordNumber(64))
+  volume.write_file(RecordNumber(0), 0, "a map")
+  expect volume.restore(RecordNumber(64), "ok") fails BadNumber.no_group
+  volume.restore(RecordNumber(80), "ok")
+  expect volume.read_file(RecordNumber(0), 0, 99) == "a map".bytes
+}
+
+// See the open question in NOTES.md.
+test "a restore makes no group while a record is free, whether that's lower or higher" {
+  (gone, free) = each((64, 7), (0, 100))
+  var volume = volume_with_records(128)
+  for number in gone..gone + 64 { volume.remove(RecordNumber(number)) }
+  volume.remove(RecordNumber(free))
+  before = copy volume
+  for contents in ["ok", "x".repeat(257)] {
+    expect volume.restore(RecordNumber(gone), contents) fails BadNumber.no_group
+  }
+
+  expect volume == before
+  expect volume.create("") == RecordNumber(free)
+  expect volume.restore(RecordNumber(gone), "ok") succeeds
 }
 
 expect "{BadNumber.in_use}" == "the record is in use"

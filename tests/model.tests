@@ -50,14 +50,18 @@ fn Model.set(edit self, number: Int, take value: List<u8>?) {
   if edit @blocks[number / @per_block] is :slots(slots) { slots[number % @per_block] = value }
 }
 
+fn Model.take_for_records(edit self, group: Int) {
+  for block in @free_blocks(group) {
+    @blocks[block] = :slots(List<List<u8>?>.filled(@per_block, none))
+  }
+}
+
 // The numbers that the next records will get. It takes blocks for more if none is free.
 fn Model.next_numbers(edit self) -> List<Int> {
   if @numbers(false).is_empty() {
     whole = @groups().find_where(group => @free_blocks(group).size * @per_block == 64)
     group = whole else @groups().find_where(each => @free_blocks(each).size > 0) else return []
-    for block in @free_blocks(group) {
-      @blocks[block] = :slots(List<List<u8>?>.filled(@per_block, none))
-    }
+    @take_for_records(group)
   }
 
   @numbers(false)
@@ -71,6 +75,16 @@ fn Model.find(self, number: Int) -> Answer {
     else return :rejected(if @record_blocks(number / 64).is_empty() { :no_group } else { :gap })
 
   if slots[number % @per_block] is some(value) { :found(value) } else { :rejected(:not_in_use) }
+}
+
+fn Model.refusal_to_restore(self, number: Int) -> BadNumber? {
+  match @find(number) {
+    :found(_) => :in_use
+    :rejected(:not_in_use) => none
+    :rejected(:no_group) if @blocks[number / @per_block] is :free and @numbers(false).is_empty() =>
+      none
+    :rejected(reason) => reason
+  }
 }
 
 fn Model.remove(edit self, number: Int) {
@@ -212,6 +226,19 @@ fn Pair.create(edit self, count: Int, edit rng: random.Rng) {
       left -= 1
       if before.free_records > 0 { expect @volume.usage().free_blocks == before.free_blocks }
     }
+  }
+}
+
+fn Pair.restore(edit self, number: Int, contents: [u8]) {
+  if @model.refusal_to_restore(number) is some(reason) {
+    expect @volume.restore(RecordNumber(number), contents) fails BadNumber(why) and why == reason
+  } else if contents.size > @model.record_size {
+    expect @volume.restore(RecordNumber(number), contents) fails TooLarge(_)
+  } else {
+    @volume.restore(RecordNumber(number), contents)
+    if @model.find(number) is :rejected(:no_group) { @model.take_for_records(number / 64) }
+    @model.set(number, padded(contents, @model.record_size))
+    @writes += 1
   }
 }
 
@@ -442,6 +469,44 @@ test "files agree with the plain version, among records and blocks that come and
   for _ in 0..16 {
     pair.take_random_step(edit rng)
     for _ in 0..5 { pair.take_random_file_step(edit rng) }
+    pair.compare_everything()
+  }
+}
+
+// Half the time the free records are used up first, so that a group can be made.
+fn Pair.restore_at_random(edit self, edit rng: random.Rng) {
+  if rng.below(2) == 0 { @create(@model.numbers(false).size, edit rng) }
+  for _ in 0..8 {
+    number = rng.below(@model.blocks.size * @model.per_block + 2) - 1
+    @restore(number, random_contents(edit rng, @model.record_size))
+  }
+}
+
+test "restored records agree with the plain version, among all the other steps" (seed: u32) {
+  var rng = random.new(seed)
+  per_block = 1 << rng.below(7)
+  var pair = Pair.new(rng.below(600 / per_block + 8), per_block, 1 << rng.below(3))
+  for _ in 0..16 {
+    pair.restore_at_random(edit rng)
+    pair.take_random_step(edit rng)
+    for _ in 0..2 { pair.take_random_file_step(edit rng) }
+    pair.compare_everything()
+  }
+}
+
+// Nine blocks are two spans of four, and one that's cut short.
+test "however the free blocks are scattered, a restore takes what the plain version does" {
+  free = each(0..1 << 9)
+  var scattered = Pair.new(9, 16, 1)
+  scattered.allocate_blocks(9)
+  for block in 0..9 {
+    scattered.write_block(block, "a map")
+    if (free >> block) & 1 == 1 { scattered.release_blocks(block, 1) }
+  }
+
+  for block in 0..9 {
+    var pair = copy scattered
+    pair.restore(block * 16 + (free + block) % 16, "r")
     pair.compare_everything()
   }
 }

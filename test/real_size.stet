@@ -1,6 +1,6 @@
 // Runs the package at a real site's size, checks its answers, and prints how long each part took.
 import random
-import records { Extent, RecordNumber, Volume }
+import records { Extent, Location, RecordNumber, Volume }
 
 const comment_count = 4_000_000
 
@@ -44,6 +44,13 @@ fn fill_and_empty(edit volume: Volume) {
     }
   })
 
+  timed("  remove and restore on the full volume", comment_count, () => {
+    for number in shuffled {
+      volume.remove(number)
+      volume.restore(number, "again")
+    }
+  })
+
   timed("  remove, in random order", comment_count, () => {
     for number in shuffled { volume.remove(number) }
   })
@@ -53,6 +60,12 @@ fn fill_and_empty(edit volume: Volume) {
   timed("  make and release a group", comment_count, () => {
     for _ in 0..comment_count { volume.remove(volume.create("alone")) }
   })
+
+  timed("  restore", comment_count, () => {
+    for i, number in numbers { volume.restore(number, u64(i).le_bytes()) }
+  })
+
+  verify(volume.usage().records == comment_count, "every record is restored")
 }
 
 fn comments_on_an_empty_disk() {
@@ -95,8 +108,28 @@ fn largest_volume() {
   verify(volume.allocate_blocks(10) == [last_run], "a run is found at the end of the disk")
 }
 
+fn restore_the_highest_number() {
+  start = Clock.monotonic()
+  var volume = Volume.new(1 << 32)
+  highest = RecordNumber((1 << 36) - 1)
+  volume.restore(highest, "last")
+  location = volume.locate(highest)
+  verify(location == Location { block: (1 << 32) - 1, offset: 3840 }, "it's at the end of the disk")
+  verify(volume.usage().groups == 1 and volume.usage().partial_groups == 0, "its group is whole")
+
+  next = volume.create("next")
+  verify(next == RecordNumber((1 << 36) - 64), "its group's free records are used")
+  for number in [highest, next] { volume.remove(number) }
+  verify(volume.usage().free_blocks == 1 << 32, "every block comes back")
+
+  elapsed = Clock.monotonic() - start
+  Console.print("2^32 blocks, with the highest number restored: {elapsed.ms()} ms")
+  verify(elapsed < 10s, "it takes under 10 seconds")
+}
+
 fn main() {
   comments_on_an_empty_disk()
   comments_between_maps()
   largest_volume()
+  restore_the_highest_number()
 }

@@ -187,12 +187,64 @@ pub fn Volume.create(edit self, contents: [u8]) -> RecordNumber fails TooLarge |
 // Stores a new record under exactly this number, padded with zeros and with an empty file. If the
 // number has no group, one is made, provided that its block is free and that no record is.
 pub fn Volume.restore(edit self, number: RecordNumber, contents: [u8]) fails BadNumber | TooLarge {
+  spec before = old self
+
+  claim never panics except [counter_is_full]
+  claim before counter_is_full() { before.writes() == Int.max_value() }
+  claim terminates
+  claim if not before.allocator.is_available(number) {
+    fails BadNumber
+  } else if contents.size > before.record_size() {
+    fails TooLarge
+  } else {
+    succeeds
+  }
+
+  claim if before.allocator.is_in_gap(number) { fails BadNumber.gap }
+  claim if fails BadNumber(why) { before.allocator.explains_unavailable(why, number) }
+  claim if fails TooLarge(why) { why.explains(contents, @record_size()) }
+  claim if fails { identical(self, old self) }
+
+  // Nothing of a removed record or its file comes back.
+  claim if succeeds {
+    @record(number) == padded(contents, @record_size()) and @file_size(number) == 0
+  }
+
+  // No record is overwritten, and none comes or goes but this one.
+  claim every other: RecordNumber {
+    (other == number and before.record(other) is none) or @record(other) == before.record(other)
+  } by {
+    if succeeds and @allocator.is_live(other) and other != number {
+      geometry.records_never_overlap(@allocator.geometry, number, other)
+    }
+  }
+
+  claim @has_same_data(before) and @has_same_files(before)
+  claim @reads() == before.reads() and @writes() == before.writes() + Int(succeeds)
+
+  // No block is taken while a record is free.
+  claim if before.usage().free_records > 0 { @allocator.has_same_owners(before.allocator) }
+
+  // A group that's made gets all the free blocks of its span. No other block is taken or freed.
+  spec makes_group = succeeds and not before.allocator.has_group(Int(number) / 64)
+  claim every block: Int {
+    if makes_group and before.is_free(block) and @group_of(block) == Int(number) / 64 {
+      @allocator.holds_records(block)
+    } else {
+      @is_free(block) == before.is_free(block)
+    }
+  }
+
+  proof allocator.usage_shows_room(@allocator)
+
   // The number is judged first, but nothing is taken until the contents are known to fit.
   @allocator.check_is_available(number)
   check_fits(contents, @record_size())
   @allocator.allocate_record_at(number)
+  proof allocator.live_record_has_its_block(@allocator, number)
   location = @allocator.geometry.locate(number)
   @disk.write(location.block, location.offset, @record_size(), contents)
+  proof no_file_was_written(@disk, old self)
 }
 
 // Says where a record is, without reading the disk.

@@ -190,9 +190,32 @@ pub fn Allocator.allocate_record(edit self) -> RecordNumber fails Full {
 // Takes the record with this number, even if a lower one is free. If it has no group, that's made
 // from all the free blocks of its span.
 pub fn Allocator.allocate_record_at(edit self, number: RecordNumber) fails BadNumber {
+  claim never panics
+  claim succeeds == (old self).is_available(number)
+  claim if fails { identical(self, old self) }
+  claim if succeeds { not (old self).is_used(number) and @is_live(number) }
+  claim every other: RecordNumber {
+    other == number or @is_used(other) == (old self).is_used(other)
+  }
+
+  claim if (old self).has_free_record() { @has_same_owners(old self) }
+  claim every block: Int { @holds_data(block) == (old self).holds_data(block) }
+  claim every block: Int {
+    @is_free(block)
+      == ((old self).is_free(block)
+        and not (succeeds
+          and not (old self).has_group(Int(number) / 64)
+          and block >> @geometry.group_shift() == Int(number) / 64))
+  }
+
   @check_is_available(number)
   index = Int(number) >> 6
   slot = Int(number) & 63
+  proof counters_are_small(self)
+  proof group_is_on_disk(self, index)
+  proof split_number(Int(number), @geometry.record_shift)
+  proof backed_by_its_block(self, number)
+  proof second_tree_shows_free_records(self)
   edit group = @groups.get(index) else {
     blocks = @space.take_span_of(@geometry.locate(number).block)
     return @allocate_in_blocks(blocks, slot)
@@ -201,10 +224,16 @@ pub fn Allocator.allocate_record_at(edit self, number: RecordNumber) fails BadNu
   group.allocate_at(slot)
   if not group.has_free() { @groups_with_free.remove(index) }
   @record_count += 1
+  proof one_group_changed(old @groups, @groups, @geometry.group_count(), index)
 }
 
 // A new record can have the number of a free one, or one whose group can be made.
 pub fn Allocator.check_is_available(self, number: RecordNumber) fails BadNumber {
+  claim never panics
+  claim succeeds == @is_available(number)
+  claim if fails BadNumber(why) { @explains_unavailable(why, number) }
+
+  proof backed_by_its_block(self, number)
   _ = @locate(number) catch why {
     if why == :not_in_use or (why == :no_group and @can_make_group_for(number)) { return }
     fail why
@@ -215,6 +244,12 @@ pub fn Allocator.check_is_available(self, number: RecordNumber) fails BadNumber 
 
 // No blocks are taken for records while one is free, even for a number that's asked for.
 fn Allocator.can_make_group_for(self, number: RecordNumber) -> Bool {
+  require @geometry.covers(number)
+
+  claim never panics
+  claim result == (not @has_free_record() and @is_free(@geometry.locate(number).block))
+
+  proof second_tree_shows_free_records(self)
   @groups_with_free.lowest() is none and @space.has(@geometry.locate(number).block)
 }
 
@@ -245,44 +280,16 @@ fn Allocator.allocate_in_new_blocks(edit self) -> RecordNumber fails Full {
   claim if succeeds { @is_lowest_record(result) }
   claim if succeeds { (old self).is_lowest_span(Int(result) / 64) }
 
-  proof counters_are_small(self)
   proof free_space.count_is_zero(@space)
   blocks = @space.take_for_group() else fail Full {}
-  slot = bits.lowest(blocks.mask) << @geometry.record_shift
-  @allocate_in_blocks(blocks, slot)
-  RecordNumber(blocks.group * 64 + slot)
-}
-
-// Gives a group some blocks that have just been taken, and takes one of the records in them.
-fn Allocator.allocate_in_blocks(edit self, blocks: GroupBlocks, slot: bits.Position) {
-  var group = @groups.get(blocks.group) else Group.new(0)
-  if group.is_empty() { @group_count += 1 }
-  spec before = group
   spec shift = @geometry.record_shift
-  prove blocks.has((blocks.group << (6 - shift)) + bits.lowest(blocks.mask), 6 - shift)
-  prove blocks.group << (6 - shift) < @geometry.block_count
-  prove blocks.group < @geometry.group_count() by { cases shift }
-  slots = bits.widen(blocks.mask, @geometry.record_shift)
-  prove 64 >> shift == 1 << (6 - shift) by { cases shift }
-  proof bits.wide_count(slots, blocks.mask, shift)
-
-  // The new blocks were free, so their slots were gaps.
-  prove every at in 0..64 { not (has_bit(slots, at) and has_bit(group.backed, at)) } by {
-    spec block = (blocks.group << (6 - shift)) + (at >> shift)
-    prove block >> (6 - shift) == blocks.group by { cases shift }
-    prove has_bit(slots, at) == (old self).is_free(block)
-    prove has_bit(group.backed, at) == (old self).holds_records(block)
-  }
-
-  prove slots != 0 and slots & group.backed == 0
-  group.back(slots)
-  group.allocate_at(slot)
-  proof grows_by_blocks(before, group, blocks.mask, shift)
-  @groups.put(blocks.group, group)
+  slot = bits.lowest(blocks.mask) << @geometry.record_shift
+  proof first_slot_of_blocks(blocks.mask, shift)
+  @allocate_in_blocks(blocks, slot)
   proof free_space.span_is_aligned(blocks.group, @geometry.group_shift())
 
   // If any span was wholly free, this one was, so every slot is now backed.
-  prove if (old self).has_free_span() { group.is_whole() } by {
+  prove if (old self).has_free_span() { @has_whole_group(blocks.group) } by {
     prove (old @space).is_wholly_free(blocks.group)
     prove (blocks.group + 1) << (6 - shift) == (blocks.group << (6 - shift)) + (64 >> shift) by {
       cases shift
@@ -295,26 +302,78 @@ fn Allocator.allocate_in_blocks(edit self, blocks: GroupBlocks, slot: bits.Posit
     }
 
     prove every at in 0..64 { at >> shift < 64 >> shift } by { cases shift }
-    prove every at in 0..64 { has_bit(slots, at) }
+    prove @groups.get(blocks.group) is some(group)
+      and every at in 0..64 { has_bit(group.backed, at) }
   }
 
-  prove every block: Int {
-    @holds_records(block)
-      == ((old self).holds_records(block) or blocks.has(block, @geometry.group_shift()))
-  }
-
-  prove every other in 0..64 {
-    other == slot or (group.state(other) == :used) == (before.state(other) == :used)
-  }
-
-  // No other group had a free record, so this group's lowest is the lowest of all.
+  // No group had a free record, so the lowest of the new ones is the lowest of all.
   prove every index: Int {
-    if index != blocks.group and @groups.get(index) is some(other) {
+    if (old @groups).get(index) is some(other) {
       not (old @groups_with_free).has(index) and other.used == other.backed
     }
   }
 
-  prove every at in 0..slot { has_bit(group.backed, at) == (group.state(at) == :used) }
+  prove @groups.get(blocks.group) is some(group)
+    and every at in 0..slot { group.state(at) != :free }
+
+  RecordNumber(blocks.group * 64 + slot)
+}
+
+// Gives a group some blocks that have just been taken, and takes one of the records in them.
+fn Allocator.allocate_in_blocks(edit self, blocks: GroupBlocks, slot: bits.Position) {
+  spec shift = (old @geometry).record_shift
+  spec before = (old @groups).get(blocks.group) else Group.new(0)
+
+  // This is the only place where a group gets blocks, so none does while a record is free.
+  proved require @groups_with_free.lowest() is none
+  proved require blocks.mask <= bits.first(64 >> shift) and has_bit(blocks.mask, slot >> shift)
+  proved require every block: Int {
+    if blocks.has(block, 6 - shift) { @holds_data(block) }
+  }
+
+  claim never panics
+  claim identical(@space, old @space)
+  claim every other: Int {
+    other == blocks.group or @groups.get(other) == (old @groups).get(other)
+  }
+
+  claim before.state(slot) == :gap
+  claim @groups.get(blocks.group) is some(group) and every at in 0..64 {
+    has_bit(group.backed, at) == (has_bit(before.backed, at) or has_bit(blocks.mask, at >> shift))
+      and (group.state(at) == :used) == (at == slot or before.state(at) == :used)
+  }
+
+  claim every block: Int {
+    @holds_records(block) == ((old self).holds_records(block) or blocks.has(block, 6 - shift))
+  }
+
+  proof counters_are_small(self)
+  var group = @groups.get(blocks.group) else Group.new(0)
+  if group.is_empty() { @group_count += 1 }
+  prove blocks.has((blocks.group << (6 - shift)) + bits.lowest(blocks.mask), 6 - shift)
+  prove blocks.group << (6 - shift) < @geometry.block_count
+  prove blocks.group < @geometry.group_count() by { cases shift }
+  slots = bits.widen(blocks.mask, @geometry.record_shift)
+  prove 64 >> shift == 1 << (6 - shift) by { cases shift }
+  proof bits.wide_count(slots, blocks.mask, shift)
+
+  // The new blocks held no records, so their slots were gaps.
+  prove every at in 0..64 { not (has_bit(slots, at) and has_bit(group.backed, at)) } by {
+    spec block = (blocks.group << (6 - shift)) + (at >> shift)
+    prove block >> (6 - shift) == blocks.group by { cases shift }
+    prove has_bit(slots, at) == blocks.has(block, 6 - shift)
+    prove has_bit(group.backed, at) == (old self).holds_records(block)
+  }
+
+  prove slots != 0 and slots & group.backed == 0
+  group.back(slots)
+  group.allocate_at(slot)
+  proof grows_by_blocks(before, group, blocks.mask, shift)
+  @groups.put(blocks.group, group)
+  proof blocks_lie_in_their_span(blocks, 6 - shift)
+  prove every block: Int {
+    @holds_records(block) == ((old self).holds_records(block) or blocks.has(block, 6 - shift))
+  }
 
   if group.has_free() { @groups_with_free.add(blocks.group) }
   if group.is_whole() { @whole_group_count += 1 }
@@ -592,6 +651,15 @@ pub spec fn Allocator.has_free_record(self) -> Bool {
   any number: RecordNumber { @is_free_record(number) }
 }
 
+// The number is a free record's. Or else no record is free, and it has a free block and no group.
+pub spec fn Allocator.is_available(self, number: RecordNumber) -> Bool {
+  @is_free_record(number)
+    or (not @has_free_record()
+      and @geometry.covers(number)
+      and @is_free(@geometry.locate(number).block)
+      and not @has_group(Int(number) / 64))
+}
+
 pub spec fn Allocator.has_group(self, index: Int) -> Bool { @groups.get(index) is not none }
 
 pub spec fn Allocator.has_whole_group(self, index: Int) -> Bool {
@@ -664,8 +732,13 @@ pub spec fn Allocator.explains_number(self, why: BadNumber, number: RecordNumber
     :no_group => @geometry.covers(number) and not @has_group(Int(number) / 64)
     :gap => @is_in_gap(number)
     :not_in_use => @is_free_record(number)
-    :in_use => @is_live(number)
+    :in_use => false  // A call that wants a live record never gives this reason.
   }
+}
+
+// Whether this is the reason that a new record can't have this number.
+pub spec fn Allocator.explains_unavailable(self, why: BadNumber, number: RecordNumber) -> Bool {
+  if @is_live(number) { why == :in_use } else { @explains_number(why, number) }
 }
 
 // Whether a reason for refusing these blocks is true of them. More than one may be.

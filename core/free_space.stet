@@ -67,7 +67,11 @@ pub fn FreeSpace.new(geometry: Geometry) -> FreeSpace {
 }
 
 // Whether a block is free. It has to be on the disk.
-pub fn FreeSpace.has(self, block: Int) -> Bool { bits.has(@blocks.leaf(block >> 6), block & 63) }
+pub fn FreeSpace.has(self, block: Int) -> Bool {
+  claim result == @is_free(block)
+
+  bits.has(@blocks.leaf(block >> 6), block & 63)
+}
 
 // Takes the lowest span that's wholly free, or else all that's free of the lowest span that has
 // anything. Returns none only if no block is free.
@@ -75,17 +79,7 @@ pub fn FreeSpace.take_for_group(edit self) -> GroupBlocks? {
   claim never panics
   claim (result is none) == (old @count == 0)
   claim if result is none { identical(self, old self) }
-  claim if result is some(taken) {
-    0 < taken.mask <= bits.first(1 << @group_shift)
-      and @count == old @count - taken.mask.count_ones()
-      and every block: Int {
-        taken.has(block, @group_shift)
-            == ((old self).is_free(block) and block >> @group_shift == taken.group)
-          and @is_free(block)
-            == ((old self).is_free(block) and block >> @group_shift != taken.group)
-      }
-  }
-
+  claim if result is some(taken) { @has_taken_span(old self, taken) }
   claim every group: Int {
     if (old self).is_wholly_free(group) {
       result is some(taken) and (old self).is_wholly_free(taken.group) and taken.group <= group
@@ -105,7 +99,10 @@ pub fn FreeSpace.take_for_group(edit self) -> GroupBlocks? {
 
 // Takes all that's free of the span that has this free block.
 pub fn FreeSpace.take_span_of(edit self, block: Int) -> GroupBlocks {
-  require @has(block)
+  require 0 <= block < @block_count, @has(block)
+
+  claim never panics
+  claim result.group == block >> @group_shift and @has_taken_span(old self, result)
 
   group = block >> @group_shift
   start = group << @group_shift
@@ -401,6 +398,17 @@ pub spec fn FreeSpace.is_free(self, block: Int) -> Bool { @blocks.has(block) }
 
 pub spec fn FreeSpace.is_wholly_free(self, group: Int) -> Bool {
   every block in group << @group_shift..(group + 1) << @group_shift { @is_free(block) }
+}
+
+// These are all the blocks that were free in one span. They've been taken, and no other has.
+spec fn FreeSpace.has_taken_span(self, before: FreeSpace, taken: GroupBlocks) -> Bool {
+  0 < taken.mask <= bits.first(1 << @group_shift)
+    and @count == before.count - taken.mask.count_ones()
+    and every block: Int {
+      taken.has(block, @group_shift)
+          == (before.is_free(block) and block >> @group_shift == taken.group)
+        and @is_free(block) == (before.is_free(block) and block >> @group_shift != taken.group)
+    }
 }
 
 pub spec fn FreeSpace.is_all_free(self, extent: Extent) -> Bool {

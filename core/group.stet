@@ -64,6 +64,12 @@ pub fn Group.allocate(edit self) -> Position {
 pub fn Group.allocate_at(edit self, slot: Position) {
   require @state(slot) == :free
 
+  claim @backed == old @backed and @used == old @used | bits.bit(slot)
+  claim @used.count_ones() == (old @used).count_ones() + 1
+  claim every other in 0..64 {
+    @state(other) == if other == slot { SlotState.used } else { (old self).state(other) }
+  }
+
   @used |= bits.bit(slot)
 }
 

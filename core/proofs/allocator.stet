@@ -32,6 +32,18 @@ pub proof fn whole_group_has_no_gap(allocator: Allocator, index: Size) {
   }
 }
 
+proof fn second_tree_shows_free_records(allocator: Allocator) {
+  claim (allocator.groups_with_free.lowest() is none) == not allocator.has_free_record()
+
+  if allocator.groups_with_free.lowest() is some(index)
+      and allocator.groups.get(index) is some(group) {
+    group_is_on_disk(allocator, index)
+    prove allocator.is_free_record(
+      RecordNumber(index * 64 + bits.lowest(group.backed & ~group.used))
+    )
+  }
+}
+
 proof fn group_holds_its_blocks(allocator: Allocator, index: Size) {
   spec shift = allocator.geometry.record_shift
 
@@ -52,6 +64,26 @@ proof fn split_number(number: Int, shift: bits.RunShift) {
   claim block - ((number >> 6) << (6 - shift)) == (number - (number >> 6) * 64) >> shift
 
   claim every count: Int { (0 <= block < count) == (0 <= number < count << shift) }
+}
+
+proof fn blocks_lie_in_their_span(blocks: GroupBlocks, group_shift: bits.RunShift) {
+  require blocks.mask <= bits.first(1 << group_shift)
+
+  claim every block: Int {
+    if blocks.has(block, group_shift) { block >> group_shift == blocks.group }
+  }
+
+  free_space.span_is_aligned(blocks.group, group_shift)
+  prove every at in 0..64 { at < 1 << group_shift or not has_bit(blocks.mask, at) }
+}
+
+// The first slot of the lowest of some blocks is the lowest of all their slots.
+proof fn first_slot_of_blocks(mask: u64, shift: bits.RunShift) {
+  require 0 < mask <= bits.first(1 << (6 - shift))
+
+  spec slot = bits.lowest(mask) << shift
+  claim slot < 64 and has_bit(mask, slot >> shift)
+  claim every at in 0..slot { not has_bit(mask, at >> shift) }
 }
 
 // Backing the slots of some blocks gives a group those blocks, and no others.

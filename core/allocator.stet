@@ -212,7 +212,6 @@ pub fn Allocator.allocate_record_at(edit self, number: RecordNumber) fails BadNu
   index = Int(number) >> 6
   slot = Int(number) & 63
   proof counters_are_small(self)
-  proof group_is_on_disk(self, index)
   proof split_number(Int(number), @geometry.record_shift)
   proof backed_by_its_block(self, number)
   proof second_tree_shows_free_records(self)
@@ -301,7 +300,6 @@ fn Allocator.allocate_in_new_blocks(edit self) -> RecordNumber fails Full {
         and has_bit(blocks.mask, at)
     }
 
-    prove every at in 0..64 { at >> shift < 64 >> shift } by { cases shift }
     prove @groups.get(blocks.group) is some(group)
       and every at in 0..64 { has_bit(group.backed, at) }
   }
@@ -352,15 +350,14 @@ fn Allocator.allocate_in_blocks(edit self, blocks: GroupBlocks, slot: bits.Posit
   if group.is_empty() { @group_count += 1 }
   prove blocks.has((blocks.group << (6 - shift)) + bits.lowest(blocks.mask), 6 - shift)
   prove blocks.group << (6 - shift) < @geometry.block_count
-  prove blocks.group < @geometry.group_count() by { cases shift }
+  prove blocks.group < @geometry.group_count()
   slots = bits.widen(blocks.mask, @geometry.record_shift)
-  prove 64 >> shift == 1 << (6 - shift) by { cases shift }
   proof bits.wide_count(slots, blocks.mask, shift)
 
   // The new blocks held no records, so their slots were gaps.
   prove every at in 0..64 { not (has_bit(slots, at) and has_bit(group.backed, at)) } by {
     spec block = (blocks.group << (6 - shift)) + (at >> shift)
-    prove block >> (6 - shift) == blocks.group by { cases shift }
+    prove block >> (6 - shift) == blocks.group
     prove has_bit(slots, at) == blocks.has(block, 6 - shift)
     prove has_bit(group.backed, at) == (old self).holds_records(block)
   }

@@ -37,7 +37,6 @@ proof fn second_tree_shows_free_records(allocator: Allocator) {
 
   if allocator.groups_with_free.lowest() is some(index)
       and allocator.groups.get(index) is some(group) {
-    group_is_on_disk(allocator, index)
     prove allocator.is_free_record(
       RecordNumber(index * 64 + bits.lowest(group.backed & ~group.used))
     )
@@ -72,9 +71,6 @@ proof fn blocks_lie_in_their_span(blocks: GroupBlocks, group_shift: bits.RunShif
   claim every block: Int {
     if blocks.has(block, group_shift) { block >> group_shift == blocks.group }
   }
-
-  free_space.span_is_aligned(blocks.group, group_shift)
-  prove every at in 0..64 { at < 1 << group_shift or not has_bit(blocks.mask, at) }
 }
 
 // The first slot of the lowest of some blocks is the lowest of all their slots.

@@ -35,6 +35,7 @@ demo/main.stet is a longer one, which fills a disk with maps and then with comme
 | `find(number)` | Returns all of a record's bytes, with one read | `BadNumber` |
 | `update(number, contents)` | Replaces them | `BadNumber`, `TooLarge` |
 | `remove(number)` | Frees a record and its file, but not any blocks that you allocated by hand | `BadNumber` |
+| `restore(number, contents)` | Stores a new record under exactly that number, padded with zeros and with an empty file | `BadNumber`, `TooLarge` |
 | `locate(number)` | Returns a record's block and offset, with no read | `BadNumber` |
 | `save(contents, file)` | Stores a record together with its file, and returns its number | `Full`, `TooLarge` |
 | `read_file(number, offset, count)` | Returns those bytes of a record's file, stopping at its end, with one read for each block | `BadNumber` |
@@ -51,6 +52,8 @@ Bytes that a file gains without a write read as zeros. A file's blocks count as 
 
 A number is only a location, so a removed record's number is given out again. Drop your references to a record when you remove it.
 
+If you remove one by mistake, `restore` puts your contents back under its number. It takes any free record, even if a lower one is free or the number has never been used. If there's no group at the number, it makes one from all the free blocks of that span, provided that the number's own block is free and that **no record is free anywhere**, since free records are always used before more blocks are taken. A live record's number fails with `BadNumber.in_use`. Any other that can't be restored fails as `find` would, with `out_of_range`, `gap` or `no_group`, and you can then create the record afresh. The number is judged before the contents.
+
 ## How it works
 - **Numbers.** A record's number is `block * records_per_block + its place in the block`. Each 64 numbers are a group, which covers an aligned span of the disk.
 - **Masks.** A group has one mask of the slots that have blocks behind them, and one of the slots in use. A slot with no block is a gap, and its block may hold a file's data.
@@ -60,7 +63,7 @@ A number is only a location, so a removed record's number is given out again. Dr
 - **Files.** A file has just enough blocks for its length, and they never move. A growing file first takes the free blocks straight after its last one, and the rest as a request for data does. `save` places the file before the record. Each file that isn't empty has its length and its extents in a hash map, and a read or a write finds each block by a binary search of those. One more bit for each block says whether it's a file's.
 - **Finding runs.** A third tree has the longest free run in each part of the disk, so a request passes over any number of holes at once. Other calls only mark the parts that they change, and the next request brings those up to date.
 
-With four million records, a `create`, or a `find` in random order, takes 100 to 200 ns. test/real_size.stet measures that. A request for blocks takes from half a microsecond to three for each short extent, however many holes it passes over. It also reads the free bits once for each 4,096 blocks in which one has changed since the last request, so a volume's first request reads them all, which for 2^32 blocks takes about 0.2 s.
+With four million records, a `create`, or a `find` in random order, takes 100 to 200 ns, and a `restore` about as long as a `create`. test/real_size.stet measures that. A request for blocks takes from half a microsecond to three for each short extent, however many holes it passes over. It also reads the free bits once for each 4,096 blocks in which one has changed since the last request, so a volume's first request reads them all, which for 2^32 blocks takes about 0.2 s.
 
 In a file of 200,000 extents, a small read or write takes about a microsecond. test/large_files.stet measures that. Cutting or removing a file takes about 2 ns for each block that it frees, even one that was never written.
 
@@ -69,8 +72,10 @@ Memory is the blocks that were written, one or two bits for each block of the di
 ## What's proved
 These hold for every size of volume and every order of calls. The claims are at the top of each function in records.stet, and below the types there and in core/. The lemmas are in core/proofs/.
 - `create` succeeds whenever the contents fit and there's a free record or a free block, however scattered the space is. It never returns a number that's in use.
-- No block is taken for records while a record is free, by `create` or by `save`. Otherwise `create` takes blocks only for the new record's group, and that group is whole if any span was wholly free.
+- No block is taken for records while a record is free, by `create`, `save` or `restore`. Otherwise `create` takes blocks only for the new record's group, and that group is whole if any span was wholly free.
 - `create` returns the lowest free record. When it needs blocks, they're in the lowest wholly free span, or if there's none, the lowest with any free block.
+- `restore` succeeds exactly if the contents fit and the number is a free record's, or else it has no group, its block is free and no record is. A number that it can't take is rejected before the contents are judged: as in use if it's a live record's, and otherwise as outside the volume, in a gap or without a group, whichever is true.
+- A restored record has the number that was asked for, just the contents that were given, padded with zeros, and an empty file. No other record, no file and no block that's yours by hand changes. If a group is made, it gets all the free blocks of its span, and no other block is taken or freed.
 - Removing a record frees all of its file's blocks. If it's its group's last, that group's blocks come free too, but not the data in its gaps. No other block does. A record from `create` has an empty file.
 - A block is free, a group's, one file's or yours by hand, and never two of those. A slot is a gap exactly if its group doesn't hold its block. `allocate_blocks` hands out just as many blocks as were asked for, all of them free, and fails only if there are too few. `release_blocks`, `read_block` and `write_block` accept the blocks that are yours by hand, and no others.
 - `allocate_blocks` returns as few extents as any choice of free blocks could, in order, and neighbors come as one. If a run holds the whole request, it comes from the start of the lowest such run. Otherwise the extents are the longest runs, the lowest of equals, and the rest from the start of the lowest other run that holds it.
@@ -80,7 +85,7 @@ These hold for every size of volume and every order of calls. The claims are at 
 - `find`, `update`, `remove`, `locate` and the calls on a record's file reject a number in a gap, whatever is stored there, and any other that isn't a live record's. They never reject a live record's number. A call on a file rejects a wrong number before anything else.
 - `find` takes exactly one read, at the place that the number encodes.
 - `find` and `read_block` return what was last written there, padded with zeros. A newly allocated block reads as zeros. No call changes a record, or a block that's yours by hand, other than those that it names or returns.
-- A `find` or a `read_block` that succeeds counts one read, and a `create`, an `update` or a `write_block` one write. `read_file` and `write_file` count one for each block that they touch, `save` one write for the record and one for each block, and `set_file_length` one write at most. Nothing else counts either.
+- A `find` or a `read_block` that succeeds counts one read, and a `create`, a `restore`, an `update` or a `write_block` one write. `read_file` and `write_file` count one for each block that they touch, `save` one write for the record and one for each block, and `set_file_length` one write at most. Nothing else counts either.
 - Each number in `usage` is what a count of every record, group or block would find.
 - `Volume.new` accepts exactly the sizes in the table, and starts with every block free. No volume has a block larger than 16 MiB.
 - The radix trees keep no empty node, apart from one spare branch and leaf each, and the disk keeps nothing of a block that it discards.
@@ -100,4 +105,4 @@ Two things are checked at run time, and panic: a negative count, offset or lengt
 - A request doesn't grow slow with the holes that it passes over, nor a small read or write with a file's extents.
 - The demo.
 
-tests/model.tests compares a Volume with a plain version, in every answer and in its counts of reads and writes. It does that at each number of records to a block, with contents of varying length, and on scattered volumes of up to 20,000 blocks. It also tries every scattering of nine blocks for records, of ten for data, and of eight around a growing file. tests/files.tests has examples of each call on a file. tests/memory.tests measures what a new volume, a request, a write and a file allocate. test/real_size.stet runs four million records, and a volume of 2^32 blocks. test/many_holes.stet times requests on a disk with two million holes. test/large_files.stet runs files of 200,000 extents and of 32 GiB, and a million small ones. test/importer.sh proves claims in a program that imports the package.
+tests/model.tests compares a Volume with a plain version, in every answer and in its counts of reads and writes. It does that at each number of records to a block, with contents of varying length, and on scattered volumes of up to 20,000 blocks. It also tries every scattering of nine blocks for records and for a restore, of ten for data, and of eight around a growing file. tests/files.tests has examples of each call on a file, and tests/restore.tests of `restore`. tests/memory.tests measures what a new volume, a request, a write and a file allocate. test/real_size.stet creates and restores four million records, and runs a volume of 2^32 blocks. test/many_holes.stet times requests on a disk with two million holes. test/large_files.stet runs files of 200,000 extents and of 32 GiB, and a million small ones. test/importer.sh proves claims in a program that imports the package.

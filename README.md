@@ -71,32 +71,45 @@ Memory is the blocks that were written, one or two bits for each block of the di
 
 ## What's proved
 These hold for every size of volume and every order of calls. The claims are at the top of each function in records.stet, and below the types there and in core/. The lemmas are in core/proofs/.
-- `create` succeeds whenever the contents fit and there's a free record or a free block, however scattered the space is. It never returns a number that's in use.
-- No block is taken for records while a record is free, by `create`, `save` or `restore`. Otherwise `create` takes blocks only for the new record's group, and that group is whole if any span was wholly free.
-- `create` returns the lowest free record. When it needs blocks, they're in the lowest wholly free span, or if there's none, the lowest with any free block.
-- `restore` succeeds exactly if the contents fit and the number is a free record's, or else it has no group, its block is free and no record is. A number that it can't take is rejected before the contents are judged: as in use if it's a live record's, and otherwise as outside the volume, in a gap or without a group, whichever is true.
-- A restored record has the number that was asked for, just the contents that were given, padded with zeros, and an empty file. No other record, no file and no block that's yours by hand changes. If a group is made, it gets all the free blocks of its span, and no other block is taken or freed.
-- Removing a record frees all of its file's blocks. If it's its group's last, that group's blocks come free too, but not the data in its gaps. No other block does. A record from `create` has an empty file.
-- A block is free, a group's, one file's or yours by hand, and never two of those. A slot is a gap exactly if its group doesn't hold its block. `allocate_blocks` hands out just as many blocks as were asked for, all of them free, and fails only if there are too few. `release_blocks`, `read_block` and `write_block` accept the blocks that are yours by hand, and no others.
-- `allocate_blocks` returns as few extents as any choice of free blocks could, in order, and neighbors come as one. If a run holds the whole request, it comes from the start of the lowest such run. Otherwise the extents are the longest runs, the lowest of equals, and the rest from the start of the lowest other run that holds it.
-- `read_file` returns what `save` and `write_file` last put there, and zeros elsewhere, up to the file's end. What's cut from a file never comes back. No call changes a file's bytes, length or blocks unless it names that file's record, and `update` never does.
-- A file has just enough blocks for its length, and none twice. A cut frees those past its new end. They never move, and `file_extents` lists them in order, with neighbors joined. Which free blocks a file is given is only tested.
-- `save` is full exactly if fewer blocks are free than its file needs, plus one if no record is free. Contents that are too large are refused as that first. A write or a new length is full exactly if it needs more blocks than are free, however large it is.
-- `find`, `update`, `remove`, `locate` and the calls on a record's file reject a number in a gap, whatever is stored there, and any other that isn't a live record's. They never reject a live record's number. A call on a file rejects a wrong number before anything else.
+
+**Records**
+- `create` succeeds whenever the contents fit and there's a free record or a free block, however scattered the space is. It returns the lowest free record, and never one that's in use. The record's file is empty.
+- `create`, `save` and `restore` take no block for records while a record is free.
+- When `create` needs blocks, it takes them only for the new record's group. If any span is wholly free, that group is whole, and no wholly free span is lower. Otherwise it's in the lowest span that has a free block.
 - `find` takes exactly one read, at the place that the number encodes.
-- `find` and `read_block` return what was last written there, padded with zeros. A newly allocated block reads as zeros. No call changes a record, or a block that's yours by hand, other than those that it names or returns.
-- A `find` or a `read_block` that succeeds counts one read, and a `create`, a `restore`, an `update` or a `write_block` one write. `read_file` and `write_file` count one for each block that they touch, `save` one write for the record and one for each block, and `set_file_length` one write at most. Nothing else counts either.
-- Each number in `usage` is what a count of every record, group or block would find.
+- `find`, `update`, `remove`, `locate` and the calls on a file accept a live record's number, and reject any other. So a number in a gap is rejected, whatever is stored there. A call on a file checks the number first.
+- Removing a record frees all of its file's blocks. Removing a group's last record frees the group's blocks too, but not the data in its gaps. No other block comes free.
+
+**Restoring**
+- `restore` accepts a free record's number. It also accepts a number that has no group, if the number's block is free and no record is free anywhere. It then succeeds, provided that the contents fit.
+- Any other number is rejected, whatever the contents, with the reason that's true of it: it's in use, outside the volume, in a gap or without a group.
+- A restored record has the number that you asked for, your contents padded with zeros, and an empty file. No other record, no file and no block that you allocated by hand changes.
+- If a restore makes a group, the group gets all the free blocks of its span. No other block is taken or freed.
+
+**Files**
+- `read_file` returns what `save` and `write_file` last put there, and zeros elsewhere, up to the file's end. What's cut from a file never comes back.
+- Only a write, a new length or a `remove` changes a file, and only the file of the record that it names.
+- A file has just enough blocks for its length, and none twice. A cut frees those past the new end, and the rest never move. `file_extents` lists them in order, with neighbors joined.
+- `save` fails as full exactly if the contents fit and too few blocks are free. It needs the file's blocks, and one more if no record is free. A write or a new length fails as full exactly if it needs more blocks than are free, however large it is.
+
+**Blocks**
+- A block is free, a group's, one file's or yours by hand, and never two of those. A number is in a gap exactly if its group doesn't hold its block.
+- `allocate_blocks` hands out just as many blocks as you asked for, and fails only if too few are free. They were all free, and they read as zeros.
+- It returns as few extents as any choice of free blocks could, in order, with neighbors joined. If a run holds the whole request, it uses the start of the lowest such run. Otherwise it takes the longest runs, the lowest first if they tie, and the rest from the start of the lowest other run that holds it.
+- `release_blocks`, `read_block` and `write_block` accept the blocks that you allocated by hand, and no others.
+
+**The whole volume**
 - `Volume.new` accepts exactly the sizes in the table, and starts with every block free. No volume has a block larger than 16 MiB.
-- The radix trees keep no empty node, apart from one spare branch and leaf each, and the disk keeps nothing of a block that it discards.
+- `find` and `read_block` return what was last written there, padded with zeros. No call changes a record, or a block that you allocated by hand, other than those that it names or returns.
 - A call that fails changes nothing, and the reason that it gives is true, as are the sizes in a `TooLarge`.
-- Every call of a Volume ends, and none panics, with the exceptions below. The four that just return a field have no claim of that.
+- Each number in `usage` is what a count of every record, group or block would find.
+- A `find` or a `read_block` that succeeds counts one read, and a `create`, a `restore`, an `update` or a `write_block` one write. `read_file` and `write_file` count one for each block that they touch, `save` one write for the record and one for each block, and `set_file_length` one write at most. Nothing else counts, not even clearing a freed block.
+- Every call ends, and none panics, except in two cases. One is a negative count for `allocate_blocks`, or a negative offset, count or length for a live record's file. The other is a disk that's been read or written 2^63 times. `stet add` reports more guards than those, but no call of a Volume can trip them. The four calls that just return a field have no claim of this.
 
-The proofs stop at memory: they don't cover running out of it, as writing or reading more bytes than the machine can hold would. They say nothing about time. Discarding a freed block's bytes isn't counted as a write.
-
-Two things are checked at run time, and panic: a negative count, offset or length, and a disk that's read or written 2^63 times. The code keeps its other guards too, which `stet add` counts, but it's proved that no call of a Volume trips one.
+The proofs don't cover time, or running out of memory. Writing or reading more bytes than the machine can hold ends the program, even if they're a file's unwritten zeros. It's proved that the radix trees release their empty nodes, apart from one spare branch and leaf each, and that a freed block is cleared. That a freed block's memory is given back is neither proved nor tested.
 
 ## What's only tested
+- That `create` takes a wholly free span, even if filling a lower group's gaps would also give a whole group.
 - Which reason a refusal of blocks or of a number gives, when more than one is true.
 - Which free blocks a file is given, and that `save` places them before its record, whose group goes where `create` would put it.
 - Which changes of length count a write.

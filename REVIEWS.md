@@ -22,3 +22,41 @@ README.md or NOTES.md names each of these, so they aren't counted as bugs. The s
 - README.md's "little more memory than its block" is tested with 64 KiB to spare. Writing every 256th block, 20,000 times, took about 200 MB for 82 MB of blocks.
 - Nothing checks that a freed block's memory comes back. In a scratch copy where `remove` and `release_blocks` zero a block and keep it, `stet prove` and `stet test` both passed.
 - The claims on `create` would let it fill a lower group's gaps, if that makes the group whole, while a span is wholly free. It doesn't do that, and tests/model.tests caught a scratch copy that did.
+
+## 2027-01-09, second review, at a1660d8
+**One small bug, in memory use.** I saw no wrong answer and no lost data.
+
+### Bug: a file that's cut in steps keeps the memory of the extents that it has lost
+**Input.** 500 files in turn grow to 65,536 extents, and are then halved until one block is left. No file's bytes are written.
+
+```stet
+var volume = Volume.new(1 << 18)
+numbers = List.filled_by(500, _ => volume.create(""))
+rest = volume.allocate_blocks(volume.usage().free_blocks)[0]
+for i in 0..100_000 { volume.release_blocks(Extent { start: rest.start + 2 * i, count: 1 }) }
+for number in numbers {
+  volume.set_file_length(number, 4096 * 65_536)
+  while volume.file_length(number) > 4096 {
+    volume.set_file_length(number, volume.file_length(number) / 2)
+  }
+}
+```
+
+**The right answer** is a peak of about 13 MB, which is what the same files take if each is cut to 4,096 bytes in one call. Each ends with one extent, and only one is ever large at a time. README.md gives a file "a list with 24 bytes for each extent", and the ticket for files allows "a little for each extent".
+
+**What it did.** It peaked at 997 MB, which is 2 MB for each file of one block. That grows with the files, so 250 took 496 MB, and `usage` doesn't show it. Cutting a block at a time took 999 MB. Smaller files do it too: 10,000 files halved from 512 extents took 160 MB, against 13 MB for one cut each.
+
+### What else I tried
+All of it ran in programs that import the package, and nothing else went wrong.
+- **Shipping:** `stet release` passes for the package and for an importer, and `stet prove deps` proves all 613 claims there without the saved proofs. An importer can name, catch and print each kind of failure. Its unoptimized test of files with 100,000 extents takes about 5 s.
+- **Optimized or not:** 600,000 random calls gave the same checksums under `stet run` and `stet build`. The same caller builds for JavaScript and WebAssembly, but I didn't run those.
+- **Copies:** 40 copies of a Volume, taken during 20,000 saves and removes with rollbacks to earlier copies, each kept their own records and files. Appending a file's own bytes to it also works.
+- **Callers at once:** eight tasks saved, read and removed 16,000 files in one shared Volume. Each read back its own, and the usage added up.
+- **Worst-case times:** files coming and going at 30 counts near a hash map's likely limits took at most 1.3 microseconds a step. Filling holes of 1 to 127 blocks took at most 3 for each extent, as README.md says. Adding and cutting the last of 2^18 extents, two million small appends, and refused growths didn't slow down either.
+
+### For the owner to decide
+The three points in the review above still stand, and I have none to add.
+
+### Noticed
+- With blocks of 16 MiB, making and removing a group's only record takes 1 ms, against 0.3 microseconds with the default sizes.
+- A written block of 1 to 16 bytes takes about 40 bytes of memory, and a volume of 100 blocks with one record about 31 KB.

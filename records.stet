@@ -272,7 +272,10 @@ pub fn Volume.find(edit self, number: RecordNumber) -> List<u8> fails BadNumber 
   claim if (old @allocator).is_in_gap(number) { fails BadNumber.gap }
   claim if fails BadNumber(why) { (old @allocator).explains_number(why, number) }
   claim if succeeds { @reads() == (old self).reads() + 1 } else { identical(self, old self) }
-  claim if succeeds { (old self).record(number) == result }
+  claim if succeeds {
+    (old self).record(number) == result and result.size <= 1 << 30
+  }
+
   claim @has_same_contents(old self) and @writes() == (old self).writes()
   claim before Disk.read(_, block, offset, size) {
     block == Int(number) / (old self).records_per_block()
@@ -487,6 +490,7 @@ pub fn Volume.read_file(edit self, number: RecordNumber, offset: Int, count: Int
     result.size == size and every at, byte in result { byte == @file_byte(number, offset + at) }
   }
 
+  claim if succeeds { result.size <= 1 << 30 }
   claim if succeeds { @reads() == (old self).reads() + touched } else { identical(self, old self) }
   claim @has_same_contents(old self) and @writes() == (old self).writes()
 
@@ -823,6 +827,7 @@ pub fn Volume.read_block(edit self, block: Int) -> List<u8> fails BadBlock {
   claim before counter_is_full() { (old self).reads() == Int.max_value() }
   claim terminates
   claim if (old self).data(block) is some(bytes) { succeeds and result == bytes } else { fails }
+  claim if succeeds { result.size <= 1 << 30 }
   claim if fails BadBlock(why) {
     (old self).explains_extent(why, Extent { start: block, count: 1 })
   }

@@ -4,7 +4,12 @@ import ./file { File, Length }
 
 part proofs/file_bytes
 
-pub fn read(edit disk: Disk, file: File, offset: Size, count: Size) -> List<u8> {
+// A read's bytes all take memory, even a file's unwritten zeros.
+pub const max_read_size = 1 << 30
+
+pub type ReadSize = Int where 0 <= it <= max_read_size
+
+pub fn read(edit disk: Disk, file: File, offset: Size, count: ReadSize) -> List<u8> {
   require disk.block_size > 0, offset + count <= file.block_count() * disk.block_size
 
   spec blocks = file.blocks()

@@ -38,7 +38,7 @@ demo/main.stet is a longer one, which fills a disk with maps and then with comme
 | `restore(number, contents)` | Stores a new record under exactly that number, padded with zeros and with an empty file | `BadNumber`, `TooLarge` |
 | `locate(number)` | Returns a record's block and offset, with no read | `BadNumber` |
 | `save(contents, file)` | Stores a record together with its file, and returns its number | `Full`, `TooLarge` |
-| `read_file(number, offset, count)` | Returns those bytes of a record's file, stopping at its end, with one read for each block | `BadNumber` |
+| `read_file(number, offset, count)` | Returns those bytes of a record's file, stopping at its end, with one read for each block. It returns at most 2^30 bytes (1 GiB) | `BadNumber`, `TooLarge` |
 | `write_file(number, offset, bytes)` | Puts bytes there, and lengthens the file if they pass its end, with one write for each block | `BadNumber`, `Full` |
 | `set_file_length(number, length)` | Cuts the file, or lengthens it, which claims its room | `BadNumber`, `Full` |
 | `file_length(number)`, `file_extents(number)` | Return its length, or its extents in the file's order, with no read | `BadNumber` |
@@ -49,6 +49,8 @@ demo/main.stet is a longer one, which fills a disk with maps and then with comme
 | `block_size()`, `record_size()`, `records_per_block()` | Return the volume's sizes | |
 
 Bytes that a file gains without a write read as zeros. A file's blocks count as data in `usage`, but can't be read, written or released by their numbers, which fails with `BadBlock.belongs_to_file`.
+
+A read that would return more than 2^30 bytes fails with `TooLarge`, which gives that size and the limit. The size is what's left after stopping at the file's end, so a huge count still reads all of a smaller file. A larger file can be saved and written as usual, and read in pieces.
 
 A number is only a location, so a removed record's number is given out again. Drop your references to a record when you remove it.
 
@@ -88,6 +90,7 @@ These hold for every size of volume and every order of calls. The claims are at 
 
 **Files**
 - `read_file` returns what `save` and `write_file` last put there, and zeros elsewhere, up to the file's end. What's cut from a file never comes back.
+- No read returns more than 2^30 bytes. `read_file` fails as too large exactly if the number is a live record's and it would return more.
 - Only a write, a new length or a `remove` changes a file, and only the file of the record that it names.
 - A file has just enough blocks for its length, and none twice. A cut frees those past the new end, and the rest never move. `file_extents` lists them in order, with neighbors joined.
 - `save` fails as full exactly if the contents fit and too few blocks are free. It needs the file's blocks, and one more if no record is free. A write or a new length fails as full exactly if it needs more blocks than are free, however large it is.
@@ -106,7 +109,7 @@ These hold for every size of volume and every order of calls. The claims are at 
 - A `find` or a `read_block` that succeeds counts one read, and a `create`, a `restore`, an `update` or a `write_block` one write. `read_file` and `write_file` count one for each block that they touch, `save` one write for the record and one for each block, and `set_file_length` one write at most. Nothing else counts, not even clearing a freed block.
 - Every call ends, and none panics, except in two cases. One is a negative count for `allocate_blocks`, or a negative offset, count or length for a live record's file. The other is a disk that's been read or written 2^63 times. `stet add` reports more guards than those, but no call of a Volume can trip them. The four calls that just return a field have no claim of this.
 
-The proofs don't cover time, or running out of memory. Writing or reading more bytes than the machine can hold ends the program, even if they're a file's unwritten zeros. It's proved that the radix trees release their empty nodes, apart from one spare branch and leaf each, and that a freed block is cleared. That a freed block's memory is given back is neither proved nor tested.
+The proofs don't cover time, or running out of memory. Writing more bytes than the machine can hold ends the program. A read needs memory for all that it returns, up to 1 GiB, even if that's a file's unwritten zeros. It's proved that the radix trees release their empty nodes, apart from one spare branch and leaf each, and that a freed block is cleared. That a freed block's memory is given back is neither proved nor tested.
 
 ## What's only tested
 - That `create` takes a wholly free span, even if filling a lower group's gaps would also give a whole group.
@@ -118,4 +121,4 @@ The proofs don't cover time, or running out of memory. Writing or reading more b
 - A request doesn't grow slow with the holes that it passes over, nor a small read or write with a file's extents.
 - The demo.
 
-tests/model.tests compares a Volume with a plain version, in every answer and in its counts of reads and writes. It does that at each number of records to a block, with contents of varying length, and on scattered volumes of up to 20,000 blocks. It also tries every scattering of nine blocks for records and for a restore, of ten for data, and of eight around a growing file. tests/files.tests has examples of each call on a file, and tests/restore.tests of `restore`. tests/memory.tests measures what a new volume, a request, a write and a file allocate. test/real_size.stet creates and restores four million records, and runs a volume of 2^32 blocks. test/many_holes.stet times requests on a disk with two million holes. test/large_files.stet runs files of 200,000 extents and of 32 GiB, and a million small ones. test/importer.sh proves claims in a program that imports the package.
+tests/model.tests compares a Volume with a plain version, in every answer and in its counts of reads and writes. It does that at each number of records to a block, with contents of varying length, and on scattered volumes of up to 20,000 blocks. It also tries every scattering of nine blocks for records and for a restore, of ten for data, and of eight around a growing file. tests/files.tests has examples of each call on a file, and tests/restore.tests of `restore`. tests/memory.tests measures what a new volume, a request, a write and a file allocate. test/real_size.stet creates and restores four million records, and runs a volume of 2^32 blocks. test/many_holes.stet times requests on a disk with two million holes. test/large_files.stet runs files of 200,000 extents and of 32 GiB, and a million small ones. test/large_reads.stet makes the largest read, and reads larger files in pieces. test/importer.sh proves claims in a program that imports the package.

@@ -10,7 +10,7 @@ import ./core/allocator { Allocator }
 import ./core/bits
 import ./core/disk { Disk, counter_is_full, padded }
 import ./core/file { Length, are_extents_of }
-import ./core/file_bytes { blocks_touched, byte_at }
+import ./core/file_bytes { ReadSize, blocks_touched, byte_at, max_read_size }
 import ./core/files { Files }
 import ./core/free_space { any_has }
 import ./core/geometry
@@ -27,7 +27,7 @@ pub type BadNumber = allocator.BadNumber
 pub type BadBlock = allocator.BadBlock
 pub type Full = allocator.Full
 
-// The contents don't fit in a record or a block.
+// The contents don't fit in a record or a block, or a file's bytes don't fit in one read.
 pub data TooLarge { size: Int, limit: Int }
 
 TooLarge is Shown {
@@ -472,9 +472,10 @@ pub fn Volume.file_extents(self, number: RecordNumber) -> List<Extent> fails Bad
   @files.get(number)?.extents() else []
 }
 
-// Returns `count` bytes of a record's file, or as many as there are before its end.
+// Returns `count` bytes of a record's file, or as many as there are before its end. It's
+// refused if that comes to more than 2^30 bytes, so read a larger file in pieces.
 pub fn Volume.read_file(edit self, number: RecordNumber, offset: Int, count: Int) -> List<u8>
-    fails BadNumber {
+    fails BadNumber | TooLarge {
   require (offset >= 0 and count >= 0) or @is_rejected(number)
 
   spec size = max(min(count, (old self).file_size(number) - offset), 0)
@@ -483,9 +484,17 @@ pub fn Volume.read_file(edit self, number: RecordNumber, offset: Int, count: Int
   claim never panics except [counter_is_full]
   claim before counter_is_full() { (old self).reads() + touched > Int.max_value() }
   claim terminates
-  claim succeeds == (old @allocator).is_live(number)
+  claim if not (old @allocator).is_live(number) {
+    fails BadNumber
+  } else if size > 1 << 30 {
+    fails TooLarge
+  } else {
+    succeeds
+  }
+
   claim if (old @allocator).is_in_gap(number) { fails BadNumber.gap }
   claim if fails BadNumber(why) { (old @allocator).explains_number(why, number) }
+  claim if fails TooLarge(why) { why.size == size and why.limit == 1 << 30 }
   claim if succeeds {
     result.size == size and every at, byte in result { byte == @file_byte(number, offset + at) }
   }
@@ -498,7 +507,9 @@ pub fn Volume.read_file(edit self, number: RecordNumber, offset: Int, count: Int
   file = @files.get(number) else return []
   if offset >= file.length { return [] }
   proof file_bytes.blocks_for(file.length, @block_size())
-  file_bytes.read(edit @disk, file, offset, min(count, file.length - offset))
+  wanted = min(count, file.length - offset)
+  allowed = ReadSize.of(wanted) else fail TooLarge { size: wanted, limit: max_read_size }
+  file_bytes.read(edit @disk, file, offset, allowed)
 }
 
 // Puts bytes in a record's file, and lengthens it if they pass its end. Any gap reads as zeros.

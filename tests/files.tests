@@ -86,7 +86,7 @@ test "a wrong number is rejected before anything else is looked at" {
   expect volume.file_length(number) fails reason
   expect volume.file_extents(number) fails reason
   expect volume.set_file_length(number, amount) fails BadNumber(why) and why == reason
-  expect volume.read_file(number, amount, amount) fails reason
+  expect volume.read_file(number, amount, amount) fails BadNumber(why) and why == reason
   expect volume.write_file(number, amount, each("", "x")) fails BadNumber(why) and why == reason
 }
 
@@ -118,6 +118,24 @@ test "a file has nothing of what was cut from it, or of its blocks' last owner" 
   volume.set_file_length(first, 4 * 4096)
   expect volume.read_file(first, 0, 99_999) == ("x".repeat(10) + "\0".repeat(16_374)).bytes
   expect volume.read_file(second, 0, 99_999) == "\0".repeat(16_384).bytes
+}
+
+test "a read of more than 2^30 bytes is refused with the size that it would have had" {
+  length = (1 << 30) + 9
+  var volume = Volume.new(100, 1 << 24, 1 << 18)
+  number = volume.create("")
+  volume.set_file_length(number, length)
+  before = copy volume
+  (offset, count, size) = each(
+    (0, (1 << 30) + 1, (1 << 30) + 1),
+    (0, Int.max_value(), length),
+    (8, Int.max_value(), (1 << 30) + 1),
+  )
+
+  expect volume.read_file(number, offset, count) fails TooLarge(why)
+    and why == TooLarge { size, limit: 1 << 30 }
+  expect volume == before and volume.reads() == 0
+  expect volume.read_file(number, length - 2, count) == [0, 0]
 }
 
 type Mistake = read_offset | read_count | write_offset | empty_write_offset | length

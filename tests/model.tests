@@ -318,7 +318,8 @@ fn Pair.save(edit self, contents: [u8], bytes: [u8]) {
 
 fn Pair.read_file(edit self, number: Int, offset: Int, count: Int) {
   if @model.find(number) is :rejected(reason) {
-    expect @volume.read_file(RecordNumber(number), offset, count) fails reason
+    expect @volume.read_file(RecordNumber(number), offset, count) fails BadNumber(why)
+      and why == reason
   } else {
     file = @model.file(number)
     bytes = file.bytes[min(offset, file.bytes.size)..].first_items(count)

@@ -1,0 +1,13 @@
+#!/bin/sh
+# Runs each case of peak_memory/main.stet in a process of its own, so that the peak is that case's.
+set -e
+folder=$(mktemp -d)
+trap 'rm -rf "$folder"' EXIT
+stet build test/peak_memory/main.stet -o "$folder/peak_memory"
+
+names=$("$folder/peak_memory")
+status=0
+for name in $names; do
+  "$folder/peak_memory" "$name" || status=1
+done
+exit $status

@@ -1,0 +1,48 @@
+// Runs the case that's named, checks its answers, and limits the process's peak memory. With no
+// name, it lists the cases.
+import records { Extent, Volume }
+import unix { Process }
+
+table Case            | peak_limit: Int {
+  files_halved        | 30_000_000
+  files_cut_by_blocks | 30_000_000
+}
+
+fn verify(is_true: Bool, rule: Str) {
+  if not is_true { panic("broken: {rule}") }
+}
+
+// Each of 100 files in turn grows to 65,536 extents, and is cut until one block is left.
+fn cut_files(next_length: fn(Int) -> Int) {
+  var volume = Volume.new(1 << 18)
+  numbers = List.filled_by(100, _ => volume.create(""))
+  rest = volume.allocate_blocks(volume.usage().free_blocks)
+  verify(rest == [Extent { start: 8, count: 262_136 }], "the records take eight blocks")
+  for start in 8..=200_006 by 2 { volume.release_blocks(Extent { start, count: 1 }) }
+  for number in numbers {
+    volume.set_file_length(number, 1 << 28)
+    while volume.file_length(number) > 4096 {
+      volume.set_file_length(number, next_length(volume.file_length(number)))
+    }
+  }
+
+  verify(volume.file_extents(numbers[99]) == [Extent { start: 206, count: 1 }], "one block is left")
+  verify(volume.usage().free_blocks == 99_900, "the other blocks come back")
+}
+
+fn main() {
+  [name] = Env.args() else {
+    for case in Case.all { Console.print(case.name) }
+    return
+  }
+
+  case = Case.from_name(name) else panic("there's no such case")
+  match case {
+    :files_halved => cut_files(length => length / 2)
+    :files_cut_by_blocks => cut_files(length => length - 4096)
+  }
+
+  :ok(_, _, peak) = Process.resource_usage() else panic("the peak can't be read")
+  Console.print("{case.name}: {peak / 1_000_000} MB")
+  verify(peak < case.peak_limit, "the peak is under {case.peak_limit / 1_000_000} MB")
+}

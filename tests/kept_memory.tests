@@ -1,0 +1,90 @@
+// The memory that a volume keeps follows what it holds now, and not what it has held before.
+import random
+import records { Extent, RecordNumber, Volume }
+import runtime
+import tasks
+
+const memory_limit = 1 << 30
+
+// Runs some work in which `memory_in_use` can be called.
+fn measuring<E: Copy>(work: concurrent fn() fails E) fails E | tasks.StopReport {
+  tasks.isolated(limits: tasks.Limits { memory: memory_limit }, work)
+}
+
+// This includes each list's spare room.
+fn memory_in_use() -> Int {
+  memory_limit - (runtime.read(:memory_left) else panic("only `measuring` counts memory"))
+}
+
+// A volume of one-byte blocks, with these records, whose free blocks each lie alone. So a file has
+// an extent for each byte.
+fn scattered_volume(record_count: Int, free_count: Int) -> Volume {
+  var volume = Volume.new(record_count.round_up(64) + 2 * free_count, 1, 1)
+  for _ in 0..record_count { _ = volume.create("") }
+  rest = volume.allocate_blocks(2 * free_count)[0]
+  for i in 0..free_count {
+    volume.release_blocks(Extent { start: rest.start + 2 * i, count: 1 })
+  }
+
+  // The first file with a block makes the bits that all files share.
+  for length in [1, 0] { volume.set_file_length(RecordNumber(0), length) }
+  volume
+}
+
+// Wanders up and down between 0 and 1,024, in stretches of tiny steps and of huge ones.
+fn random_amounts(seed: u32) -> List<Int> {
+  var rng = random.new(seed), amounts = List<Int>(), amount = 0
+  for _ in 0..6 {
+    goal = rng.below(1025) >> (rng.below(2) * rng.below(11))
+    longest_step = 1 << rng.below(11)
+    while amount != goal {
+      amount += (goal - amount).clamp(-1, 1)
+        * min(1 + rng.below(longest_step), (goal - amount).abs())
+      amounts.push(amount)
+    }
+  }
+
+  amounts
+}
+
+// An extent needs 24 bytes.
+test "a file's memory follows its extents, in whatever steps it grows and is cut" (seed: u32) {
+  measuring(() => {
+    extent_counts = random_amounts(seed)
+    var volume = scattered_volume(1, 1024)
+    empty = memory_in_use()
+    for count in extent_counts {
+      volume.set_file_length(RecordNumber(0), count)
+      expect memory_in_use() - empty <= 5 * 24 * count + 512
+    }
+
+    expect volume.file_extents(RecordNumber(0)).size == (extent_counts.last() else 0)
+  })
+}
+
+test "the files' memory follows how many there are, in whatever steps they come and go" (
+  seed: u32,
+) {
+  is_removed = each(false, true)
+  measuring(() => {
+    file_counts = random_amounts(seed)
+    var volume = scattered_volume(1024, 1024), count = 0
+    empty = memory_in_use()
+    for next in file_counts {
+      for n in count..next { volume.set_file_length(RecordNumber(n), 1) }
+      for n in next..count {
+        if is_removed {
+          volume.remove(RecordNumber(n))
+          volume.restore(RecordNumber(n), "")
+        } else {
+          volume.set_file_length(RecordNumber(n), 0)
+        }
+      }
+
+      count = next
+      expect memory_in_use() - empty <= 512 * count + 1024
+    }
+
+    expect volume.usage().free_blocks == 1024 - count
+  })
+}

@@ -21,6 +21,7 @@
 15. Restoring never changes another record, a file, or a block that I allocated by hand.
 16. Nothing of a removed record or its file comes back with a restore, except what I give.
 17. No read returns more than 2^30 bytes.
+18. When I free blocks or cut a file, I get their memory back, in whatever steps I do it.
 
 ## Other rules
 - When I create or save a record, the lowest comes first: the lowest free record, the lowest wholly free span, and the lowest span with any free block.

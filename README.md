@@ -69,7 +69,7 @@ With four million records, a `create`, or a `find` in random order, takes 100 to
 
 In a file of 200,000 extents, a small read or write takes about a microsecond. test/large_files.stet measures that. Cutting or removing a file takes about 2 ns for each block that it frees, even one that was never written.
 
-Memory is the blocks that were written, one or two bits for each block of the disk, and the trees' nodes for what's stored. Once any file has had a block, there's one more bit for each block. A file that isn't empty also takes an entry in the map, and a list with 24 bytes for each extent.
+Memory is the blocks that were written, one or two bits for each block of the disk, and the trees' nodes for what's stored. Once any file has had a block, there's one more bit for each block. A file that isn't empty also takes an entry in the map, and a list with 24 bytes for each extent. The list and the map each give up their spare room once they've lost more than half of what they held, in whatever steps. So each has room for at most four times what's in it.
 
 ## What's proved
 These hold for every size of volume and every order of calls. The claims are at the top of each function in records.stet, and below the types there and in core/. The lemmas are in core/proofs/.
@@ -118,7 +118,8 @@ The proofs don't cover time, or running out of memory. Writing more bytes than t
 - Which changes of length count a write.
 - A record or a data block takes little more memory than its block, wherever it lies, and a volume's own tables take one or two bits for each block.
 - An empty file takes no memory, and a file's block that's never written takes only its bit.
+- A file's memory follows its present extents, and the map's the present files, however they got there. Keeping it so doesn't copy them at every cut.
 - A request doesn't grow slow with the holes that it passes over, nor a small read or write with a file's extents.
 - The demo.
 
-tests/model.tests compares a Volume with a plain version, in every answer and in its counts of reads and writes. It does that at each number of records to a block, with contents of varying length, and on scattered volumes of up to 20,000 blocks. It also tries every scattering of nine blocks for records and for a restore, of ten for data, and of eight around a growing file. tests/files.tests has examples of each call on a file, and tests/restore.tests of `restore`. tests/memory.tests measures what a new volume, a request, a write and a file allocate. test/real_size.stet creates and restores four million records, and runs a volume of 2^32 blocks. test/many_holes.stet times requests on a disk with two million holes. test/large_files.stet runs files of 200,000 extents and of 32 GiB, and a million small ones. test/large_reads.stet makes the largest read, and reads larger files in pieces. test/importer.sh proves claims in a program that imports the package.
+tests/model.tests compares a Volume with a plain version, in every answer and in its counts of reads and writes. It does that at each number of records to a block, with contents of varying length, and on scattered volumes of up to 20,000 blocks. It also tries every scattering of nine blocks for records and for a restore, of ten for data, and of eight around a growing file. tests/files.tests has examples of each call on a file, and tests/restore.tests of `restore`. tests/memory.tests measures what a new volume, a request, a write and a file allocate, and tests/kept_memory.tests what stays in use after each step. test/peak_memory.sh limits the peak of an optimized program. test/real_size.stet creates and restores four million records, and runs a volume of 2^32 blocks. test/many_holes.stet times requests on a disk with two million holes. test/large_files.stet runs files of 200,000 extents and of 32 GiB, and a million small ones. test/large_reads.stet makes the largest read, and reads larger files in pieces. test/importer.sh proves claims in a program that imports the package.

@@ -1,6 +1,7 @@
 // One file's length, and where its blocks lie on the disk, in the file's order.
 import ./free_space { Extent, any_has, are_distinct, is_on_disk }
 import ./geometry { max_blocks }
+import ./high_water { HighWater }
 
 // In bytes.
 pub type Length = Int where it >= 0
@@ -8,7 +9,11 @@ pub type Length = Int where it >= 0
 // An extent, and how many of the file's blocks come before it.
 data Piece { before: Int, extent: Extent }
 
-pub type File { pub readonly length: Length = 0, pieces: List<Piece> = [] }
+pub type File {
+  pub readonly length: Length = 0,
+  pieces: List<Piece> = [],
+  high_water: HighWater = HighWater.new(),
+}
   // The pieces lie end to end.
   claim @blocks().size == blocks_before(@pieces, @pieces.size) and @blocks().size <= max_blocks
   claim every at, piece in @pieces {
@@ -117,6 +122,7 @@ pub fn File.cut(edit self, count: Size) -> List<Extent> {
     any_has(result, block) == ((old self).blocks().has(block) and not @blocks().has(block))
   }
 
+  piece_count = @pieces.size
   var dropped = List<Extent>()
   while @block_count() > count {
     invariant count <= @blocks().size <= (old self).blocks().size
@@ -136,8 +142,7 @@ pub fn File.cut(edit self, count: Size) -> List<Extent> {
     dropped.push(extent)
   }
 
-  // A file that has lost most of its extents shouldn't keep their memory.
-  if dropped.size > @pieces.size { @pieces.shrink_to_fit() }
+  if @high_water.should_shrink(piece_count, @pieces.size) { @pieces.shrink_to_fit() }
   dropped
 }
 

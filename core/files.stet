@@ -3,11 +3,13 @@ import ./block_set { BlockSet }
 import ./file { File, Length }
 import ./free_space { Extent, any_has, are_distinct, is_on_disk }
 import ./geometry { BlockCount, RecordNumber }
+import ./high_water { HighWater }
 
 pub type Files {
   // An empty file has no entry, so a record that doesn't use its file pays nothing for it. Numbers
   // go up to 2^38, which is too sparse for a RadixTree.
   by_number: Map<RecordNumber, File> = Map(),
+  high_water: HighWater = HighWater.new(),
   in_files: BlockSet,
 }
   claim every number: RecordNumber {
@@ -110,7 +112,12 @@ pub fn Files.cut(
   edit file = @by_number.get(number) else panic("a file that's cut isn't empty")
   file.set_length(length)
   dropped = file.cut(block_count)
-  if length == 0 { @by_number.swap_remove(number) }
+  if length == 0 {
+    file_count = @by_number.size
+    @by_number.swap_remove(number)
+    if @high_water.should_shrink(file_count, @by_number.size) { @by_number.shrink_to_fit() }
+  }
+
   for at, extent in dropped {
     invariant @in_files.block_count == old @in_files.block_count
     invariant every block: Int {

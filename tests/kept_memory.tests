@@ -2,6 +2,7 @@
 import random
 import records { Extent, RecordNumber, Volume }
 import runtime
+import sim
 import tasks
 
 const memory_limit = 1 << 30
@@ -87,4 +88,43 @@ test "the files' memory follows how many there are, in whatever steps they come 
 
     expect volume.usage().free_blocks == 1024 - count
   })
+}
+
+// Each step allocates a short list of extents, of up to 128 bytes. Any more is for copying.
+test "cutting a file a block at a time doesn't keep copying its extents" {
+  var volume = scattered_volume(1, 1024)
+  volume.set_file_length(RecordNumber(0), 1024)
+  taken = sim.bytes_allocated(() => {
+    for length in reverse 0..1024 { volume.set_file_length(RecordNumber(0), length) }
+  })
+
+  expect taken <= 1024 * (128 + 24)
+}
+
+// These counts are on both sides of where a list grows, and of where it shrinks.
+test "an extent that comes and goes doesn't keep copying the others" {
+  (most, count) = (each(256, 257, 1024), each(127, 128, 129, 255, 256))
+  var volume = scattered_volume(1, 1024)
+  for length in [most, count] { volume.set_file_length(RecordNumber(0), length) }
+  taken = sim.bytes_allocated(() => {
+    for _ in 0..100 {
+      for length in [count + 1, count] { volume.set_file_length(RecordNumber(0), length) }
+    }
+  })
+
+  expect taken <= 200 * 128 + 2 * 24 * count
+}
+
+test "a file that comes and goes doesn't keep copying the others" {
+  (most, count) = (each(256, 257, 1024), each(0, 127, 128, 129, 255, 256))
+  var volume = scattered_volume(1024, 1024)
+  for n in 0..most { volume.set_file_length(RecordNumber(n), 1) }
+  for n in count..most { volume.set_file_length(RecordNumber(n), 0) }
+  taken = sim.bytes_allocated(() => {
+    for _ in 0..100 {
+      for length in [1, 0] { volume.set_file_length(RecordNumber(count), length) }
+    }
+  })
+
+  expect taken <= 300 * 128 + 256 * count
 }

@@ -136,4 +136,23 @@ test "a restore makes no group while a record is free, whether that's lower or h
   expect volume.restore(RecordNumber(gone), "ok") succeeds
 }
 
+test "a restore that would work once the free records are used says so" {
+  var volume = volume_with_records(65)
+  for number in [64, 7] { volume.remove(RecordNumber(number)) }
+  for contents in ["ok", "x".repeat(257)] {
+    expect volume.restore(RecordNumber(64), contents) fails BadNumber(why)
+      and "{why}" == "free records have to be used before a group is made"
+  }
+
+  expect volume.usage().free_blocks == 8
+  expect volume.find(RecordNumber(64)) fails BadNumber.no_group
+
+  stand_in = volume.create("")
+  expect stand_in == RecordNumber(7)
+  volume.restore(RecordNumber(64), "ok")
+  volume.remove(stand_in)
+  usage = volume.usage()
+  expect usage.records == 64 and usage.groups == 2 and usage.free_blocks == 4
+}
+
 expect "{BadNumber.in_use}" == "the record is in use"

@@ -201,6 +201,8 @@ pub fn Volume.restore(edit self, number: RecordNumber, contents: [u8]) fails Bad
   }
 
   claim if before.allocator.is_in_gap(number) { fails BadNumber.gap }
+  claim (fails BadNumber.free_records_first)
+    == (before.usage().free_records > 0 and before.allocator.only_lacks_group(number))
   claim if fails BadNumber(why) { before.allocator.explains_unavailable(why, number) }
   claim if fails TooLarge(why) { why.explains(contents, @record_size()) }
   claim if fails { identical(self, old self) }

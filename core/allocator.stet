@@ -16,7 +16,7 @@ Full is Shown {
 }
 
 // Why a number isn't that of a record, or can't be given to a new one.
-pub type BadNumber = out_of_range | no_group | gap | not_in_use | in_use
+pub type BadNumber = out_of_range | no_group | gap | not_in_use | in_use | free_records_first
 
 BadNumber is Shown {
   fn text(self) -> Text {
@@ -26,6 +26,7 @@ BadNumber is Shown {
       :gap => "the record number is in a part of its group that has no blocks"
       :not_in_use => "the record is free"
       :in_use => "the record is in use"
+      :free_records_first => "free records have to be used before a group is made"
     }
   }
 }
@@ -648,13 +649,15 @@ pub spec fn Allocator.has_free_record(self) -> Bool {
   any number: RecordNumber { @is_free_record(number) }
 }
 
-// The number is a free record's. Or else no record is free, and it has a free block and no group.
 pub spec fn Allocator.is_available(self, number: RecordNumber) -> Bool {
-  @is_free_record(number)
-    or (not @has_free_record()
-      and @geometry.covers(number)
-      and @is_free(@geometry.locate(number).block)
-      and not @has_group(Int(number) / 64))
+  @is_free_record(number) or (not @has_free_record() and @only_lacks_group(number))
+}
+
+// The number is on the volume, and has a free block and no group.
+pub spec fn Allocator.only_lacks_group(self, number: RecordNumber) -> Bool {
+  @geometry.covers(number)
+    and @is_free(@geometry.locate(number).block)
+    and not @has_group(Int(number) / 64)
 }
 
 pub spec fn Allocator.has_group(self, index: Int) -> Bool { @groups.get(index) is not none }
@@ -729,13 +732,19 @@ pub spec fn Allocator.explains_number(self, why: BadNumber, number: RecordNumber
     :no_group => @geometry.covers(number) and not @has_group(Int(number) / 64)
     :gap => @is_in_gap(number)
     :not_in_use => @is_free_record(number)
-    :in_use => false  // A call that wants a live record never gives this reason.
+    :in_use | :free_records_first => false  // Only a restore gives these reasons.
   }
 }
 
 // Whether this is the reason that a new record can't have this number.
 pub spec fn Allocator.explains_unavailable(self, why: BadNumber, number: RecordNumber) -> Bool {
-  if @is_live(number) { why == :in_use } else { @explains_number(why, number) }
+  if @is_live(number) {
+    why == :in_use
+  } else if @has_free_record() and @only_lacks_group(number) {
+    why == :free_records_first
+  } else {
+    @explains_number(why, number)
+  }
 }
 
 // Whether a reason for refusing these blocks is true of them. More than one may be.

@@ -81,8 +81,11 @@ fn Model.refusal_to_restore(self, number: Int) -> BadNumber? {
   match @find(number) {
     :found(_) => :in_use
     :rejected(:not_in_use) => none
-    :rejected(:no_group) if @blocks[number / @per_block] is :free and @numbers(false).is_empty() =>
+    :rejected(:no_group) if @blocks[number / @per_block] is :free => if @numbers(false).is_empty() {
       none
+    } else {
+      :free_records_first
+    }
     :rejected(reason) => reason
   }
 }
@@ -492,6 +495,31 @@ test "restored records agree with the plain version, among all the other steps" 
     pair.take_random_step(edit rng)
     for _ in 0..2 { pair.take_random_file_step(edit rng) }
     pair.compare_everything()
+  }
+}
+
+// Why a copy of the volume refuses to restore this number.
+fn refusal_to_restore(take volume: Volume, number: Int) -> BadNumber? {
+  volume.restore(RecordNumber(number), "") catch BadNumber(why) { return why }
+  none
+}
+
+// This tries README.md's way round the refusal, and doesn't ask the plain version for the reason.
+test "a restore blames free records exactly if stand-ins would let it work" (seed: u32) {
+  var rng = random.new(seed)
+  per_block = 1 << rng.below(7)
+  var pair = Pair.new(rng.below(400 / per_block + 8), per_block, 1)
+  for _ in 0..8 {
+    pair.take_random_step(edit rng)
+    pair.take_random_file_step(edit rng)
+
+    var filled = copy pair.volume
+    for _ in 0..filled.usage().free_records { _ = filled.create("") }
+    for _ in 0..20 {
+      number = rng.below(pair.model.blocks.size * per_block + 2) - 1
+      why = refusal_to_restore(pair.volume, number) else continue
+      expect (why == :free_records_first) == (refusal_to_restore(filled, number) is none)
+    }
   }
 }
 

@@ -1,11 +1,8 @@
 # Notes
 
-## Open question
-- Should a restore make a group while a record is free elsewhere? The ticket for `restore` makes the group whenever the number's block is free. But rule 2 below, and SPEC.md's "Existing free records are used before a new group is made", forbid that, and the ticket doesn't lift them: its "even if a lower one is free" says which record is taken, and none of its cases takes blocks while a record is free. So the rule is kept, and such a restore is rejected because there's no group there. The cost is that a record that was the last of its group can only be restored while no other record is free.
-
 ## Rules that must always hold
 1. I can always make a record while the disk has a free record or a free block, however scattered the space is.
-2. No more blocks are taken for records while a free record exists.
+2. No more blocks are taken for records while a free record exists, even by a restore.
 3. When I remove a group's last record, I get all of its blocks back.
 4. A number in an unbacked gap is always rejected, whatever bytes are stored there. So is any other number that isn't a live record's, except by a restore.
 5. Finding a record by its number takes one read.
@@ -22,6 +19,7 @@
 16. Nothing of a removed record or its file comes back with a restore, except what I give.
 17. No read returns more than 2^30 bytes.
 18. When I free blocks or cut a file, I get their memory back, in whatever steps I do it.
+19. A refused restore says that free records are in the way exactly when they are all that's wrong with its number.
 
 ## Other rules
 - When I create or save a record, the lowest comes first: the lowest free record, the lowest wholly free span, and the lowest span with any free block.

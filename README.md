@@ -54,7 +54,15 @@ A read that would return more than 2^30 bytes fails with `TooLarge`, which gives
 
 A number is only a location, so a removed record's number is given out again. Drop your references to a record when you remove it.
 
-If you remove one by mistake, `restore` puts your contents back under its number. It takes any free record, even if a lower one is free or the number has never been used. If there's no group at the number, it makes one from all the free blocks of that span, provided that the number's own block is free and that **no record is free anywhere**, since free records are always used before more blocks are taken. A live record's number fails with `BadNumber.in_use`. Any other that can't be restored fails as `find` would, with `out_of_range`, `gap` or `no_group`, and you can then create the record afresh. The number is judged before the contents.
+If you remove one by mistake, `restore` puts your contents back under its number. It takes any free record, even if a lower one is free or the number has never been used. If there's no group at the number, it makes one from all the free blocks of that span, provided that the number's own block is free and that **no record is free anywhere**, since free records are always used before more blocks are taken. A live record's number fails with `BadNumber.in_use`, and one that only the free records are in the way of with `BadNumber.free_records_first`. Any other that can't be restored fails as `find` would, with `out_of_range`, `gap` or `no_group`, and you can then create the record afresh. The number is judged before the contents.
+
+To get round `free_records_first`, create stand-ins until no record is free, restore, and remove the stand-ins. They take no blocks. The contents haven't been judged yet, so check first that they fit, or the restore will fail and leave the stand-ins behind.
+
+```stet
+stand_ins = List.filled_by(volume.usage().free_records, _ => volume.create(""))
+volume.restore(number, contents)
+for stand_in in stand_ins { volume.remove(stand_in) }
+```
 
 ## How it works
 - **Numbers.** A record's number is `block * records_per_block + its place in the block`. Each 64 numbers are a group, which covers an aligned span of the disk.
@@ -84,7 +92,7 @@ These hold for every size of volume and every order of calls. The claims are at 
 
 **Restoring**
 - `restore` accepts a free record's number. It also accepts a number that has no group, if the number's block is free and no record is free anywhere. It then succeeds, provided that the contents fit.
-- Any other number is rejected, whatever the contents, with the reason that's true of it: it's in use, outside the volume, in a gap or without a group.
+- Any other number is rejected, whatever the contents, with the reason that's true of it: it's in use, outside the volume, in a gap or without a group. The reason is `free_records_first` instead exactly if the number is on the volume and has a free block and no group, while a record is free. No other call gives that reason.
 - A restored record has the number that you asked for, your contents padded with zeros, and an empty file. No other record, no file and no block that you allocated by hand changes.
 - If a restore makes a group, the group gets all the free blocks of its span. No other block is taken or freed.
 
@@ -115,6 +123,7 @@ The proofs don't cover time, or running out of memory. Writing more bytes than t
 - That `create` takes a wholly free span, even if filling a lower group's gaps would also give a whole group.
 - Which reason a refusal of blocks or of a number gives, when more than one is true.
 - Which free blocks a file is given, and that `save` places them before its record, whose group goes where `create` would put it.
+- That stand-ins get round `free_records_first`.
 - Which changes of length count a write.
 - A record or a data block takes little more memory than its block, wherever it lies, and a volume's own tables take one or two bits for each block.
 - An empty file takes no memory, and a file's block that's never written takes only its bit.

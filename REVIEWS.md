@@ -13,7 +13,7 @@ All of it ran in optimized programs that import the package with `stet add`.
 
 ### For the owner to decide
 README.md or NOTES.md names each of these, so they aren't counted as bugs. The sizes are the defaults.
-1. **A restore often can't undo a remove.** On 12 blocks, create records 0 to 64, and remove 64 and 7. Restoring 64 is rejected with `no_group`, though its whole span is free, so its links stay broken. It works if 7 is restored first, but the reason doesn't say so: it's the same as when a file has the block. A volume also can't be rebuilt from a list of numbers that has holes: on a new volume, restore 0, and restoring 64 is rejected. The ticket allows both restores, and SPEC.md's "Existing free records are used before a new group is made" forbids them. This is the open question in NOTES.md.
+1. **A restore often can't undo a remove.** On 12 blocks, create records 0 to 64, and remove 64 and 7. Restoring 64 is rejected with `no_group`, though its whole span is free, so its links stay broken. It works if 7 is restored first, but the reason doesn't say so: it's the same as when a file has the block. A volume also can't be rebuilt from a list of numbers that has holes: on a new volume, restore 0, and restoring 64 is rejected. The ticket allows both restores, and SPEC.md's "Existing free records are used before a new group is made" forbids them.
 2. **Reading a whole file can end the program, and the volume isn't saved.** On 2^30 blocks, write one byte to a file at offset 2^40, which takes under 200 MB. Then `read_file(number, 0, Int.max_value())` stops with "The program ran out of memory". A site that takes offsets from visitors has to limit them, or read in pieces.
 3. **So can a negative argument.** `read_file(number, -1, 1)` on a live record panics, as the ticket for files asked. The same site has to check for that first.
 

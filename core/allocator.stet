@@ -235,7 +235,8 @@ pub fn Allocator.check_is_available(self, number: RecordNumber) fails BadNumber 
 
   proof backed_by_its_block(self, number)
   _ = @locate(number) catch why {
-    if why == :not_in_use or (why == :no_group and @can_make_group_for(number)) { return }
+    if why == :not_in_use { return }
+    if why == :no_group { return @check_can_make_group_for(number) }
     fail why
   }
 
@@ -243,14 +244,21 @@ pub fn Allocator.check_is_available(self, number: RecordNumber) fails BadNumber 
 }
 
 // No blocks are taken for records while one is free, even for a number that's asked for.
-fn Allocator.can_make_group_for(self, number: RecordNumber) -> Bool {
+fn Allocator.check_can_make_group_for(self, number: RecordNumber) fails BadNumber {
   require @geometry.covers(number)
 
   claim never panics
-  claim result == (not @has_free_record() and @is_free(@geometry.locate(number).block))
+  claim if not @is_free(@geometry.locate(number).block) {
+    fails BadNumber.no_group
+  } else if @has_free_record() {
+    fails BadNumber.free_records_first
+  } else {
+    succeeds
+  }
 
   proof second_tree_shows_free_records(self)
-  @groups_with_free.lowest() is none and @space.has(@geometry.locate(number).block)
+  if not @space.has(@geometry.locate(number).block) { fail :no_group }
+  if @groups_with_free.lowest() is not none { fail :free_records_first }
 }
 
 // Turns free blocks into records, and takes the first of them. If the blocks lie in the gaps of a

@@ -120,7 +120,6 @@ test "a number whose block has gone to a file can't be restored" {
   expect volume.read_file(RecordNumber(0), 0, 99) == "a map".bytes
 }
 
-// See the open question in NOTES.md.
 test "a restore makes no group while a record is free, whether that's lower or higher" {
   (gone, free) = each((64, 7), (0, 100))
   var volume = volume_with_records(128)
@@ -128,7 +127,7 @@ test "a restore makes no group while a record is free, whether that's lower or h
   volume.remove(RecordNumber(free))
   before = copy volume
   for contents in ["ok", "x".repeat(257)] {
-    expect volume.restore(RecordNumber(gone), contents) fails BadNumber.no_group
+    expect volume.restore(RecordNumber(gone), contents) fails BadNumber.free_records_first
   }
 
   expect volume == before
@@ -153,6 +152,24 @@ test "a restore that would work once the free records are used says so" {
   volume.remove(stand_in)
   usage = volume.usage()
   expect usage.records == 64 and usage.groups == 2 and usage.free_blocks == 4
+}
+
+test "free records aren't blamed if something else is wrong with the number" {
+  var volume = volume_with_records(1)
+  volume.write_file(RecordNumber(0), 0, "x")
+  expect volume.file_extents(RecordNumber(0)) == [Extent { start: 4, count: 1 }]
+  expect volume.restore(RecordNumber(64), "ok") fails BadNumber.no_group
+  expect volume.restore(RecordNumber(80), "ok") fails BadNumber.free_records_first
+  expect volume.restore(RecordNumber(192), "ok") fails BadNumber.out_of_range
+}
+
+test "nor are they blamed for a gap, even if its block is free" {
+  var volume = Volume.new(12)
+  _ = volume.allocate_blocks(12)
+  volume.release_blocks(Extent { start: 4, count: 1 })
+  expect volume.create("") == RecordNumber(64)
+  volume.release_blocks(Extent { start: 5, count: 1 })
+  expect volume.restore(RecordNumber(80), "ok") fails BadNumber.gap
 }
 
 expect "{BadNumber.in_use}" == "the record is in use"

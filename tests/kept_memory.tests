@@ -90,6 +90,32 @@ test "the files' memory follows how many there are, in whatever steps they come 
   })
 }
 
+type Freeing = release | remove_group | remove_file | cut_file
+
+// A block is much larger than the trees' nodes, so the memory can be counted in blocks.
+test "a freed block's memory comes back, however it's freed" {
+  freeing = each(Freeing.all)
+  measuring(() => {
+    block_size = 1 << 17
+    var volume = Volume.new(12, block_size, block_size / 16)
+    numbers = List.filled_by(65, _ => volume.create(""))
+    volume.write_file(numbers[0], 0, "x".repeat(2 * block_size))
+    by_hand = volume.allocate_blocks(1)[0]
+    volume.write_block(by_hand.start, "x")
+
+    before = memory_in_use()
+    match freeing {
+      :release => volume.release_blocks(by_hand)
+      :remove_group => volume.remove(numbers[64])
+      :remove_file => volume.remove(numbers[0])
+      :cut_file => volume.set_file_length(numbers[0], 1)
+    }
+
+    expect (before - memory_in_use()) / block_size == if freeing == :remove_file { 2 } else { 1 }
+    expect volume.usage().records == numbers.size - Int(freeing is :remove_group | :remove_file)
+  })
+}
+
 // Each step allocates a short list of extents, of up to 128 bytes. Any more is for copying.
 test "cutting a file a block at a time doesn't keep copying its extents" {
   var volume = scattered_volume(1, 1024)

@@ -1,11 +1,15 @@
 // Runs the case that's named, checks its answers, and limits the process's peak memory. With no
 // name, it lists the cases.
-import records { Extent, Volume }
+import records { Extent, RecordNumber, Volume }
 import unix { Process }
 
 table Case            | peak_limit: Int {
   files_halved        | 30_000_000
   files_cut_by_blocks | 30_000_000
+  blocks_released     | 50_000_000
+  records_removed     | 50_000_000
+  files_removed       | 50_000_000
+  files_emptied       | 50_000_000
 }
 
 fn verify(is_true: Bool, rule: Str) {
@@ -30,6 +34,33 @@ fn cut_files(next_length: fn(Int) -> Int) {
   verify(volume.usage().free_blocks == 99_900, "the other blocks come back")
 }
 
+// Each round writes 2,500 blocks and frees them. They're then taken and left unwritten, so that the
+// next round has to use others.
+fn free_in_rounds<E>(write_and_free: fn(edit Volume) fails E) {
+  var volume = Volume.new(1 << 20)
+  for _ in 0..100 {
+    write_and_free(edit volume)
+    _ = volume.allocate_blocks(2500)
+  }
+
+  verify(volume.writes() >= 250_000, "each round writes its blocks")
+  verify(volume.usage().data_blocks == 250_000, "each round frees its blocks")
+}
+
+fn release_blocks(edit volume: Volume) {
+  for extent in volume.allocate_blocks(2500) {
+    for block in extent.start..extent.start + extent.count { volume.write_block(block, "a map") }
+    volume.release_blocks(extent)
+  }
+}
+
+fn remove_records(edit volume: Volume) {
+  numbers = List.filled_by(40_000, _ => volume.create("a comment"))
+  for number in numbers { volume.remove(number) }
+}
+
+fn save_file(edit volume: Volume) -> RecordNumber { volume.save("", "m".repeat(2500 * 4096)) }
+
 fn main() {
   [name] = Env.args() else {
     for case in Case.all { Console.print(case.name) }
@@ -40,6 +71,10 @@ fn main() {
   match case {
     :files_halved => cut_files(length => length / 2)
     :files_cut_by_blocks => cut_files(length => length - 4096)
+    :blocks_released => free_in_rounds(release_blocks)
+    :records_removed => free_in_rounds(remove_records)
+    :files_removed => free_in_rounds(volume => volume.remove(save_file(edit volume)))
+    :files_emptied => free_in_rounds(volume => volume.set_file_length(save_file(edit volume), 0))
   }
 
   :ok(_, _, peak) = Process.resource_usage() else panic("the peak can't be read")

@@ -105,6 +105,7 @@ These hold for every size of volume and every order of calls. The claims are at 
 
 **Blocks**
 - A block is free, a group's, one file's or yours by hand, and never two of those. A number is in a gap exactly if its group doesn't hold its block.
+- A free block is cleared, and the disk keeps no bytes for it, however it was freed. The radix trees release their empty nodes, apart from one spare branch and leaf each.
 - `allocate_blocks` hands out just as many blocks as you asked for, and fails only if too few are free. They were all free, and they read as zeros.
 - It returns as few extents as any choice of free blocks could, in order, with neighbors joined. If a run holds the whole request, it uses the start of the lowest such run. Otherwise it takes the longest runs, the lowest first if they tie, and the rest from the start of the lowest other run that holds it.
 - `release_blocks`, `read_block` and `write_block` accept the blocks that you allocated by hand, and no others.
@@ -117,7 +118,7 @@ These hold for every size of volume and every order of calls. The claims are at 
 - A `find` or a `read_block` that succeeds counts one read, and a `create`, a `restore`, an `update` or a `write_block` one write. `read_file` and `write_file` count one for each block that they touch, `save` one write for the record and one for each block, and `set_file_length` one write at most. Nothing else counts, not even clearing a freed block.
 - Every call ends, and none panics, except in two cases. One is a negative count for `allocate_blocks`, or a negative offset, count or length for a live record's file. The other is a disk that's been read or written 2^63 times. `stet add` reports more guards than those, but no call of a Volume can trip them. The four calls that just return a field have no claim of this.
 
-The proofs don't cover time, or running out of memory. Writing more bytes than the machine can hold ends the program. A read needs memory for all that it returns, up to 1 GiB, even if that's a file's unwritten zeros. It's proved that the radix trees release their empty nodes, apart from one spare branch and leaf each, and that a freed block is cleared. That a freed block's memory is given back is neither proved nor tested.
+The proofs don't cover time, or running out of memory. Writing more bytes than the machine can hold ends the program. A read needs memory for all that it returns, up to 1 GiB, even if that's a file's unwritten zeros.
 
 ## What's only tested
 - That `create` takes a wholly free span, even if filling a lower group's gaps would also give a whole group.
@@ -127,6 +128,7 @@ The proofs don't cover time, or running out of memory. Writing more bytes than t
 - Which changes of length count a write.
 - A record or a data block takes little more memory than its block, wherever it lies, and a volume's own tables take one or two bits for each block.
 - An empty file takes no memory, and a file's block that's never written takes only its bit.
+- That the program's memory really goes down when the disk lets go of a block.
 - A file's memory follows its present extents, and the map's the present files, however they got there. Keeping it so doesn't copy them at every cut.
 - A request doesn't grow slow with the holes that it passes over, nor a small read or write with a file's extents.
 - The demo.

@@ -39,9 +39,9 @@ pub type Volume { allocator: Allocator, disk: Disk, files: Files }
   claim @disk.block_size == @allocator.geometry.block_size
   // No volume has a block larger than 16 MiB.
   claim @disk.block_size <= 16 * 1024 * 1024
-  // A free block has nothing left of its last owner.
+  // A free block has nothing left of its last owner, and takes no memory.
   claim every block: Int {
-    if @allocator.is_free(block) { @disk.is_blank(block) }
+    if @allocator.is_free(block) { @disk.is_blank(block) and not @disk.stores(block) }
   }
   claim @files.disk_size() == @allocator.geometry.block_count
   // A file's blocks aren't free, or a group's. `Files` claims that they aren't another file's.
@@ -370,9 +370,9 @@ pub fn Volume.remove(edit self, number: RecordNumber) fails BadNumber {
     invariant _rest.left & ~returned.mask == 0
     invariant every block: Int {
       if has_bit(returned.mask, block - start) {
-        has_bit(_rest.left, block - start) or @disk.is_blank(block)
+        has_bit(_rest.left, block - start) or not @disk.stores(block)
       } else {
-        @disk.bytes(block) == emptied.disk.bytes(block)
+        @disk.has_same_block(emptied.disk, block)
       }
     }
 
@@ -820,9 +820,9 @@ pub fn Volume.release_blocks(edit self, extent: Extent) fails BadBlock {
   for block in extent.start..extent.start + extent.count {
     invariant every other: Int {
       if extent.start <= other < block {
-        @disk.is_blank(other)
+        not @disk.stores(other)
       } else {
-        @disk.bytes(other) == (old @disk).bytes(other)
+        @disk.has_same_block(old @disk, other)
       }
     }
 

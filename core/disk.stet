@@ -14,7 +14,7 @@ pub type Disk {
 
 pub fn Disk.new(block_size: Size) -> Disk {
   claim result.block_size == block_size and result.reads == 0 and result.writes == 0
-  claim every block: Int { result.is_blank(block) }
+  claim every block: Int { result.is_blank(block) and not result.stores(block) }
 
   Disk { blocks: RadixTree<List<u8>>.new(), block_size }
 }
@@ -41,7 +41,7 @@ pub fn Disk.write(edit self, block: Size, offset: Int, size: Int, contents: [u8]
     == (old self).bytes(block)[..offset]
       + padded(contents, size)
       + (old self).bytes(block)[offset + size..]
-  claim every other: Int { other == block or @bytes(other) == (old self).bytes(other) }
+  claim every other: Int { other == block or @has_same_block(old self, other) }
 
   @writes = @writes.checked_add(1) else counter_is_full()
   if @blocks.get(block) is none { @blocks.put(block, List.filled(@block_size, u8(0))) }
@@ -56,8 +56,8 @@ pub fn Disk.clear_from(edit self, block: Int, offset: Int) {
 
   claim @writes == old @writes + 1 and @reads == old @reads
   claim @bytes(block) == padded((old self).bytes(block)[..offset], @block_size)
-  claim every other: Int { other == block or @bytes(other) == (old self).bytes(other) }
-  claim (@blocks.get(block) is none) == ((old @blocks).get(block) is none)
+  claim every other: Int { other == block or @has_same_block(old self, other) }
+  claim @stores(block) == (old self).stores(block)
 
   @writes = @writes.checked_add(1) else counter_is_full()
   if edit @blocks.get(block) is some(bytes) { bytes[offset..].fill(0) }
@@ -66,8 +66,8 @@ pub fn Disk.clear_from(edit self, block: Int, offset: Int) {
 // Forgets what a block holds, as a TRIM command does.
 pub fn Disk.discard(edit self, block: Int) {
   claim @is_blank(block) and @reads == old @reads and @writes == old @writes
-  claim @blocks.get(block) is none  // So it takes no memory.
-  claim every other: Int { other == block or @bytes(other) == (old self).bytes(other) }
+  claim not @stores(block)
+  claim every other: Int { other == block or @has_same_block(old self, other) }
 
   @blocks.remove(block)
 }
@@ -90,6 +90,15 @@ pub spec fn Disk.bytes(self, block: Int) -> [u8] {
 
 pub spec fn Disk.is_blank(self, block: Int) -> Bool {
   @bytes(block) == repeated_byte(0, @block_size)
+}
+
+pub spec fn Disk.has_same_block(self, other: Disk, block: Int) -> Bool {
+  @bytes(block) == other.bytes(block) and @stores(block) == other.stores(block)
+}
+
+// The block takes memory.
+pub spec fn Disk.stores(self, block: Int) -> Bool {
+  Int.min_value() <= block <= Int.max_value() and @blocks.get(block) is not none
 }
 
 pub spec fn Disk.has_only_been_read(self, before: Disk) -> Bool {

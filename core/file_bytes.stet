@@ -105,9 +105,7 @@ pub spec fn byte_at(disk: Disk, blocks: [Int], at: Int) -> u8 {
 // These bytes of the file have been replaced, and nothing else on the disk has.
 pub spec fn has_written(disk: Disk, before: Disk, blocks: [Int], offset: Int, bytes: [u8]) -> Bool {
   disk.block_size == before.block_size
-    and (every block: Int {
-      blocks.has(block) or disk.bytes(block) == before.bytes(block)
-    })
+    and (every block: Int { blocks.has(block) or disk.has_same_block(before, block) })
     and every at: Int {
       byte_at(disk, blocks, at)
         == if offset <= at < offset + bytes.size {

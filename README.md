@@ -77,7 +77,20 @@ With four million records, a `create`, or a `find` in random order, takes 100 to
 
 In a file of 200,000 extents, a small read or write takes about a microsecond. test/large_files.stet measures that. Cutting or removing a file takes about 2 ns for each block that it frees, even one that was never written.
 
-Memory is the blocks that were written, one or two bits for each block of the disk, and the trees' nodes for what's stored. Once any file has had a block, there's one more bit for each block. A file that isn't empty also takes an entry in the map, and a list with 24 bytes for each extent. The list and the map each give up their spare room once they've lost more than half of what they held, in whatever steps. So each has room for at most four times what's in it.
+## Memory
+A volume's own tables take one or two bits for each block of the disk, and one more once any file has had a block. A block takes no more until it's written, and gives that back when it's freed.
+
+A written block takes its size, and its share of a radix tree. The tree has a leaf of 6 KiB for each aligned 256 blocks in which any is written, and a branch of 8 KiB for each such 65,536. So **a lone block costs its size and 6 KiB,** or 14 KiB if it's also alone in its branch. With the default sizes, the tables and the heap's overhead, a whole program peaks at:
+
+| Blocks written | Each costs | Peak |
+|-|-|-|
+| 20,000 side by side, of 2^23 | 4 KiB | under 95 MB |
+| 20,000 that are 256 apart, of 2^23 | 10 KiB | under 220 MB |
+| 2,000 that are 65,536 apart, of 2^27 | 18 KiB | under 65 MB |
+
+The groups have a tree of their own, with the same costs for each 256 and 65,536 groups, so a lone record can cost its block and 28 KiB. Each tree also keeps a root, which takes up to 64 bytes for each 65,536 blocks or groups below the highest that it has ever had. These figures are for an optimized build. In a test or under `stet run`, a leaf takes 8 KiB, a branch 10 KiB, and the root a quarter more.
+
+A file that isn't empty takes an entry in the map, and a list with 24 bytes for each extent. The list and the map each give up their spare room once they've lost more than half of what they held, in whatever steps. So each has room for at most four times what's in it.
 
 ## What's proved
 These hold for every size of volume and every order of calls. The claims are at the top of each function in records.stet, and below the types there and in core/. The lemmas are in core/proofs/.
@@ -126,7 +139,7 @@ The proofs don't cover time, or running out of memory. Writing more bytes than t
 - Which free blocks a file is given, and that `save` places them before its record, whose group goes where `create` would put it.
 - That stand-ins get round `free_records_first`.
 - Which changes of length count a write.
-- A record or a data block takes little more memory than its block, wherever it lies, and a volume's own tables take one or two bits for each block.
+- What a written block costs in memory, alone or among others, and that a volume's own tables take one or two bits for each block. A lone record's cost is only tested unoptimized.
 - An empty file takes no memory, and a file's block that's never written takes only its bit.
 - That the program's memory really goes down when the disk lets go of a block.
 - A file's memory follows its present extents, and the map's the present files, however they got there. Keeping it so doesn't copy them at every cut.

@@ -1,7 +1,11 @@
-// Memory follows what's stored, and not where on the disk it lies.
+// What a volume allocates for what it stores. Tests aren't optimized, so the trees' nodes have the
+// larger of the sizes in README.md.
 import random
 import records { Extent, Volume }
 import sim
+
+const leaf_size = 8 * 1024
+const branch_size = 10 * 1024
 
 test "one comment behind a large map takes little memory" {
   var volume = Volume.new(1 << 26)
@@ -11,21 +15,30 @@ test "one comment behind a large map takes little memory" {
 }
 
 // The first bytes in a part of the disk are the ones that cost the most.
-test "a record or a data block takes little more than its block, wherever it lies" (seed: u32) {
+test "a record or a data block costs what README.md says, wherever it lies" (seed: u32) {
   var rng = random.new(seed)
   block_count = 1 + rng.below(1 << 22)
   block_size = 64 << rng.below(12)
   var volume = Volume.new(block_count, block_size, block_size >> rng.below(7))
   _ = volume.allocate_blocks(block_count)
 
-  // That's its block, a path through each tree, and a thirty-second of a bit for each other block.
-  allowed = block_size + 64 * 1024 + block_count / 256
+  // The root's 80 bytes for each branch count twice, since it doubles as it grows.
+  path = leaf_size + branch_size + 2 * 80 * block_count.ceil_div(65_536)
 
   data_block = rng.below(block_count)
-  expect sim.bytes_allocated(() => volume.write_block(data_block, "m")) <= allowed
+  expect sim.bytes_allocated(() => volume.write_block(data_block, "m")) <= block_size + path
 
   volume.release_blocks(Extent { start: rng.below(block_count), count: 1 })
-  expect sim.bytes_allocated(() => { _ = volume.create("c") }) <= allowed
+  expect sim.bytes_allocated(() => { _ = volume.create("c") }) <= block_size + 2 * path
+}
+
+test "a block pays for a leaf or a branch only if it's the first there" {
+  (block, nodes) =
+    each((255, 0), (256, leaf_size), (65_535, leaf_size), (65_536, leaf_size + branch_size))
+  var volume = Volume.new(1 << 18)
+  _ = volume.allocate_blocks(1 << 18)
+  for first in [0, 1 << 17] { volume.write_block(first, "m") }
+  expect sim.bytes_allocated(() => volume.write_block(block, "m")) == 4096 + nodes
 }
 
 // That's a bit for each block and for each group's span, and an eighth of a bit for the indexes.

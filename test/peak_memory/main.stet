@@ -10,6 +10,10 @@ table Case            | peak_limit: Int {
   records_removed     | 50_000_000
   files_removed       | 50_000_000
   files_emptied       | 50_000_000
+  // README.md gives these three.
+  side_by_side        | 95_000_000
+  alone_in_leaves     | 220_000_000
+  alone_in_branches   | 65_000_000
 }
 
 fn verify(is_true: Bool, rule: Str) {
@@ -61,6 +65,15 @@ fn remove_records(edit volume: Volume) {
 
 fn save_file(edit volume: Volume) -> RecordNumber { volume.save("", "m".repeat(2500 * 4096)) }
 
+fn write_apart(block_count: Int, count: Int, distance: Int) {
+  var volume = Volume.new(block_count)
+  _ = volume.allocate_blocks(block_count)
+  for i in 0..count { volume.write_block(i * distance, "a map") }
+  for i in 0..count {
+    verify(volume.read_block(i * distance).starts_with("a map"), "it reads back")
+  }
+}
+
 fn main() {
   [name] = Env.args() else {
     for case in Case.all { Console.print(case.name) }
@@ -75,6 +88,9 @@ fn main() {
     :records_removed => free_in_rounds(remove_records)
     :files_removed => free_in_rounds(volume => volume.remove(save_file(edit volume)))
     :files_emptied => free_in_rounds(volume => volume.set_file_length(save_file(edit volume), 0))
+    :side_by_side => write_apart(1 << 23, count: 20_000, distance: 1)
+    :alone_in_leaves => write_apart(1 << 23, count: 20_000, distance: 256)
+    :alone_in_branches => write_apart(1 << 27, count: 2000, distance: 65_536)
   }
 
   :ok(_, _, peak) = Process.resource_usage() else panic("the peak can't be read")

@@ -90,7 +90,7 @@ A written block takes its size, and its share of a radix tree. The tree has a le
 
 The groups have a tree of their own, with the same costs for each 256 and 65,536 groups, so a lone record can cost its block and 28 KiB. Each tree also keeps a root, which takes up to 64 bytes for each 65,536 blocks or groups below the highest that it has ever had. These figures are for an optimized build. In a test or under `stet run`, a leaf takes 8 KiB, a branch 10 KiB, and the root a quarter more.
 
-A file that isn't empty takes an entry in the map, and a list with 24 bytes for each extent. The list and the map each give up their spare room once they've lost more than half of what they held, in whatever steps. So each has room for at most four times what's in it.
+A file that isn't empty takes an entry in the map, and a list with 24 bytes for each extent. The list and the map each give up their spare room once they've lost more than half of what they held, in whatever steps. So each stays within about four times what it needs, or room for a few entries.
 
 ## What's proved
 These hold for every size of volume and every order of calls. The claims are at the top of each function in records.stet, and below the types there and in core/. The lemmas are in core/proofs/.

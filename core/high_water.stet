@@ -12,7 +12,7 @@ pub fn HighWater.new() -> HighWater { HighWater {} }
 // Call this whenever it loses items, with its sizes before and after, and shrink it if that's true.
 //
 // It waits until more than half have gone. So shrinking copies fewer items than were dropped, and
-// an item that comes and goes copies none.
+// an item that comes and goes doesn't keep copying the others.
 pub fn HighWater.should_shrink(edit self, before: Size, after: Size) -> Bool {
   @mark = max(@mark, before)
   if @mark <= max(2 * after, least_room) { return false }

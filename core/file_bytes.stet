@@ -54,6 +54,7 @@ pub fn write(edit disk: Disk, file: File, offset: Size, bytes: [u8]) {
 
   var done = 0
   while done < bytes.size {
+    // The disk is as if just the bytes so far had been written.
     invariant has_written(disk, old disk, blocks, offset, bytes[..done])
     invariant disk.writes == old disk.writes + blocks_touched(offset, done, disk.block_size)
     invariant done == 0 or done == bytes.size or (offset + done) % disk.block_size == 0

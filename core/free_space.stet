@@ -199,8 +199,10 @@ pub fn FreeSpace.take_extents(edit self, count: Size) -> List<Extent> {
     invariant 0 <= left <= @count and @count == old @count - (count - left)
     invariant extents.sum(extent => extent.count) == count - left
 
-    // So far no extent could have been joined to another, or saved by another choice.
+    // So far no extent could have been joined to another.
     invariant (old self).has_given(extents, self) and never_touch(extents)
+
+    // Nor could another choice have saved one.
     invariant (old self).needs_extents(count, extents.size)
     invariant if left > 0 {
       (old self).are_longest_runs(extents, none)

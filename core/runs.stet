@@ -28,8 +28,10 @@ pub fn Runs.of_word(word: u64) -> Runs {
   // Each pass takes one bit off every run.
   var longest = 0, rest = word
   while rest != 0 {
-    // Some row has `longest` bits, and a bit is left wherever a longer one starts.
+    // A bit is left wherever a row of more than `longest` bits starts.
     invariant 0 <= longest <= 64 and marks_rows(rest, word, longest + 1)
+
+    // Some row has `longest` bits.
     invariant any start in 0..64 { has_row(word, start, longest) }
     decreases 64 - longest
 

@@ -1,3 +1,5 @@
+import ./support/volumes { extents_of, lone_holes, volume_with_free }
+
 // A block holds 8 records of 4 bytes, so a whole group has 8 blocks.
 fn small_volume(block_count: Int) -> Volume { Volume.new(block_count, 32, 4) }
 
@@ -47,6 +49,24 @@ test "contents that are too large are refused, and take no group" {
 test "a volume with no blocks is full" {
   var volume = small_volume(0)
   expect volume.create("") fails Full {}
+}
+
+// Nine blocks are two spans of four, and one that's cut short.
+test "however the free blocks are scattered, each is used for records and then returned" {
+  free = each(0..1 << 9)
+  blocks = List.filled_by(9, i => i).filter(block => (free >> block) & 1 == 1)
+  var volume = volume_with_free(9, blocks.map(block => (block, 1)), block_size: 32, record_size: 2)
+  var numbers = List<RecordNumber>()
+  before = volume.usage()
+
+  for _ in 0..blocks.size * 16 { numbers.push(volume.create("r")) }
+  expect volume.create("r") fails Full {}
+  for number in 0..9 * 16 {
+    expect (volume.locate(RecordNumber(number)) succeeds) == blocks.has(number / 16)
+  }
+
+  for number in numbers { volume.remove(number) }
+  expect volume.usage() == before
 }
 
 test "a number in a gap is rejected, even if the data there imitates records" {
@@ -131,9 +151,8 @@ test "none of a long extent's blocks shows its last owner's bytes" {
 
 test "an extent is refused for one block of records or one free block, wherever that lies" {
   start = each(0..600)
-  var volume = small_volume(600)
-  everything = volume.allocate_blocks(600)[0]
-  volume.release_blocks(Extent { start, count: 1 })
+  var volume = volume_with_free(600, [(start, 1)], block_size: 32, record_size: 4)
+  everything = Extent { start: 0, count: 600 }
   expect volume.release_blocks(everything) fails BadBlock.not_in_use
 
   oak = volume.create("oak!")
@@ -153,23 +172,9 @@ test "a short write to a block leaves nothing of a longer one" {
 }
 
 test "data passes over holes for a run that holds it, and a hole is used when it fits" {
-  var volume = Volume.new(1000)
-  _ = volume.allocate_blocks(66)
-  for start in 0..66 by 2 { volume.release_blocks(Extent { start, count: 1 }) }
+  var volume = volume_with_free(1000, lone_holes(33) + [(66, 934)])
   expect volume.allocate_blocks(33) == [Extent { start: 66, count: 33 }]
   expect volume.allocate_blocks(1) == [Extent { start: 0, count: 1 }]
-}
-
-fn extents_of(pairs: [(Int, Int)]) -> List<Extent> {
-  pairs.map(((start, count)) => Extent { start, count })
-}
-
-// A volume of the default sizes that's full of data, apart from these runs.
-fn volume_with_free(block_count: Int, runs: [(Int, Int)]) -> Volume {
-  var volume = Volume.new(block_count)
-  _ = volume.allocate_blocks(block_count)
-  for extent in extents_of(runs) { volume.release_blocks(extent) }
-  volume
 }
 
 const five_runs: List<(Int, Int)> = [(0, 1), (2, 3), (10, 8), (20, 5), (30, 8)]

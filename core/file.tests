@@ -1,6 +1,4 @@
-fn extents_of(pairs: [(Int, Int)]) -> List<Extent> {
-  pairs.map(((start, count)) => Extent { start, count })
-}
+import ../support/volumes { extents_of }
 
 fn file_of(pairs: [(Int, Int)]) -> File {
   var file = File.new()

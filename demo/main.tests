@@ -1,4 +1,3 @@
-import records { Extent }
 import system { FakeLog, FakeStdout }
 
 test "comments use every hole between the maps, and then give them back" {
@@ -22,15 +21,4 @@ test "comments use every hole between the maps, and then give them back" {
     "  162 records in 6 groups (0 partial)",
     "  blocks: 24 of records, 486 of data, 490 free",
   ]
-}
-
-test "a map is saved on a nearly empty disk that starts with many holes" {
-  var volume = Volume.new(1000)
-  _ = volume.allocate_blocks(66)
-  for start in 0..66 by 2 { volume.release_blocks(Extent { start, count: 1 }) }
-
-  image = List.filled_by(33 * 4096, at => u8(at % 251))
-  number = volume.save("Ridge map", image)
-  expect volume.file_extents(number) == [Extent { start: 66, count: 33 }]
-  expect volume.read_file(number, 0, image.size) == image
 }

@@ -2,28 +2,26 @@
 import records { BadBlock, BadNumber, Extent, Full, RecordNumber, TooLarge, Volume }
 import sim
 import tasks
-
-fn Volume.pairs(self, number: RecordNumber) -> List<(Int, Int)> {
-  @file_extents(number).map(extent => (extent.start, extent.count))
-}
+import ../support/volumes { extents_of, lone_holes, volume_with_free }
 
 test "a file grows in place while it can, and a cut frees its blocks" {
   var volume = Volume.new(40)
   number = volume.create("")
   expect number == RecordNumber(0)
-  expect volume.file_length(number) == 0 and volume.pairs(number) == []
+  expect volume.file_length(number) == 0 and volume.file_extents(number) == []
   volume.set_file_length(number, 8192)
-  expect volume.pairs(number) == [(4, 2)]
+  expect volume.file_extents(number) == extents_of([(4, 2)])
 
   expect volume.allocate_blocks(3) == [Extent { start: 6, count: 3 }]
   expect volume.allocate_blocks(1) == [Extent { start: 9, count: 1 }]
   volume.release_blocks(Extent { start: 6, count: 3 })
   volume.write_file(number, 8192, "x")
-  expect volume.pairs(number) == [(4, 3)]
+  expect volume.file_extents(number) == extents_of([(4, 3)])
   volume.set_file_length(number, 36_864)
-  expect volume.pairs(number) == [(4, 5), (10, 4)] and volume.usage().data_blocks == 10
+  expect volume.file_extents(number) == extents_of([(4, 5), (10, 4)])
+  expect volume.usage().data_blocks == 10
   volume.set_file_length(number, 4097)
-  expect volume.pairs(number) == [(4, 2)] and volume.usage().free_blocks == 33
+  expect volume.file_extents(number) == extents_of([(4, 2)]) and volume.usage().free_blocks == 33
   expect volume.file_length(number) == 4097 and volume.reads() == 0
 }
 
@@ -69,7 +67,7 @@ test "a record's file goes with it, and the next record with its number has an e
   expect volume.usage().free_blocks == 8
   expect volume.file_length(first) fails BadNumber.not_in_use
   expect volume.create("") == first
-  expect volume.file_length(first) == 0 and volume.pairs(first) == []
+  expect volume.file_length(first) == 0 and volume.file_extents(first) == []
 
   volume.set_file_length(second, 1)
   for number in [first, second] { volume.remove(number) }
@@ -164,7 +162,7 @@ test "a map is saved with its record, read in pieces, and removed" {
   var volume = Volume.new(1000)
   image = image_of(10_000)
   number = volume.save("Ridge map", image)
-  expect number == RecordNumber(64) and volume.pairs(number) == [(0, 3)]
+  expect number == RecordNumber(64) and volume.file_extents(number) == extents_of([(0, 3)])
   expect volume.file_length(number) == 10_000 and volume.writes() == 4 and volume.reads() == 0
 
   expect volume.find(number) == "Ridge map".pad_end(256, '\0').bytes and volume.reads() == 1
@@ -177,10 +175,16 @@ test "a map is saved with its record, read in pieces, and removed" {
   expect volume.usage().free_blocks == 1000
 }
 
+test "a map is saved on a nearly empty disk that starts with many holes" {
+  var volume = volume_with_free(1000, lone_holes(33) + [(66, 934)])
+  image = image_of(33 * 4096)
+  number = volume.save("Ridge map", image)
+  expect volume.file_extents(number) == [Extent { start: 66, count: 33 }]
+  expect volume.read_file(number, 0, image.size) == image
+}
+
 test "a save uses every scattered block, and is refused if none is left for its record" {
-  var volume = Volume.new(1000)
-  _ = volume.allocate_blocks(1000)
-  for start in 0..1000 by 2 { volume.release_blocks(Extent { start, count: 1 }) }
+  var volume = volume_with_free(1000, lone_holes(500))
   before = copy volume
   expect volume.save("", image_of(500 * 4096)) fails Full {}
   expect volume.save(image_of(257), image_of(500 * 4096)) fails TooLarge { size: 257, limit: 256 }
@@ -189,7 +193,7 @@ test "a save uses every scattered block, and is refused if none is left for its 
   image = image_of(499 * 4096)
   number = volume.save("", image)
   expect number == RecordNumber(15_968)
-  expect volume.pairs(number) == List.filled_by(499, i => (2 * i, 1))
+  expect volume.file_extents(number) == extents_of(lone_holes(499))
   expect volume.read_file(number, 0, image.size) == image
   expect volume.file_length(RecordNumber(15_984)) fails BadNumber.gap
 
@@ -204,10 +208,10 @@ test "a file that can't grow in place goes on lower down, and is unchanged by a 
   var volume = Volume.new(12)
   _ = volume.allocate_blocks(4)
   number = volume.save("", image_of(16_384))
-  expect number == RecordNumber(128) and volume.pairs(number) == [(4, 4)]
+  expect number == RecordNumber(128) and volume.file_extents(number) == extents_of([(4, 4)])
   volume.release_blocks(Extent { start: 0, count: 4 })
   volume.write_file(number, 16_384, image_of(5000))
-  expect volume.pairs(number) == [(4, 4), (0, 2)]
+  expect volume.file_extents(number) == extents_of([(4, 4), (0, 2)])
 
   before = copy volume
   expect volume.set_file_length(number, 32_769) fails Full {}
@@ -217,7 +221,7 @@ test "a file that can't grow in place goes on lower down, and is unchanged by a 
   expect volume.file_length(number) == 21_384 and volume.usage().free_blocks == 2
 
   volume.write_file(number, 32_767, "a")
-  expect volume.pairs(number) == [(4, 4), (0, 4)]
+  expect volume.file_extents(number) == extents_of([(4, 4), (0, 4)])
 }
 
 test "bytes that a file gains without a write read as zeros" {
@@ -240,7 +244,7 @@ test "a file is safe from wrong releases and from updates, and leaves nothing be
   var volume = Volume.new(12)
   _ = volume.allocate_blocks(2)
   number = volume.save("", "x".repeat(8192))
-  expect number == RecordNumber(64) and volume.pairs(number) == [(2, 2)]
+  expect number == RecordNumber(64) and volume.file_extents(number) == extents_of([(2, 2)])
   expect volume.read_block(2) fails BadBlock.belongs_to_file
   expect volume.write_block(2, "y") fails BadBlock.belongs_to_file
   expect volume.release_blocks(Extent { start: 0, count: 4 }) fails BadBlock.belongs_to_file
@@ -248,7 +252,7 @@ test "a file is safe from wrong releases and from updates, and leaves nothing be
 
   volume.update(number, List.filled(256, u8(255)))
   expect volume.read_file(number, 0, 99_999) == "x".repeat(8192).bytes
-  expect volume.pairs(number) == [(2, 2)]
+  expect volume.file_extents(number) == extents_of([(2, 2)])
 
   expect volume.create("") == RecordNumber(65)
   volume.remove(number)

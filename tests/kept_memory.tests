@@ -1,9 +1,10 @@
 // The memory that a volume keeps follows what it holds now, and not what it has held before.
 import random
-import records { Extent, RecordNumber, Volume }
+import records { RecordNumber, Volume }
 import runtime
 import sim
 import tasks
+import ../support/volumes { lone_holes, volume_with_free }
 
 const memory_limit = 1 << 30
 
@@ -20,12 +21,10 @@ fn memory_in_use() -> Int {
 // A volume of one-byte blocks, with these records, whose free blocks each lie alone. So a file has
 // an extent for each byte.
 fn scattered_volume(record_count: Int, free_count: Int) -> Volume {
-  var volume = Volume.new(record_count.round_up(64) + 2 * free_count, 1, 1)
+  record_blocks = record_count.round_up(64)
+  free = [(0, record_blocks)] + lone_holes(free_count, first: record_blocks)
+  var volume = volume_with_free(record_blocks + 2 * free_count, free, block_size: 1, record_size: 1)
   for _ in 0..record_count { _ = volume.create("") }
-  rest = volume.allocate_blocks(2 * free_count)[0]
-  for i in 0..free_count {
-    volume.release_blocks(Extent { start: rest.start + 2 * i, count: 1 })
-  }
 
   // The first file with a block makes the bits that all files share.
   for length in [1, 0] { volume.set_file_length(RecordNumber(0), length) }

@@ -592,25 +592,6 @@ test "a large, scattered volume agrees with the plain version" {
   }
 }
 
-// Nine blocks are two spans of four, and one that's cut short.
-test "however the free blocks are scattered, each is used for records and then returned" {
-  free = each(0..1 << 9)
-  var volume = Volume.new(9, 32, 2), numbers = List<RecordNumber>()
-  _ = volume.allocate_blocks(9)
-  blocks = List.filled_by(9, i => i).filter(block => (free >> block) & 1 == 1)
-  for start in blocks { volume.release_blocks(Extent { start, count: 1 }) }
-  before = volume.usage()
-
-  for _ in 0..blocks.size * 16 { numbers.push(volume.create("r")) }
-  expect volume.create("r") fails Full {}
-  for number in 0..9 * 16 {
-    expect (volume.locate(RecordNumber(number)) succeeds) == blocks.has(number / 16)
-  }
-
-  for number in numbers { volume.remove(number) }
-  expect volume.usage() == before
-}
-
 // The ten blocks lie on both sides of the edge of a leaf.
 test "however the free blocks are scattered, data goes where the plain version puts it" {
   free = each(0..1 << 10)
@@ -626,7 +607,7 @@ test "however the free blocks are scattered, data goes where the plain version p
   }
 }
 
-test "files of every size come and go as in the plain version" (seed: u32) {
+test "extents of every size are allocated and released as in the plain version" (seed: u32) {
   var rng = random.new(seed)
   block_count = 1 + rng.below(10_000)
   var pair = Pair.new(block_count, 1, 1)

@@ -1,5 +1,6 @@
 // Putting a record back under its old number, as a caller sees it.
 import records { BadNumber, Extent, RecordNumber, TooLarge, Volume }
+import ../support/volumes { volume_with_free }
 
 fn padded(text: Str, size: Int) -> List<u8> { copy text.pad_end(size, '\0').bytes }
 
@@ -77,10 +78,7 @@ test "a group that went with its last record is made again" {
 }
 
 test "a restore makes a partial group of all that's free in its span, and never fills a gap" {
-  var volume = Volume.new(12)
-  _ = volume.allocate_blocks(12)
-  volume.release_blocks(Extent { start: 4, count: 1 })
-  volume.release_blocks(Extent { start: 6, count: 2 })
+  var volume = volume_with_free(12, [(4, 1), (6, 2)])
   volume.restore(RecordNumber(100), "ok")
   usage = volume.usage()
   expect usage.groups == 1 and usage.partial_groups == 1 and usage.record_blocks == 3
@@ -163,10 +161,8 @@ test "free records aren't blamed if something else is wrong with the number" {
   expect volume.restore(RecordNumber(192), "ok") fails BadNumber.out_of_range
 }
 
-test "nor are they blamed for a gap, even if its block is free" {
-  var volume = Volume.new(12)
-  _ = volume.allocate_blocks(12)
-  volume.release_blocks(Extent { start: 4, count: 1 })
+test "a restore in a gap blames the gap and not free records, even if the gap's block is free" {
+  var volume = volume_with_free(12, [(4, 1)])
   expect volume.create("") == RecordNumber(64)
   volume.release_blocks(Extent { start: 5, count: 1 })
   expect volume.restore(RecordNumber(80), "ok") fails BadNumber.gap

@@ -22,3 +22,6 @@ pub fn volume_with_free(
   for extent in extents_of(free) { volume.release_blocks(extent) }
   volume
 }
+
+// A block holds 8 records of 4 bytes, so a whole group has 8 blocks.
+pub fn small_volume(block_count: Int) -> Volume { Volume.new(block_count, 32, 4) }

@@ -1,5 +1,5 @@
 // A volume's sizes, and its records.
-import ./support/volumes { small_volume, volume_with_free }
+import ./support/volumes { extents_of, small_volume, volume_with_free }
 
 test "a volume reports its sizes" {
   volume = Volume.new(1000)
@@ -99,4 +99,40 @@ test "a block of 16 MiB holds a record, and a larger one is refused" {
 
 test "the refusal of a block size gives the limit" {
   expect "{BadGeometry.block_size}".contains("2^24 bytes (16 MiB)")
+}
+
+test "a new volume's sizes are judged in order" {
+  (block_count, block_size, message) = each(
+    (-1, 3, "a volume has from 0 to 2^32 blocks"),
+    (8, 3, "the block size has to be a power of two, up to 2^24 bytes (16 MiB)"),
+    (8, 4096, "a block has to hold exactly 1, 2, 4, 8, 16, 32 or 64 records"),
+  )
+
+  expect Volume.new(block_count, block_size, 0) fails BadGeometry(why) and "{why}" == message
+}
+
+test "a whole group is made before a partial group's gaps are filled" {
+  var volume = volume_with_free(12, [(1, 1)])
+  for number in 16..32 { expect volume.create("") == RecordNumber(number) }
+  for extent in extents_of([(0, 1), (2, 2), (8, 4)]) { volume.release_blocks(extent) }
+  expect volume.create("") == RecordNumber(128)
+  expect volume.find(RecordNumber(0)) fails BadNumber.gap
+
+  for _ in 0..63 { _ = volume.create("") }
+  expect volume.create("") == RecordNumber(0)
+  usage = volume.usage()
+  expect usage.records == 81 and usage.groups == 2 and usage.partial_groups == 0
+  expect usage.free_blocks == 0
+}
+
+test "a refused number is explained in words" {
+  var volume = Volume.new(12)
+  _ = volume.create("")
+  (number, message) = each(
+    (1, "the record is free"),
+    (64, "there's no group at that record number"),
+    (192, "the record number is outside the volume"),
+  )
+
+  expect volume.find(RecordNumber(number)) fails BadNumber(why) and "{why}" == message
 }

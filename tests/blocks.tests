@@ -1,5 +1,7 @@
 // Blocks that are allocated by hand, as a caller sees them.
-import records { BadBlock, BadNumber, Extent, Full, RecordNumber, TooLarge }
+import records { BadBlock, BadNumber, Extent, Full, RecordNumber, TooLarge, Volume }
+import sim
+import tasks
 import ../support/volumes { extents_of, lone_holes, small_volume, volume_with_free }
 
 test "a block of records can't be used as data" {
@@ -115,4 +117,44 @@ test "a run includes a group's gaps, and its blocks once it has gone" {
 
   volume.remove(oak)
   expect volume.allocate_blocks(2) == extents_of([(0, 2)])
+}
+
+test "releasing an empty extent changes nothing, and a negative count is outside the volume" {
+  var volume = Volume.new(12)
+  number = volume.create("")
+  volume.set_file_length(number, 8192)
+  expect volume.file_extents(number) == extents_of([(4, 2)])
+
+  before = copy volume
+  for extent in extents_of([(1, 0), (5, 0), (9, 0), (12, 0)]) {
+    expect volume.release_blocks(extent) succeeds
+  }
+
+  for extent in extents_of([(13, 0), (9, -1)]) {
+    expect volume.release_blocks(extent) fails BadBlock.out_of_range
+  }
+
+  expect volume == before
+}
+
+test "allocating a negative count of blocks panics" {
+  sim.allow_panics(1)
+  expect tasks.isolated(() => {
+    var volume = Volume.new(12)
+    volume.set_file_length(volume.create(""), 8192)
+    _ = volume.allocate_blocks(-1)
+  }) fails tasks.StopReport(_)
+}
+
+test "a refused block or request is explained in words" {
+  var volume = Volume.new(12)
+  _ = volume.create("")
+  (block, message) = each(
+    (0, "the block holds records"),
+    (4, "the block is free"),
+    (12, "the block is outside the volume"),
+  )
+
+  expect volume.read_block(block) fails BadBlock(why) and "{why}" == message
+  expect volume.allocate_blocks(9) fails Full(why) and "{why}" == "the volume is full"
 }

@@ -261,3 +261,22 @@ test "a file is safe from wrong releases and from updates, and leaves nothing be
   expect volume.allocate_blocks(4) == [Extent { start: 0, count: 4 }]
   for block in 0..4 { expect volume.read_block(block) == List.filled(4096, u8(0)) }
 }
+
+test "a file grows into its own group's gaps, and they come back with the group" {
+  var volume = volume_with_free(12, [(4, 1)])
+  number = volume.create("")
+  expect number == RecordNumber(64)
+  volume.release_blocks(Extent { start: 3, count: 1 })
+  volume.set_file_length(number, 1)
+  expect volume.file_extents(number) == extents_of([(3, 1)])
+
+  for extent in extents_of([(5, 3), (0, 1)]) { volume.release_blocks(extent) }
+  volume.set_file_length(number, 12_288)
+  expect volume.file_extents(number) == extents_of([(3, 1), (5, 2)])
+  volume.set_file_length(number, 16_384)
+  expect volume.file_extents(number) == extents_of([(3, 1), (5, 3)])
+  expect volume.find(RecordNumber(80)) fails BadNumber.gap
+
+  volume.remove(number)
+  expect volume.allocate_blocks(5) == extents_of([(3, 5)])
+}

@@ -168,4 +168,31 @@ test "a restore in a gap blames the gap and not free records, even if the gap's 
   expect volume.restore(RecordNumber(80), "ok") fails BadNumber.gap
 }
 
+test "a restore in the disk's last block makes a group that the end of the disk cuts short" {
+  var volume = Volume.new(5)
+  volume.restore(RecordNumber(79), "ok")
+  usage = volume.usage()
+  expect usage.groups == 1 and usage.partial_groups == 1
+  expect usage.record_blocks == 1 and usage.free_records == 15
+  expect volume.restore(RecordNumber(80), "ok") fails BadNumber.out_of_range
+  expect volume.create("") == RecordNumber(64)
+
+  for number in [79, 64] { volume.remove(RecordNumber(number)) }
+  expect volume.usage().free_blocks == 5
+}
+
+test "README.md's stand-ins get a restore past a whole group of free records" {
+  var volume = volume_with_records(65)
+  for number in 1..=64 { volume.remove(RecordNumber(number)) }
+  expect volume.restore(RecordNumber(64), "ok") fails BadNumber.free_records_first
+
+  stand_ins = List.filled_by(volume.usage().free_records, _ => volume.create(""))
+  expect stand_ins == List.filled_by(63, i => RecordNumber(1 + i))
+  volume.restore(RecordNumber(64), "ok")
+  for stand_in in stand_ins { volume.remove(stand_in) }
+  usage = volume.usage()
+  expect usage.records == 2 and usage.free_records == 126
+  expect usage.groups == 2 and usage.free_blocks == 4
+}
+
 expect "{BadNumber.in_use}" == "the record is in use"

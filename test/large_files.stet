@@ -1,18 +1,7 @@
 // Runs files of very many extents and of very many blocks, checks the answers, and limits the time.
 import random
 import records { Extent, RecordNumber, Volume }
-
-fn verify(is_true: Bool, rule: Str) {
-  if not is_true { panic("broken: {rule}") }
-}
-
-fn within_ten_seconds<E>(title: Str, work: fn() fails E) fails E {
-  began = Clock.monotonic()
-  work()
-  elapsed = Clock.monotonic() - began
-  Console.print("{title}: {elapsed.ms()} ms")
-  verify(elapsed < 10s, "all of this takes under 10 seconds")
-}
+import ../support/checks { timed, verify }
 
 fn byte_at(file: Int, offset: Int) -> u8 { u8((offset + 100 * file) % 251) }
 
@@ -74,7 +63,7 @@ fn many_small_files() {
 }
 
 fn main() {
-  within_ten_seconds("two files of 200,000 extents", () => two_files_in_turn())
-  within_ten_seconds("a file of 32 GiB", () => file_of_32_gib())
-  within_ten_seconds("a million small files", () => many_small_files())
+  timed("two files of 200,000 extents", limit: 10s, () => two_files_in_turn())
+  timed("a file of 32 GiB", limit: 10s, () => file_of_32_gib())
+  timed("a million small files", limit: 10s, () => many_small_files())
 }

@@ -1,11 +1,8 @@
 // Reads files that are larger than the most that one read returns, and checks the answers.
 import records { BadNumber, RecordNumber, Volume }
+import ../support/checks { verify }
 
 const limit = 1 << 30
-
-fn verify(is_true: Bool, rule: Str) {
-  if not is_true { panic("broken: {rule}") }
-}
 
 // Why a read is refused, in the words that a caller would print.
 fn refusal(edit volume: Volume, number: RecordNumber, offset: Int, count: Int) -> Text? {

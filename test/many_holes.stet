@@ -1,30 +1,25 @@
 // Asks for data on a disk that starts with two million holes, checks the answers, and limits the
 // time. A search that looked at every hole would take minutes.
-import records { Extent, Volume }
+import records { Extent }
+import ../support/checks { timed, verify }
+import ../support/volumes { extents_of, lone_holes, volume_with_free }
 
-fn verify(is_true: Bool, rule: Str) {
-  if not is_true { panic("broken: {rule}") }
-}
-
-fn main() {
-  began = Clock.monotonic()
-  var volume = Volume.new(1 << 23)
-  _ = volume.allocate_blocks(4_000_000)
-  holes = List.filled_by(2_000_000, i => Extent { start: 2 * i, count: 1 })
-  for hole in holes { volume.release_blocks(hole) }
-  Console.print("made the holes by {(Clock.monotonic() - began).ms()} ms")
-
-  for start in 4_000_000..4_400_000 by 2 {
-    verify(volume.allocate_blocks(2) == [Extent { start, count: 2 }], "a pair passes every hole")
-  }
-
-  Console.print("passed over them 200,000 times by {(Clock.monotonic() - began).ms()} ms")
+fn pass_over_holes_and_fill_them() {
+  holes = lone_holes(2_000_000)
+  var volume = volume_with_free(1 << 23, holes + [(4_000_000, 4_388_608)])
+  timed("  pass over the holes", steps: 200_000, () => {
+    for start in 4_000_000..4_400_000 by 2 {
+      verify(volume.allocate_blocks(2) == [Extent { start, count: 2 }], "a pair passes every hole")
+    }
+  })
 
   rest = Extent { start: 4_400_000, count: 3_988_608 }
   verify(volume.allocate_blocks(rest.count) == [rest], "the rest of the disk is one extent")
-  verify(volume.allocate_blocks(2_000_000) == holes, "every hole is used, in order")
+  timed("  fill them", steps: holes.size, () => {
+    verify(volume.allocate_blocks(holes.size) == extents_of(holes), "every hole is used, in order")
+  })
+}
 
-  elapsed = Clock.monotonic() - began
-  Console.print("filled them by {elapsed.ms()} ms")
-  verify(elapsed < 10s, "all of this takes under 10 seconds")
+fn main() {
+  timed("two million holes", limit: 10s, pass_over_holes_and_fill_them)
 }

@@ -1,9 +1,9 @@
 #!/bin/sh
-# Runs each case of bench/peak_memory.stet in its own process, so that the peak is that case's.
+# Runs each case of support/peak_memory.stet in its own process, so that the peak is that case's.
 set -e
 folder=$(mktemp -d)
 trap 'rm -rf "$folder"' EXIT
-stet build bench/peak_memory.stet -o "$folder/peak_memory"
+stet build support/peak_memory.stet -o "$folder/peak_memory"
 
 names=$("$folder/peak_memory")
 status=0

@@ -1,26 +1,16 @@
 // Runs the package at a real site's size, checks its answers, and prints how long each part took.
 import random
 import records { Extent, Location, RecordNumber, Volume }
+import ../support/checks { timed, verify }
+import ../support/volumes { lone_holes, volume_with_free }
 
 const comment_count = 4_000_000
-
-fn verify(is_true: Bool, rule: Str) {
-  if not is_true { panic("broken: {rule}") }
-}
-
-fn timed<E>(title: Str, count: Int, work: fn() fails E) fails E {
-  start = Clock.monotonic()
-  work()
-  elapsed = Clock.monotonic() - start
-  ns_each = elapsed.float_seconds() * 1e9 / F64(count)
-  Console.print("{title}: {elapsed.ms()} ms, {ns_each.to_fixed(1)} ns each")
-}
 
 // The volume has room for exactly comment_count records.
 fn fill_and_empty(edit volume: Volume) {
   before = volume.usage()
   var numbers = List<RecordNumber>(), rng = random.new(1)
-  timed("  create", comment_count, () => {
+  timed("  create", steps: comment_count, () => {
     for i in 0..comment_count { numbers.push(volume.create(u64(i).le_bytes())) }
   })
 
@@ -29,7 +19,7 @@ fn fill_and_empty(edit volume: Volume) {
   var order = List.filled_by(comment_count, i => i)
   rng.shuffle(edit order)
   shuffled = order.map(i => numbers[i])
-  timed("  find, in random order", comment_count, () => {
+  timed("  find, in random order", steps: comment_count, () => {
     for at, number in shuffled {
       verify(volume.find(number).load_le64(0) == u64(order[at]), "a record keeps its contents")
     }
@@ -37,31 +27,31 @@ fn fill_and_empty(edit volume: Volume) {
 
   verify(volume.reads() == comment_count, "a find takes one read")
 
-  timed("  remove and create on the full volume", comment_count, () => {
+  timed("  remove and create on the full volume", steps: comment_count, () => {
     for number in shuffled {
       volume.remove(number)
       verify(volume.create("again") == number, "a free record is used again")
     }
   })
 
-  timed("  remove and restore on the full volume", comment_count, () => {
+  timed("  remove and restore on the full volume", steps: comment_count, () => {
     for number in shuffled {
       volume.remove(number)
       volume.restore(number, "again")
     }
   })
 
-  timed("  remove, in random order", comment_count, () => {
+  timed("  remove, in random order", steps: comment_count, () => {
     for number in shuffled { volume.remove(number) }
   })
 
   verify(volume.usage() == before, "empty groups return their blocks")
 
-  timed("  make and release a group", comment_count, () => {
+  timed("  make and release a group", steps: comment_count, () => {
     for _ in 0..comment_count { volume.remove(volume.create("alone")) }
   })
 
-  timed("  restore", comment_count, () => {
+  timed("  restore", steps: comment_count, () => {
     for i, number in numbers { volume.restore(number, u64(i).le_bytes()) }
   })
 
@@ -77,9 +67,7 @@ fn comments_on_an_empty_disk() {
 fn comments_between_maps() {
   Console.print("{comment_count} comments, with only one block in four free")
   block_count = comment_count / 4
-  var volume = Volume.new(block_count)
-  _ = volume.allocate_blocks(block_count)
-  for start in 1..block_count by 4 { volume.release_blocks(Extent { start, count: 1 }) }
+  var volume = volume_with_free(block_count, lone_holes(block_count / 4, first: 1, step: 4))
   fill_and_empty(edit volume)
 }
 
@@ -87,13 +75,15 @@ fn largest_volume() {
   Console.print("2^32 blocks, of which only the last is left for records")
   map_size = (1 << 32) - 1
   var volume = Volume.new(map_size + 1)
-  timed("  allocate the map's blocks", map_size, () => { _ = volume.allocate_blocks(map_size) })
+  timed("  allocate the map's blocks", steps: map_size, () => {
+    _ = volume.allocate_blocks(map_size)
+  })
 
   number = volume.create("last")
   verify(volume.locate(number).block == map_size, "the last block is used")
   verify(volume.find(number).starts_with("last"), "a record keeps its contents")
 
-  timed("  release them", map_size, () => volume.release_blocks(Extent {
+  timed("  release them", steps: map_size, () => volume.release_blocks(Extent {
     start: 0,
     count: map_size,
   }))
@@ -109,7 +99,6 @@ fn largest_volume() {
 }
 
 fn restore_the_highest_number() {
-  start = Clock.monotonic()
   var volume = Volume.new(1 << 32)
   highest = RecordNumber((1 << 36) - 1)
   volume.restore(highest, "last")
@@ -121,15 +110,11 @@ fn restore_the_highest_number() {
   verify(next == RecordNumber((1 << 36) - 64), "its group's free records are used")
   for number in [highest, next] { volume.remove(number) }
   verify(volume.usage().free_blocks == 1 << 32, "every block comes back")
-
-  elapsed = Clock.monotonic() - start
-  Console.print("2^32 blocks, with the highest number restored: {elapsed.ms()} ms")
-  verify(elapsed < 10s, "it takes under 10 seconds")
 }
 
 fn main() {
   comments_on_an_empty_disk()
   comments_between_maps()
   largest_volume()
-  restore_the_highest_number()
+  timed("2^32 blocks, with the highest number restored", limit: 10s, restore_the_highest_number)
 }

@@ -1,7 +1,10 @@
-// Runs the case that's named, checks its answers, and limits the process's peak memory. With no
-// name, it lists the cases.
+// The program that test/peak_memory.sh runs. It runs the case that's named, checks its answers, and
+// limits the process's peak memory. With no name, it lists the cases.
+//
+// It can't be in test/, where stet takes every program for a script.
 import records { Extent, RecordNumber, Volume }
 import unix { Process }
+import ./checks { verify }
 
 table Case            | peak_limit: Int {
   files_halved        | 30_000_000
@@ -14,10 +17,6 @@ table Case            | peak_limit: Int {
   side_by_side        | 95_000_000
   alone_in_leaves     | 220_000_000
   alone_in_branches   | 65_000_000
-}
-
-fn verify(is_true: Bool, rule: Str) {
-  if not is_true { panic("broken: {rule}") }
 }
 
 // Each of 100 files in turn grows to 65,536 extents, and is cut until one block is left.

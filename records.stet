@@ -9,17 +9,17 @@ pub module
 import ./core/allocator { Allocator }
 import ./core/bits
 import ./core/disk { Disk, counter_is_full, padded }
+import ./core/extent { any_has, are_nonempty_and_disjoint, are_spaced_in_order, is_on_disk }
 import ./core/file { Length, are_extents_of }
 import ./core/file_bytes { ReadSize, blocks_touched, byte_at, max_read_size }
 import ./core/files { Files }
-import ./core/free_space { any_has }
 import ./core/geometry
 
 part core/proofs/volume
 
 pub type RecordNumber = geometry.RecordNumber
 pub type Location = geometry.Location
-pub type Extent = free_space.Extent
+pub type Extent = extent.Extent
 pub type Usage = allocator.Usage
 
 pub type BadGeometry = geometry.BadGeometry
@@ -612,7 +612,7 @@ fn Volume.attach_blocks(edit self, number: RecordNumber, length: Length, extents
   proved require @allocator.is_live(number) and length > @file_size(number)
   proved require @file_blocks(number).size + extents.sum(extent => extent.count)
     == length.ceil_div(@block_size())
-  proved require free_space.are_distinct(extents) and every block: Int {
+  proved require are_nonempty_and_disjoint(extents) and every block: Int {
     if any_has(extents, block) { @is_by_hand(block) and @disk.is_blank(block) }
   }
 
@@ -691,7 +691,7 @@ fn Volume.detach_blocks(edit self, number: RecordNumber, length: Length) -> List
   claim @has_resized(old self, number, length) and @has_same_other_files(old self, number)
   claim @has_same_records(old self) and identical(@allocator, old @allocator)
   claim @file_blocks(number).is_prefix_of((old self).file_blocks(number))
-  claim free_space.are_distinct(result) and every block: Int {
+  claim are_nonempty_and_disjoint(result) and every block: Int {
     any_has(result, block) == ((old @files).has(number, block) and not @files.has(number, block))
   }
 
@@ -713,7 +713,7 @@ fn Volume.detach_blocks(edit self, number: RecordNumber, length: Length) -> List
 }
 
 fn Volume.release_each(edit self, extents: [Extent]) {
-  proved require free_space.are_distinct(extents) and every block: Int {
+  proved require are_nonempty_and_disjoint(extents) and every block: Int {
     if any_has(extents, block) { @is_by_hand(block) }
   }
 
@@ -755,7 +755,7 @@ pub fn Volume.allocate_blocks(edit self, count: Int) -> List<Extent> fails Full 
   claim if fails { identical(self, old self) }
   claim if succeeds {
     result.sum(extent => extent.count) == count and every block: Int {
-      if result.any(extent => extent.has(block)) {
+      if any_has(result, block) {
         (old self).is_free(block) and @data(block) == padded([], @block_size())
       } else {
         @is_free(block) == (old self).is_free(block) and @data(block) == (old self).data(block)
@@ -770,7 +770,7 @@ pub fn Volume.allocate_blocks(edit self, count: Int) -> List<Extent> fails Full 
   }
 
   // They're in order, and neighbors come as one extent.
-  claim if succeeds { free_space.are_apart(result) }
+  claim if succeeds { are_spaced_in_order(result) }
 
   // No other choice of free blocks has fewer extents.
   claim if succeeds { (old @allocator).needs_extents(count, result.size) }
@@ -886,7 +886,7 @@ pub fn Volume.write_block(edit self, block: Int, contents: [u8]) fails BadBlock 
 
 // To the allocator, a file's blocks are data like any other.
 fn Volume.check_is_in_no_file(self, extent: Extent) fails BadBlock {
-  if free_space.is_on_disk(extent, @allocator.geometry.block_count) and @files.overlaps(extent) {
+  if is_on_disk(extent, @allocator.geometry.block_count) and @files.overlaps(extent) {
     fail :belongs_to_file
   }
 }

@@ -1,7 +1,8 @@
 // Decides who owns each record and block. It never touches the disk.
 import ./bit_tree { BitTree }
 import ./bits
-import ./free_space { Extent, FreeSpace, GroupBlocks }
+import ./extent { Extent, any_has, are_nonempty_and_disjoint, are_spaced_in_order, is_on_disk }
+import ./free_space { FreeSpace, GroupBlocks }
 import ./geometry { Geometry, Location, RecordNumber }
 import ./group { Group }
 import ./radix_tree { RadixTree }
@@ -510,7 +511,7 @@ pub fn Allocator.allocate_blocks(edit self, count: Int) -> List<Extent> fails Fu
   claim identical(@groups, old @groups)
   claim if succeeds {
     result.sum(extent => extent.count) == count and every block: Int {
-      if result.any(extent => extent.has(block)) {
+      if any_has(result, block) {
         (old self).is_free(block) and @holds_data(block)
       } else {
         @is_free(block) == (old self).is_free(block)
@@ -519,7 +520,7 @@ pub fn Allocator.allocate_blocks(edit self, count: Int) -> List<Extent> fails Fu
   }
 
   claim if succeeds {
-    free_space.are_apart(result) and (old self).needs_extents(count, result.size)
+    are_spaced_in_order(result) and (old self).needs_extents(count, result.size)
   }
 
   claim if succeeds { (old self).takes_longest_first(result) }
@@ -545,12 +546,12 @@ pub fn Allocator.allocate_growth(edit self, next: Size?, count: Int) -> List<Ext
   claim if succeeds {
     @space.count == old @space.count - count
       and result.sum(extent => extent.count) == count
-      and free_space.are_distinct(result)
+      and are_nonempty_and_disjoint(result)
   }
 
   claim if succeeds {
     every block: Int {
-      if free_space.any_has(result, block) {
+      if any_has(result, block) {
         (old self).is_free(block) and @holds_data(block)
       } else {
         @is_free(block) == (old self).is_free(block)
@@ -564,7 +565,7 @@ pub fn Allocator.allocate_growth(edit self, next: Size?, count: Int) -> List<Ext
   var extents = @space.take_extents(count - adjoining.count)
   if adjoining.count == 0 { return extents }
   prove every extent in extents {
-    free_space.any_has(extents, extent.start)
+    any_has(extents, extent.start)
       and not adjoining.has(extent.start)
       and not extent.has(adjoining.start)
   }
@@ -594,7 +595,7 @@ pub fn Allocator.check_is_data(self, extent: Extent) fails BadBlock {
   claim succeeds == @is_all_data(extent)
   claim if fails BadBlock(why) { @explains_extent(why, extent) }
 
-  if not free_space.is_on_disk(extent, @geometry.block_count) { fail :out_of_range }
+  if not is_on_disk(extent, @geometry.block_count) { fail :out_of_range }
   if @space.overlaps(extent) { fail :not_in_use }
   if @overlaps_records(extent) { fail :holds_records }
 }
@@ -603,8 +604,10 @@ fn Allocator.overlaps_records(self, extent: Extent) -> Bool {
   claim result == any block: Int { extent.has(block) and @holds_records(block) }
 
   shift = @geometry.record_shift
+
+  // The groups' masks are the words of a bitmap of slots, so the blocks are turned into slots.
   slots = Extent { start: extent.start << shift, count: extent.count << shift }
-  for index in (slots.start >> 6)..(slots.start + slots.count).ceil_div(64) {
+  for index in slots.first_word()..slots.end_word() {
     invariant every block: Int {
       if extent.has(block) and block >> @geometry.group_shift() < index {
         not @holds_records(block)
@@ -612,7 +615,7 @@ fn Allocator.overlaps_records(self, extent: Extent) -> Bool {
     }
 
     group = @groups.get(index) else continue
-    overlap = group.backed & free_space.mask_within(slots, index * 64, 64)
+    overlap = group.backed & slots.mask_in(index)
     if overlap != 0 {
       spec number = index * 64 + bits.lowest(overlap)
       prove slots.has(number) and @is_backed(RecordNumber(number))

@@ -1,5 +1,5 @@
 // A set of a disk's blocks, with one bit for each. It takes no memory until its first block comes.
-import ./free_space { Extent, is_on_disk, mask_within }
+import ./extent { Extent, is_on_disk }
 import ./geometry { BlockCount }
 
 pub type BlockSet { pub readonly block_count: BlockCount, words: List<u64> = [] }
@@ -18,9 +18,7 @@ pub fn BlockSet.add(edit self, extent: Extent) {
   claim every block: Int { @has(block) == ((old self).has(block) or extent.has(block)) }
 
   if @words.is_empty() { @words = List.filled(@block_count.ceil_div(64), u64(0)) }
-  for word in (extent.start >> 6)..(extent.start + extent.count).ceil_div(64) {
-    @words[word] |= mask_within(extent, word * 64, 64)
-  }
+  for word in extent.first_word()..extent.end_word() { @words[word] |= extent.mask_in(word) }
 }
 
 pub fn BlockSet.remove(edit self, extent: Extent) {
@@ -32,9 +30,7 @@ pub fn BlockSet.remove(edit self, extent: Extent) {
   }
 
   if @words.is_empty() { return }
-  for word in (extent.start >> 6)..(extent.start + extent.count).ceil_div(64) {
-    @words[word] &= ~mask_within(extent, word * 64, 64)
-  }
+  for word in extent.first_word()..extent.end_word() { @words[word] &= ~extent.mask_in(word) }
 }
 
 pub fn BlockSet.overlaps(self, extent: Extent) -> Bool {
@@ -44,8 +40,8 @@ pub fn BlockSet.overlaps(self, extent: Extent) -> Bool {
   claim result == any block: Int { extent.has(block) and @has(block) }
 
   if @words.is_empty() { return false }
-  for word in (extent.start >> 6)..(extent.start + extent.count).ceil_div(64) {
-    if @words[word] & mask_within(extent, word * 64, 64) != 0 { return true }
+  for word in extent.first_word()..extent.end_word() {
+    if @words[word] & extent.mask_in(word) != 0 { return true }
   }
 
   false

@@ -1,5 +1,5 @@
 // One file's length, and where its blocks lie on the disk, in the file's order.
-import ./free_space { Extent, any_has, are_distinct, is_on_disk }
+import ./extent { Extent, any_has, are_nonempty_and_disjoint, is_on_disk }
 import ./geometry { max_blocks }
 import ./high_water { HighWater }
 
@@ -117,7 +117,7 @@ pub fn File.cut(edit self, count: Size) -> List<Extent> {
   claim terminates
   claim @length == old @length
     and @blocks() == (old self).blocks()[..count]
-    and are_distinct(result)
+    and are_nonempty_and_disjoint(result)
   claim every block: Int {
     any_has(result, block) == ((old self).blocks().has(block) and not @blocks().has(block))
   }
@@ -127,7 +127,7 @@ pub fn File.cut(edit self, count: Size) -> List<Extent> {
   while @block_count() > count {
     invariant count <= @blocks().size <= (old self).blocks().size
       and @blocks() == (old self).blocks()[..@blocks().size]
-    invariant @length == old @length and are_distinct(dropped)
+    invariant @length == old @length and are_nonempty_and_disjoint(dropped)
     invariant every block: Int {
       any_has(dropped, block) == ((old self).blocks().has(block) and not @blocks().has(block))
     }

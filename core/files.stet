@@ -1,7 +1,7 @@
 // The length and the blocks of every record's file. It never touches the disk.
 import ./block_set { BlockSet }
 import ./file { File, Length }
-import ./free_space { Extent, any_has, are_distinct, is_on_disk }
+import ./extent { Extent, any_has, are_nonempty_and_disjoint, is_on_disk }
 import ./geometry { BlockCount, RecordNumber }
 import ./high_water { HighWater }
 
@@ -103,7 +103,7 @@ pub fn Files.cut(
   claim terminates
   claim @disk_size() == (old self).disk_size() and @differs_only_in(old self, number)
   claim @length(number) == length and @blocks(number) == (old self).blocks(number)[..block_count]
-  claim are_distinct(result)
+  claim are_nonempty_and_disjoint(result)
   claim every block: Int {
     any_has(result, block) == ((old self).has(number, block) and not @has(number, block))
       and @owns(block) == ((old self).owns(block) and not any_has(result, block))

@@ -1,6 +1,10 @@
 // Which blocks are free, and where there's room for a whole group.
 import ./bit_tree { BitTree }
 import ./bits { RunShift }
+import ./extent {
+  Extent, any_has, are_nonempty_and_disjoint, are_spaced_in_order, are_spaced_in_any_order,
+  is_on_disk,
+}
 import ./geometry { BlockCount, Geometry }
 import ./run_tree { RunTree }
 
@@ -8,23 +12,6 @@ part proofs/free_space, proofs/placement
 
 // Some of the blocks in the span of the disk that a group covers. Bit 0 is the span's first block.
 pub data GroupBlocks { group: Size, mask: u64 }
-
-// A run of blocks.
-pub data Extent { start: Int, count: Int }
-
-pub fn is_on_disk(extent: Extent, block_count: BlockCount) -> Bool {
-  extent.count >= 0 and 0 <= extent.start <= block_count - extent.count
-}
-
-// The extent's blocks among the `size` that begin at `start`. The two have to overlap.
-pub fn mask_within(extent: Extent, start: Int, size: bits.Count) -> u64 {
-  claim every at in 0..64 {
-    has_bit(result, at) == (at < size and extent.has(start + at))
-  }
-
-  bits.first(min(extent.start + extent.count - start, size))
-    & ~bits.first(max(extent.start - start, 0))
-}
 
 pub type FreeSpace {
   blocks: RunTree,
@@ -178,15 +165,15 @@ pub fn FreeSpace.take_extents(edit self, count: Size) -> List<Extent> {
   claim @count == old @count - count and result.sum(extent => extent.count) == count
   claim every extent in result { extent.count > 0 }
   claim every block: Int {
-    if result.any(extent => extent.has(block)) {
+    if any_has(result, block) {
       (old self).is_free(block) and not @is_free(block)
     } else {
       @is_free(block) == (old self).is_free(block)
     }
   }
 
-  claim are_distinct(result)
-  claim are_apart(result) and (old self).needs_extents(count, result.size)
+  claim are_nonempty_and_disjoint(result)
+  claim are_spaced_in_order(result) and (old self).needs_extents(count, result.size)
   claim (old self).takes_longest_first(result)
   claim every start: Int {
     if count > 0 and (old self).is_all_free(Extent { start, count }) {
@@ -200,7 +187,7 @@ pub fn FreeSpace.take_extents(edit self, count: Size) -> List<Extent> {
     invariant extents.sum(extent => extent.count) == count - left
 
     // So far no extent could have been joined to another.
-    invariant (old self).has_given(extents, self) and never_touch(extents)
+    invariant (old self).has_given(extents, self) and are_spaced_in_any_order(extents)
 
     // Nor could another choice have saved one.
     invariant (old self).needs_extents(count, extents.size)
@@ -278,12 +265,12 @@ fn FreeSpace.count_from(self, start: Size, limit: Size) -> Int {
   claim result == limit or not @is_free(start + result)
 
   wanted = Extent { start, count: min(limit, @block_count - start) }
-  for leaf in (start >> 6)..(start + wanted.count).ceil_div(64) {
+  for leaf in wanted.first_word()..wanted.end_word() {
     invariant every block: Int {
       if wanted.has(block) and block < leaf * 64 { @is_free(block) }
     }
 
-    in_use = ~@blocks.leaf(leaf) & mask_within(wanted, leaf * 64, 64)
+    in_use = ~@blocks.leaf(leaf) & wanted.mask_in(leaf)
     if in_use != 0 { return leaf * 64 + bits.lowest(in_use) - start }
   }
 
@@ -300,9 +287,8 @@ fn FreeSpace.take_extent(edit self, extent: Extent) {
     @is_free(block) == ((old self).is_free(block) and not extent.has(block))
   }
 
-  Extent { start, count } = extent
-  for leaf in (start >> 6)..(start + count).ceil_div(64) {
-    invariant @count == old @count - (leaf * 64 - start).clamp(0, count)
+  for leaf in extent.first_word()..extent.end_word() {
+    invariant @count == old @count - (leaf * 64 - extent.start).clamp(0, extent.count)
     invariant every block: Int {
       @is_free(block)
         == ((old self).is_free(block) and not (extent.has(block) and block < leaf * 64))
@@ -312,12 +298,12 @@ fn FreeSpace.take_extent(edit self, extent: Extent) {
       if extent.has(leaf * 64 + at) { @is_free(leaf * 64 + at) and has_bit(@blocks.leaf(leaf), at) }
     }
 
-    @take_from_leaf(leaf, mask_within(extent, leaf * 64, 64))
+    @take_from_leaf(leaf, extent.mask_in(leaf))
   }
 }
 
 pub fn FreeSpace.return_extent(edit self, extent: Extent) {
-  require extent.count >= 0 and 0 <= extent.start <= @block_count - extent.count
+  require is_on_disk(extent, @block_count)
   require not @overlaps(extent)
 
   claim never panics
@@ -326,7 +312,7 @@ pub fn FreeSpace.return_extent(edit self, extent: Extent) {
     @is_free(block) == ((old self).is_free(block) or extent.has(block))
   }
 
-  for leaf in (extent.start >> 6)..(extent.start + extent.count).ceil_div(64) {
+  for leaf in extent.first_word()..extent.end_word() {
     invariant @count == old @count + (leaf * 64 - extent.start).clamp(0, extent.count)
     invariant every block: Int {
       @is_free(block) == ((old self).is_free(block) or (extent.has(block) and block < leaf * 64))
@@ -336,7 +322,7 @@ pub fn FreeSpace.return_extent(edit self, extent: Extent) {
       not (has_bit(@blocks.leaf(leaf), at) and extent.has(leaf * 64 + at))
     }
 
-    @return_to_leaf(leaf, mask_within(extent, leaf * 64, 64))
+    @return_to_leaf(leaf, extent.mask_in(leaf))
   }
 }
 
@@ -344,12 +330,12 @@ pub fn FreeSpace.return_extent(edit self, extent: Extent) {
 pub fn FreeSpace.overlaps(self, extent: Extent) -> Bool {
   claim result == any block: Int { extent.has(block) and @is_free(block) }
 
-  for leaf in (extent.start >> 6)..(extent.start + extent.count).ceil_div(64) {
+  for leaf in extent.first_word()..extent.end_word() {
     invariant every block: Int {
       if extent.has(block) and block < leaf * 64 { not @is_free(block) }
     }
 
-    if @blocks.leaf(leaf) & mask_within(extent, leaf * 64, 64) != 0 { return true }
+    if @blocks.leaf(leaf) & extent.mask_in(leaf) != 0 { return true }
   }
 
   false
@@ -421,7 +407,8 @@ pub spec fn FreeSpace.is_all_free(self, extent: Extent) -> Bool {
 
 // These extents could be handed out together.
 spec fn FreeSpace.could_give(self, extents: [Extent]) -> Bool {
-  are_apart(extents) and every extent in extents { extent.count > 0 and @is_all_free(extent) }
+  are_spaced_in_order(extents)
+    and every extent in extents { extent.count > 0 and @is_all_free(extent) }
 }
 
 // However `count` free blocks are chosen, they take at least this many extents.
@@ -468,29 +455,6 @@ spec fn FreeSpace.is_run(self, extent: Extent) -> Bool {
   @is_all_free(extent)
     and not @is_free(extent.start - 1)
     and not @is_free(extent.start + extent.count)
-}
-
-pub spec fn Extent.has(self, block: Int) -> Bool { @start <= block < @start + @count }
-
-// Each extent lies after the one before it, and doesn't touch it.
-pub spec fn are_apart(extents: [Extent]) -> Bool {
-  every at in 1..extents.size {
-    extents[at - 1].start + extents[at - 1].count < extents[at].start
-  }
-}
-
-pub spec fn any_has(extents: [Extent], block: Int) -> Bool {
-  extents.any(extent => extent.has(block))
-}
-
-// None of the extents is empty, and no block is in two of them.
-pub spec fn are_distinct(extents: [Extent]) -> Bool {
-  every j in 0..extents.size {
-    extents[j].count > 0 and every i in 0..j {
-      extents[i].start + extents[i].count <= extents[j].start
-        or extents[j].start + extents[j].count <= extents[i].start
-    }
-  }
 }
 
 pub spec fn GroupBlocks.has(self, block: Int, group_shift: RunShift) -> Bool {

@@ -4,18 +4,7 @@ part of free_space
 // What's free afterward is what was free, apart from these extents.
 spec fn FreeSpace.has_given(self, extents: [Extent], after: FreeSpace) -> Bool {
   (every extent in extents { extent.count > 0 and @is_all_free(extent) }) and every block: Int {
-    after.is_free(block) == (@is_free(block) and not extents.any(extent => extent.has(block)))
-  }
-}
-
-spec fn Extent.is_clear_of(self, other: Extent) -> Bool {
-  @start + @count < other.start or other.start + other.count < @start
-}
-
-// Like `are_apart`, but in any order.
-spec fn never_touch(extents: [Extent]) -> Bool {
-  every j in 0..extents.size {
-    every i in 0..j { extents[i].is_clear_of(extents[j]) }
+    after.is_free(block) == (@is_free(block) and not any_has(extents, block))
   }
 }
 
@@ -61,11 +50,13 @@ proof fn next_run_keeps_rule(
   next: Extent,
   wanted: Int,
 ) {
-  require space.has_given(taken, now), never_touch(taken), space.are_longest_runs(taken, none)
+  require space.has_given(taken, now),
+    are_spaced_in_any_order(taken),
+    space.are_longest_runs(taken, none)
   require now.is_next_run(next, wanted)
 
   spec all = taken + [next]
-  claim never_touch(all) and space.is_all_free(next)
+  claim are_spaced_in_any_order(all) and space.is_all_free(next)
   claim if next.count < wanted {
     space.are_longest_runs(all, none)
   } else {
@@ -89,20 +80,24 @@ proof fn run_is_whole(space: FreeSpace, run: Extent, other: Extent) {
   claim if run.has(other.start) {
     other.start + other.count <= run.start + run.count
   } else {
-    run.is_clear_of(other)
+    run.is_spaced_from(other)
   }
 
   prove space.is_free(run.start) and space.is_free(run.start + run.count - 1)
 }
 
 proof fn order_is_ignored(space: FreeSpace, after: FreeSpace, taken: [Extent], sorted: [Extent]) {
-  require space.has_given(taken, after), never_touch(taken), space.takes_longest_first(taken)
+  require space.has_given(taken, after),
+    are_spaced_in_any_order(taken),
+    space.takes_longest_first(taken)
   require is_permutation(sorted, taken), sorted.sorted((a, b) => a.start < b.start)
 
-  claim space.has_given(sorted, after) and are_apart(sorted) and space.takes_longest_first(sorted)
+  claim space.has_given(sorted, after)
+    and are_spaced_in_order(sorted)
+    and space.takes_longest_first(sorted)
 
   prove every extent in sorted { taken.has(extent) }
-  prove never_touch(sorted)
+  prove are_spaced_in_any_order(sorted)
   prove every rest in taken {
     if space.are_longest_runs(taken, rest) and space.is_lowest_fit(taken, rest) {
       space.are_longest_runs(sorted, rest) and space.is_lowest_fit(sorted, rest)

@@ -13,7 +13,7 @@ import ./core/extent { any_has, are_nonempty_and_disjoint, are_spaced_in_order, 
 import ./core/file { Length, are_extents_of }
 import ./core/file_bytes { ReadSize, blocks_touched, byte_at, max_read_size }
 import ./core/files { Files }
-import ./core/geometry
+import ./core/geometry { group_of }
 
 part core/proofs/volume
 
@@ -136,17 +136,17 @@ pub fn Volume.create(edit self, contents: [u8]) -> RecordNumber fails TooLarge |
   // Otherwise they're taken for this record's group, which is whole if there's room for that.
   claim every block: Int {
     @is_free(block) == before.is_free(block)
-      or (succeeds and @allocator.holds_records(block) and @group_of(block) == Int(result) / 64)
+      or (succeeds and @allocator.holds_records(block) and @span_of(block) == group_of(result))
   }
 
   claim if succeeds and before.usage().free_records == 0 and before.allocator.has_free_span() {
-    @allocator.has_whole_group(Int(result) / 64)
+    @allocator.has_whole_group(group_of(result))
   }
 
   // The lowest comes first.
   claim if succeeds { @allocator.is_lowest_record(result) }
   claim if succeeds and before.usage().free_records == 0 {
-    before.allocator.is_lowest_span(Int(result) / 64)
+    before.allocator.is_lowest_span(group_of(result))
   }
 
   claim if succeeds { @record(result) == padded(contents, @record_size()) }
@@ -228,9 +228,9 @@ pub fn Volume.restore(edit self, number: RecordNumber, contents: [u8]) fails Bad
   claim if before.usage().free_records > 0 { @allocator.has_same_owners(before.allocator) }
 
   // A group that's made gets all the free blocks of its span. No other block is taken or freed.
-  spec makes_group = succeeds and not before.allocator.has_group(Int(number) / 64)
+  spec makes_group = succeeds and not before.allocator.has_group(group_of(number))
   claim every block: Int {
-    if makes_group and before.is_free(block) and @group_of(block) == Int(number) / 64 {
+    if makes_group and before.is_free(block) and @span_of(block) == group_of(number) {
       @allocator.holds_records(block)
     } else {
       @is_free(block) == before.is_free(block)
@@ -351,8 +351,8 @@ pub fn Volume.remove(edit self, number: RecordNumber) fails BadNumber {
         == ((old self).is_free(block)
           or (old self).file_blocks(number).has(block)
           or ((old @allocator).holds_records(block)
-            and @group_of(block) == Int(number) / 64
-            and @has_no_records(Int(number) / 64)))
+            and @span_of(block) == group_of(number)
+            and @allocator.has_no_records(group_of(number))))
     }
   }
 
@@ -362,7 +362,7 @@ pub fn Volume.remove(edit self, number: RecordNumber) fails BadNumber {
 
   // The next owner of these blocks mustn't see the old records.
   returned = @allocator.release_record(number) else return
-  start = returned.group << @allocator.geometry.group_shift()
+  start = @allocator.geometry.span_start(returned.group)
   for position in bits.positions(returned.mask) {
     invariant @disk.block_size == old @disk.block_size
       and @disk.reads == old @disk.reads
@@ -425,7 +425,7 @@ pub fn Volume.save(edit self, contents: [u8], file: [u8]) -> RecordNumber fails 
         or @file_blocks(result).has(block)
         or (before.usage().free_records == 0
           and @allocator.holds_records(block)
-          and @group_of(block) == Int(result) / 64)
+          and @span_of(block) == group_of(result))
     }
   }
 
@@ -949,11 +949,7 @@ spec fn Volume.has_room_for(self, number: RecordNumber, length: Int) -> Bool {
 }
 
 // The group whose span of the disk has this block.
-spec fn Volume.group_of(self, block: Int) -> Int { block >> @allocator.geometry.group_shift() }
-
-spec fn Volume.has_no_records(self, group: Int) -> Bool {
-  every slot in 0..64 { not @allocator.is_used(RecordNumber(group * 64 + slot)) }
-}
+spec fn Volume.span_of(self, block: Int) -> Int { @allocator.geometry.span_of(block) }
 
 spec fn Volume.has_same_records(self, other: Volume) -> Bool {
   every number: RecordNumber { @record(number) == other.record(number) }

@@ -3,7 +3,9 @@ import ./bit_tree { BitTree }
 import ./bits
 import ./extent { Extent, any_has, are_nonempty_and_disjoint, are_spaced_in_order, is_on_disk }
 import ./free_space { FreeSpace, GroupBlocks }
-import ./geometry { Geometry, Location, RecordNumber }
+import ./geometry {
+  Geometry, Location, RecordNumber, group_of, join_number, number_in, slot_of, split_number,
+}
 import ./group { Group }
 import ./radix_tree { RadixTree }
 
@@ -132,8 +134,9 @@ pub fn Allocator.locate(self, number: RecordNumber) -> Location fails BadNumber 
   claim if succeeds { @holds_records(result.block) } by { live_record_has_its_block(self, number) }
 
   if not @geometry.covers(number) { fail :out_of_range }
-  group = @groups.get(Int(number) >> 6) else fail :no_group
-  match group.state(Int(number) & 63) {
+  (index, slot) = split_number(number)
+  group = @groups.get(index) else fail :no_group
+  match group.state(slot) {
     :gap => fail :gap
     :free => fail :not_in_use
     :used => @geometry.locate(number)
@@ -151,18 +154,16 @@ pub fn Allocator.allocate_record(edit self) -> RecordNumber fails Full {
   claim every block: Int { @holds_data(block) == (old self).holds_data(block) }
   claim every block: Int {
     @is_free(block) == (old self).is_free(block)
-      or (succeeds
-        and @holds_records(block)
-        and block >> @geometry.group_shift() == Int(result) / 64)
+      or (succeeds and @holds_records(block) and @geometry.span_of(block) == group_of(result))
   }
 
   claim if not (old self).has_free_record() and (old self).has_free_span() {
-    succeeds and @has_whole_group(Int(result) / 64)
+    succeeds and @has_whole_group(group_of(result))
   }
 
   claim if succeeds { @is_lowest_record(result) }
   claim if succeeds and not (old self).has_free_record() {
-    (old self).is_lowest_span(Int(result) / 64)
+    (old self).is_lowest_span(group_of(result))
   }
 
   // No number is handed out twice, and no other record comes or goes.
@@ -179,14 +180,12 @@ pub fn Allocator.allocate_record(edit self) -> RecordNumber fails Full {
   index = @groups_with_free.lowest() else return @allocate_in_new_blocks()
   proof group_is_on_disk(self, index)
   edit group = @groups.get(index) else panic("a group with free records is in the first tree")
-  prove (old self).is_free_record(
-    RecordNumber(index * 64 + bits.lowest(group.backed & ~group.used))
-  )
+  prove (old self).is_free_record(number_in(index, bits.lowest(group.backed & ~group.used)))
   slot = group.allocate()
   if not group.has_free() { @groups_with_free.remove(index) }
   @record_count += 1
   proof one_group_changed(old @groups, @groups, @geometry.group_count(), index)
-  RecordNumber(index * 64 + slot)
+  join_number(index, slot)
 }
 
 // Takes the record with this number, even if a lower one is free. If it has no group, that's made
@@ -206,15 +205,14 @@ pub fn Allocator.allocate_record_at(edit self, number: RecordNumber) fails BadNu
     @is_free(block)
       == ((old self).is_free(block)
         and not (succeeds
-          and not (old self).has_group(Int(number) / 64)
-          and block >> @geometry.group_shift() == Int(number) / 64))
+          and not (old self).has_group(group_of(number))
+          and @geometry.span_of(block) == group_of(number)))
   }
 
   @check_is_available(number)
-  index = Int(number) >> 6
-  slot = Int(number) & 63
+  (index, slot) = split_number(number)
   proof counters_are_small(self)
-  proof split_number(Int(number), @geometry.record_shift)
+  proof block_is_in_its_span(@geometry, number)
   proof backed_by_its_block(self, number)
   proof second_tree_shows_free_records(self)
   edit group = @groups.get(index) else {
@@ -280,33 +278,32 @@ fn Allocator.allocate_in_new_blocks(edit self) -> RecordNumber fails Full {
   claim every block: Int { @holds_data(block) == (old self).holds_data(block) }
   claim every block: Int {
     @is_free(block) == (old self).is_free(block)
-      or (succeeds
-        and @holds_records(block)
-        and block >> @geometry.group_shift() == Int(result) / 64)
+      or (succeeds and @holds_records(block) and @geometry.span_of(block) == group_of(result))
   }
 
-  claim if (old self).has_free_span() { succeeds and @has_whole_group(Int(result) / 64) }
+  claim if (old self).has_free_span() { succeeds and @has_whole_group(group_of(result)) }
   claim if succeeds { @is_lowest_record(result) }
-  claim if succeeds { (old self).is_lowest_span(Int(result) / 64) }
+  claim if succeeds { (old self).is_lowest_span(group_of(result)) }
 
   proof free_space.count_is_zero(@space)
   blocks = @space.take_for_group() else fail Full {}
   spec shift = @geometry.record_shift
   slot = bits.lowest(blocks.mask) << @geometry.record_shift
-  proof first_slot_of_blocks(blocks.mask, shift)
+  proof first_slot_of_blocks(@geometry, blocks.mask)
   @allocate_in_blocks(blocks, slot)
   proof free_space.span_is_aligned(blocks.group, @geometry.group_shift())
 
   // If any span was wholly free, this one was, so every slot is now backed.
   prove if (old self).has_free_span() { @has_whole_group(blocks.group) } by {
     prove (old @space).is_wholly_free(blocks.group)
-    prove (blocks.group + 1) << (6 - shift) == (blocks.group << (6 - shift)) + (64 >> shift) by {
+    prove @geometry.block_in(blocks.group + 1, 0)
+        == @geometry.block_in(blocks.group, @geometry.span_size()) by {
       cases shift
     }
 
-    prove every at in 0..64 >> shift {
-      (old @space).is_free((blocks.group << (6 - shift)) + at)
-        and blocks.has((blocks.group << (6 - shift)) + at, 6 - shift)
+    prove every at in 0..@geometry.span_size() {
+      (old @space).is_free(@geometry.block_in(blocks.group, at))
+        and blocks.has(@geometry.block_in(blocks.group, at), @geometry.group_shift())
         and has_bit(blocks.mask, at)
     }
 
@@ -324,7 +321,7 @@ fn Allocator.allocate_in_new_blocks(edit self) -> RecordNumber fails Full {
   prove @groups.get(blocks.group) is some(group)
     and every at in 0..slot { group.state(at) != :free }
 
-  RecordNumber(blocks.group * 64 + slot)
+  join_number(blocks.group, slot)
 }
 
 // Gives a group some blocks that have just been taken, and takes one of the records in them.
@@ -334,9 +331,10 @@ fn Allocator.allocate_in_blocks(edit self, blocks: GroupBlocks, slot: bits.Posit
 
   // This is the only place where a group gets blocks, so none does while a record is free.
   proved require @groups_with_free.lowest() is none
-  proved require blocks.mask <= bits.first(64 >> shift) and has_bit(blocks.mask, slot >> shift)
+  proved require blocks.mask <= bits.first(@geometry.span_size())
+    and has_bit(blocks.mask, slot >> shift)
   proved require every block: Int {
-    if blocks.has(block, 6 - shift) { @holds_data(block) }
+    if blocks.has(block, @geometry.group_shift()) { @holds_data(block) }
   }
 
   claim never panics
@@ -352,34 +350,39 @@ fn Allocator.allocate_in_blocks(edit self, blocks: GroupBlocks, slot: bits.Posit
   }
 
   claim every block: Int {
-    @holds_records(block) == ((old self).holds_records(block) or blocks.has(block, 6 - shift))
+    @holds_records(block)
+      == ((old self).holds_records(block) or blocks.has(block, @geometry.group_shift()))
   }
 
   proof counters_are_small(self)
   var group = @groups.get(blocks.group) else Group.new(0)
   if group.is_empty() { @group_count += 1 }
-  prove blocks.has((blocks.group << (6 - shift)) + bits.lowest(blocks.mask), 6 - shift)
-  prove blocks.group << (6 - shift) < @geometry.block_count
+  prove blocks.has(
+    @geometry.block_in(blocks.group, bits.lowest(blocks.mask)),
+    @geometry.group_shift(),
+  )
+  prove @geometry.block_in(blocks.group, 0) < @geometry.block_count
   prove blocks.group < @geometry.group_count()
   slots = bits.widen(blocks.mask, @geometry.record_shift)
   proof bits.wide_count(slots, blocks.mask, shift)
 
   // The new blocks held no records, so their slots were gaps.
   prove every at in 0..64 { not (has_bit(slots, at) and has_bit(group.backed, at)) } by {
-    spec block = (blocks.group << (6 - shift)) + (at >> shift)
-    prove block >> (6 - shift) == blocks.group
-    prove has_bit(slots, at) == blocks.has(block, 6 - shift)
+    spec block = @geometry.block_in(blocks.group, at >> shift)
+    prove @geometry.span_of(block) == blocks.group
+    prove has_bit(slots, at) == blocks.has(block, @geometry.group_shift())
     prove has_bit(group.backed, at) == (old self).holds_records(block)
   }
 
   prove slots != 0 and slots & group.backed == 0
   group.back(slots)
   group.allocate_at(slot)
-  proof grows_by_blocks(before, group, blocks.mask, shift)
+  proof grows_by_blocks(@geometry, before, group, blocks.mask)
   @groups.put(blocks.group, group)
-  proof blocks_lie_in_their_span(blocks, 6 - shift)
+  proof blocks_lie_in_their_span(blocks, @geometry.group_shift())
   prove every block: Int {
-    @holds_records(block) == ((old self).holds_records(block) or blocks.has(block, 6 - shift))
+    @holds_records(block)
+      == ((old self).holds_records(block) or blocks.has(block, @geometry.group_shift()))
   }
 
   if group.has_free() { @groups_with_free.add(blocks.group) }
@@ -404,21 +407,17 @@ pub fn Allocator.release_record(edit self, number: RecordNumber) -> ignorable Gr
 
   // A group goes with its last record, and never before.
   claim if succeeds {
-    (result is not none) == (@groups.get(Int(number) / 64) is none)
+    (result is not none) == (@groups.get(group_of(number)) is none)
   }
 
-  claim if succeeds {
-    (result is not none)
-      == every slot in 0..64 { not @is_used(RecordNumber(Int(number) / 64 * 64 + slot)) }
-  }
+  claim if succeeds { (result is not none) == @has_no_records(group_of(number)) }
 
   // Exactly the group's own blocks come free, and the data in its gaps stays.
   claim if succeeds and result is none { @has_same_owners(old self) }
   claim if succeeds and result is some(returned) {
     every block: Int {
       returned.has(block, @geometry.group_shift())
-          == ((old self).holds_records(block)
-            and block >> @geometry.group_shift() == Int(number) / 64)
+          == ((old self).holds_records(block) and @geometry.span_of(block) == group_of(number))
         and @is_free(block)
           == ((old self).is_free(block) or returned.has(block, @geometry.group_shift()))
         and @holds_data(block) == (old self).holds_data(block)
@@ -427,17 +426,16 @@ pub fn Allocator.release_record(edit self, number: RecordNumber) -> ignorable Gr
 
   proof counters_are_small(self)
   _ = @locate(number)
-  index = Int(number) >> 6
+  (index, slot) = split_number(number)
   proof group_is_on_disk(self, index)
   edit group = @groups.get(index) else panic("a record that was located has a group")
-  if group.has_only(Int(number) & 63) { return @release_group(index) }
-  group.release(Int(number) & 63)
+  if group.has_only(slot) { return @release_group(index) }
+  group.release(slot)
   prove group.used != 0 and group.state(bits.lowest(group.used)) == :used
   @record_count -= 1
   @groups_with_free.add(index)
   proof one_group_changed(old @groups, @groups, @geometry.group_count(), index)
-  prove @groups.get(index) is some(kept)
-    and @is_used(RecordNumber(index * 64 + bits.lowest(kept.used)))
+  prove @groups.get(index) is some(kept) and @is_used(number_in(index, bits.lowest(kept.used)))
   none
 }
 
@@ -453,7 +451,7 @@ fn Allocator.release_group(edit self, index: Size) -> GroupBlocks {
 
   claim every block: Int {
     result.has(block, @geometry.group_shift())
-        == ((old self).holds_records(block) and block >> @geometry.group_shift() == index)
+        == ((old self).holds_records(block) and @geometry.span_of(block) == index)
       and @is_free(block)
         == ((old self).is_free(block) or result.has(block, @geometry.group_shift()))
       and @holds_data(block) == (old self).holds_data(block)
@@ -463,10 +461,10 @@ fn Allocator.release_group(edit self, index: Size) -> GroupBlocks {
   proof counters_are_small(self)
   group = @groups.get(index) else panic("a record that was located has a group")
   blocks = GroupBlocks { group: index, mask: bits.narrow(group.backed, @geometry.record_shift) }
-  proof narrows_to_blocks(group, blocks.mask, @geometry.record_shift)
+  proof narrows_to_blocks(@geometry, group, blocks.mask)
   proof free_space.span_is_aligned(index, @geometry.group_shift())
   proof group_holds_its_blocks(self, index)
-  spec start = index << @geometry.group_shift()
+  spec start = @geometry.block_in(index, 0)
   prove every at in 0..64 {
     if has_bit(blocks.mask, at) {
       @holds_records(start + at)
@@ -609,17 +607,15 @@ fn Allocator.overlaps_records(self, extent: Extent) -> Bool {
   slots = Extent { start: extent.start << shift, count: extent.count << shift }
   for index in slots.first_word()..slots.end_word() {
     invariant every block: Int {
-      if extent.has(block) and block >> @geometry.group_shift() < index {
-        not @holds_records(block)
-      }
+      if extent.has(block) and @geometry.span_of(block) < index { not @holds_records(block) }
     }
 
     group = @groups.get(index) else continue
     overlap = group.backed & slots.mask_in(index)
     if overlap != 0 {
-      spec number = index * 64 + bits.lowest(overlap)
-      prove slots.has(number) and @is_backed(RecordNumber(number))
-      proof backed_by_its_block(self, RecordNumber(number))
+      spec number = number_in(index, bits.lowest(overlap))
+      prove slots.has(Int(number)) and @is_backed(number)
+      proof backed_by_its_block(self, number)
       return true
     }
   }
@@ -635,21 +631,21 @@ pub spec fn Allocator.is_live(self, number: RecordNumber) -> Bool {
 
 pub spec fn Allocator.is_used(self, number: RecordNumber) -> Bool {
   Int(number) >= 0
-    and @groups.get(Int(number) / 64) is some(group)
-    and group.state(Int(number) % 64) == :used
+    and @groups.get(group_of(number)) is some(group)
+    and group.state(slot_of(number)) == :used
 }
 
 pub spec fn Allocator.is_in_gap(self, number: RecordNumber) -> Bool {
   @geometry.covers(number)
-    and @groups.get(Int(number) / 64) is some(group)
-    and (group.backed >> (Int(number) % 64)) % 2 == 0
+    and @groups.get(group_of(number)) is some(group)
+    and (group.backed >> slot_of(number)) % 2 == 0
 }
 
 // The number has a block behind it, whether or not it's in use.
 pub spec fn Allocator.is_backed(self, number: RecordNumber) -> Bool {
   Int(number) >= 0
-    and @groups.get(Int(number) / 64) is some(group)
-    and has_bit(group.backed, Int(number) % 64)
+    and @groups.get(group_of(number)) is some(group)
+    and has_bit(group.backed, slot_of(number))
 }
 
 pub spec fn Allocator.is_free_record(self, number: RecordNumber) -> Bool {
@@ -668,10 +664,14 @@ pub spec fn Allocator.is_available(self, number: RecordNumber) -> Bool {
 pub spec fn Allocator.only_lacks_group(self, number: RecordNumber) -> Bool {
   @geometry.covers(number)
     and @is_free(@geometry.locate(number).block)
-    and not @has_group(Int(number) / 64)
+    and not @has_group(group_of(number))
 }
 
 pub spec fn Allocator.has_group(self, index: Int) -> Bool { @groups.get(index) is not none }
+
+pub spec fn Allocator.has_no_records(self, index: Int) -> Bool {
+  every slot in 0..64 { not @is_used(number_in(index, slot)) }
+}
 
 pub spec fn Allocator.has_whole_group(self, index: Int) -> Bool {
   @groups.get(index) is some(group) and group.is_whole()
@@ -713,15 +713,15 @@ pub spec fn Allocator.is_lowest_span(self, index: Int) -> Bool {
     }
   } else {
     every block: Int {
-      if @is_free(block) { index <= block >> @geometry.group_shift() }
+      if @is_free(block) { index <= @geometry.span_of(block) }
     }
   }
 }
 
 pub spec fn Allocator.holds_records(self, block: Int) -> Bool {
-  index = block >> @geometry.group_shift()
+  index = @geometry.span_of(block)
   @groups.get(index) is some(group)
-    and group.has_block(block - (index << @geometry.group_shift()), @geometry.record_shift)
+    and group.has_block(block - @geometry.block_in(index, 0), @geometry.record_shift)
 }
 
 pub spec fn Allocator.holds_data(self, block: Int) -> Bool {
@@ -740,7 +740,7 @@ pub spec fn Allocator.is_all_data(self, extent: Extent) -> Bool {
 pub spec fn Allocator.explains_number(self, why: BadNumber, number: RecordNumber) -> Bool {
   match why {
     :out_of_range => not @geometry.covers(number)
-    :no_group => @geometry.covers(number) and not @has_group(Int(number) / 64)
+    :no_group => @geometry.covers(number) and not @has_group(group_of(number))
     :gap => @is_in_gap(number)
     :not_in_use => @is_free_record(number)
     :in_use | :free_records_first => false  // Only a restore gives these reasons.

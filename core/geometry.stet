@@ -2,11 +2,14 @@
 //
 // A number is the record's position if the whole disk were records. Its low bits are its place in
 // its block, and the rest are the block. Read another way, its low six bits are its slot in its
-// group, and the rest are the group.
-import ./bits { RunShift }
+// group, and the rest are the group. A group's span is the blocks that its numbers lie in.
+import ./bits { Position, RunShift }
 
 // A group has a slot for each bit of its masks.
 pub const records_per_group = 64
+
+// How many of a number's bits give its slot.
+const slot_bits = 6
 
 // Block addresses have 32 bits.
 pub const max_blocks = 1 << 32
@@ -56,7 +59,7 @@ pub fn Geometry.new(block_count: Int, block_size: Int, record_size: Int) -> Geom
     fail BadGeometry.block_size
   }
 
-  for record_shift in 0..=6 {
+  for record_shift in 0..=slot_bits {
     if record_size > 0 and record_size.checked_mul(1 << record_shift) == block_size {
       return Geometry { block_count: count, block_size, record_size, record_shift }
     }
@@ -75,8 +78,11 @@ pub fn Geometry.records_per_block(self) -> Int {
 pub fn Geometry.group_shift(self) -> RunShift {
   claim @records_per_block() << result == records_per_group
 
-  6 - @record_shift
+  slot_bits - @record_shift
 }
+
+// The first block of a group's span.
+pub fn Geometry.span_start(self, group: Int) -> Int { group << @group_shift() }
 
 // The last group is counted even if the end of the disk cuts it short.
 pub fn Geometry.group_count(self) -> Size { @block_count.ceil_div(1 << @group_shift()) }
@@ -101,6 +107,40 @@ pub fn Geometry.locate(self, number: RecordNumber) -> Location {
     offset: (Int(number) & (@records_per_block() - 1)) * @record_size,
   }
 }
+
+// Returns a number's group, and its slot in that group.
+pub fn split_number(number: RecordNumber) -> (Int, Position) {
+  claim if Int(number) >= 0 { result == (group_of(number), slot_of(number)) }
+
+  (Int(number) >> slot_bits, Int(number) & (records_per_group - 1))
+}
+
+// Undoes `split_number`.
+pub fn join_number(group: Int, slot: Position) -> RecordNumber {
+  claim result == number_in(group, slot)
+
+  RecordNumber(group * records_per_group + slot)
+}
+
+// The claims are written in these terms. They give the encoding again without the code's helpers,
+// so that a slip in one doesn't change both.
+
+pub spec fn group_of(number: RecordNumber) -> Int { Int(number) / 64 }
+
+pub spec fn slot_of(number: RecordNumber) -> Int { Int(number) % 64 }
+
+pub spec fn number_in(group: Int, slot: Int) -> RecordNumber { RecordNumber(group * 64 + slot) }
+
+// The group whose span has this block.
+pub spec fn Geometry.span_of(self, block: Int) -> Int { block >> @group_shift() }
+
+// The block at this position in a group's span.
+pub spec fn Geometry.block_in(self, group: Int, position: Int) -> Int {
+  (group << @group_shift()) + position
+}
+
+// How many blocks a span has, unless the end of the disk cuts it short.
+pub spec fn Geometry.span_size(self) -> Int { 64 >> @record_shift }
 
 // The sizes that a volume may have.
 pub spec fn is_valid(block_count: Int, block_size: Int, record_size: Int) -> Bool {

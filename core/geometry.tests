@@ -29,3 +29,9 @@ test "a bad block size is refused" {
 test "a bad record size is refused" {
   expect Geometry.new(8, 4096, each(-512, 0, 32, 500, 8192, Int.max_value())) fails :record_size
 }
+
+test "a number splits into its group and its slot, and joins again" {
+  (number, group, slot) = each((0, 0, 0), (63, 0, 63), (64, 1, 0), (1 << 38, 1 << 32, 0))
+  expect split_number(RecordNumber(number)) == (group, slot)
+  expect join_number(group, slot) == RecordNumber(number)
+}

@@ -8,7 +8,7 @@ pub proof fn backed_by_its_block(allocator: Allocator, number: RecordNumber) {
   claim allocator.is_backed(number) == allocator.holds_records(Int(number) >> shift)
   claim if allocator.is_backed(number) { allocator.geometry.covers(number) }
 
-  split_number(Int(number), shift)
+  block_is_in_its_span(allocator.geometry, number)
 }
 
 pub proof fn live_record_has_its_block(allocator: Allocator, number: RecordNumber) {
@@ -23,11 +23,11 @@ pub proof fn live_record_has_its_block(allocator: Allocator, number: RecordNumbe
 // What the claims call a whole group has a block behind each of its numbers.
 pub proof fn whole_group_has_no_gap(allocator: Allocator, index: Size) {
   claim allocator.has_whole_group(index)
-    == every slot in 0..64 { allocator.is_backed(RecordNumber(index * 64 + slot)) }
+    == every slot in 0..64 { allocator.is_backed(number_in(index, slot)) }
 
   if allocator.groups.get(index) is some(group) {
     prove every slot in 0..64 {
-      has_bit(group.backed, slot) == allocator.is_backed(RecordNumber(index * 64 + slot))
+      has_bit(group.backed, slot) == allocator.is_backed(number_in(index, slot))
     }
   }
 }
@@ -37,9 +37,7 @@ proof fn second_tree_shows_free_records(allocator: Allocator) {
 
   if allocator.groups_with_free.lowest() is some(index)
       and allocator.groups.get(index) is some(group) {
-    prove allocator.is_free_record(
-      RecordNumber(index * 64 + bits.lowest(group.backed & ~group.used))
-    )
+    prove allocator.is_free_record(number_in(index, bits.lowest(group.backed & ~group.used)))
   }
 }
 
@@ -49,20 +47,24 @@ proof fn group_holds_its_blocks(allocator: Allocator, index: Size) {
   claim if allocator.groups.get(index) is some(group) {
     every at in 0..64 {
       if group.has_block(at, shift) {
-        at < 1 << (6 - shift) and allocator.holds_records((index << (6 - shift)) + at)
+        at < 1 << allocator.geometry.group_shift()
+          and allocator.holds_records(allocator.geometry.block_in(index, at))
       }
     }
   }
 }
 
 // A number's block lies in the span of the number's group.
-proof fn split_number(number: Int, shift: bits.RunShift) {
-  spec block = number >> shift
+proof fn block_is_in_its_span(sizes: Geometry, number: RecordNumber) {
+  spec shift = sizes.record_shift
+  spec block = Int(number) >> shift
 
-  claim block >> (6 - shift) == number >> 6
-  claim block - ((number >> 6) << (6 - shift)) == (number - (number >> 6) * 64) >> shift
+  // Unlike `group_of`, this rounds a negative number down.
+  spec index = Int(number).floor_div(64)
 
-  claim every count: Int { (0 <= block < count) == (0 <= number < count << shift) }
+  claim sizes.span_of(block) == index
+  claim block == sizes.block_in(index, Int(number).floor_mod(64) >> shift)
+  claim every count: Int { (0 <= block < count) == (0 <= Int(number) < count << shift) }
 }
 
 proof fn blocks_lie_in_their_span(blocks: GroupBlocks, group_shift: bits.RunShift) {
@@ -74,17 +76,20 @@ proof fn blocks_lie_in_their_span(blocks: GroupBlocks, group_shift: bits.RunShif
 }
 
 // The first slot of the lowest of some blocks is the lowest of all their slots.
-proof fn first_slot_of_blocks(mask: u64, shift: bits.RunShift) {
-  require 0 < mask <= bits.first(1 << (6 - shift))
+proof fn first_slot_of_blocks(sizes: Geometry, mask: u64) {
+  require 0 < mask <= bits.first(1 << sizes.group_shift())
 
+  spec shift = sizes.record_shift
   spec slot = bits.lowest(mask) << shift
   claim slot < 64 and has_bit(mask, slot >> shift)
   claim every at in 0..slot { not has_bit(mask, at >> shift) }
 }
 
 // Backing the slots of some blocks gives a group those blocks, and no others.
-proof fn grows_by_blocks(before: Group, after: Group, mask: u64, shift: bits.RunShift) {
-  require before.is_in_whole_blocks(shift), mask <= bits.first(64 >> shift)
+proof fn grows_by_blocks(sizes: Geometry, before: Group, after: Group, mask: u64) {
+  spec shift = sizes.record_shift
+
+  require before.is_in_whole_blocks(shift), mask <= bits.first(sizes.span_size())
   require every slot in 0..64 {
     has_bit(after.backed, slot) == (has_bit(before.backed, slot) or has_bit(mask, slot >> shift))
   }
@@ -97,14 +102,16 @@ proof fn grows_by_blocks(before: Group, after: Group, mask: u64, shift: bits.Run
 }
 
 // The mask that a released group returns is of its own blocks.
-proof fn narrows_to_blocks(group: Group, mask: u64, shift: bits.RunShift) {
+proof fn narrows_to_blocks(sizes: Geometry, group: Group, mask: u64) {
+  spec shift = sizes.record_shift
+
   require group.is_in_whole_blocks(shift),
     every at in 0..64 { has_bit(mask, at) == group.has_block(at, shift) }
 
   claim every at: Int { has_bit(mask, at) == group.has_block(at, shift) }
-  claim mask <= bits.first(1 << (6 - shift))
+  claim mask <= bits.first(1 << sizes.group_shift())
   claim group.backed.count_ones() == mask.count_ones() << shift
 
-  bits.nothing_above(mask, 64 >> shift)
+  bits.nothing_above(mask, sizes.span_size())
   bits.wide_count(group.backed, mask, shift)
 }

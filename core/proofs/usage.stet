@@ -162,8 +162,8 @@ proof fn group_is_on_disk(allocator: Allocator, index: Size) {
   if allocator.groups.get(index) is some(group) {
     spec slot = bits.lowest(group.backed)
     spec shift = allocator.geometry.record_shift
-    spec block = (index << (6 - shift)) + (slot >> shift)
-    prove block >> (6 - shift) == index by { cases shift }
+    spec block = allocator.geometry.block_in(index, slot >> shift)
+    prove allocator.geometry.span_of(block) == index by { cases shift }
     prove allocator.holds_records(block)
   }
 }

@@ -327,7 +327,7 @@ fn Allocator.allocate_in_new_blocks(edit self) -> RecordNumber fails Full {
 // Gives a group some blocks that have just been taken, and takes one of the records in them.
 fn Allocator.allocate_in_blocks(edit self, blocks: GroupBlocks, slot: bits.Position) {
   spec shift = (old @geometry).record_shift
-  spec before = (old @groups).get(blocks.group) else Group.new(0)
+  spec before = (old @groups).get(blocks.group) else Group.absent()
 
   // This is the only place where a group gets blocks, so none does while a record is free.
   proved require @groups_with_free.lowest() is none
@@ -355,7 +355,7 @@ fn Allocator.allocate_in_blocks(edit self, blocks: GroupBlocks, slot: bits.Posit
   }
 
   proof counters_are_small(self)
-  var group = @groups.get(blocks.group) else Group.new(0)
+  var group = @groups.get(blocks.group) else Group.absent()
   if group.is_empty() { @group_count += 1 }
   prove blocks.has(
     @geometry.block_in(blocks.group, bits.lowest(blocks.mask)),
@@ -488,8 +488,8 @@ fn Allocator.release_group(edit self, index: Size) -> GroupBlocks {
   @record_block_count -= blocks.mask.count_ones()
   proof one_group_changed(old @groups, @groups, @geometry.group_count(), index)
   prove group.backed != 0
-    and Group.new(0).used.count_ones() == 0
-    and Group.new(0).backed.count_ones() == 0
+    and Group.absent().used.count_ones() == 0
+    and Group.absent().backed.count_ones() == 0
   prove @record_block_count << @geometry.record_shift
     == (old @record_block_count << @geometry.record_shift) - group.backed.count_ones()
 
@@ -625,10 +625,13 @@ fn Allocator.overlaps_records(self, extent: Extent) -> Bool {
 
 // The claims are written in these terms.
 
+// The number is a record's. This agrees with `is_used` for every number, as `used_record_is_live`
+// shows, but it also tells a proof that the number is on the volume, and so can be located.
 pub spec fn Allocator.is_live(self, number: RecordNumber) -> Bool {
   @geometry.covers(number) and @is_used(number)
 }
 
+// The number is marked as used in its group's mask.
 pub spec fn Allocator.is_used(self, number: RecordNumber) -> Bool {
   Int(number) >= 0
     and @groups.get(group_of(number)) is some(group)

@@ -17,6 +17,9 @@ pub fn Group.new(backed: u64) -> Group {
   Group { backed, used: 0 }
 }
 
+// Stands in where there's no group. Every slot is a gap, so it has no records and no blocks.
+pub fn Group.absent() -> Group { Group.new(0) }
+
 pub fn Group.state(self, slot: Position) -> SlotState {
   claim (result == :gap) == ((@backed >> slot) % 2 == 0)
   claim (result == :used) == ((@used >> slot) % 2 == 1)

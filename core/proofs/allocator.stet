@@ -20,6 +20,13 @@ pub proof fn live_record_has_its_block(allocator: Allocator, number: RecordNumbe
   if allocator.is_live(number) { prove allocator.is_backed(number) }
 }
 
+// No mask marks a number that's outside the volume.
+pub proof fn used_record_is_live(allocator: Allocator, number: RecordNumber) {
+  claim allocator.is_live(number) == allocator.is_used(number)
+
+  backed_by_its_block(allocator, number)
+}
+
 // What the claims call a whole group has a block behind each of its numbers.
 pub proof fn whole_group_has_no_gap(allocator: Allocator, index: Size) {
   claim allocator.has_whole_group(index)

@@ -16,9 +16,9 @@ spec fn totals(groups: RadixTree<Group>, count: Size) -> Totals {
   }
 }
 
-// The groups in order, with one that's all gaps where there's none.
+// The groups in order, including the absent ones.
 spec fn listed(groups: RadixTree<Group>, count: Size) -> [Group] {
-  range_list(0, count).map(index => groups.get(index) else Group.new(0))
+  range_list(0, count).map(index => groups.get(index) else Group.absent())
 }
 
 // What `usage` reports is what a count of every number, block and group would find.
@@ -209,8 +209,8 @@ proof fn one_group_changed(
   require 0 <= index < count,
     every other: Int { other == index or after.get(other) == before.get(other) }
 
-  spec gone = before.get(index) else Group.new(0)
-  spec come = after.get(index) else Group.new(0)
+  spec gone = before.get(index) else Group.absent()
+  spec come = after.get(index) else Group.absent()
   spec start = totals(before, count)
   claim totals(after, count) == Totals {
     used: start.used - gone.used.count_ones() + come.used.count_ones(),
@@ -240,7 +240,7 @@ proof fn counts_are_of_groups(allocator: Allocator, count: Size) {
 
     prove identical(
       listed(allocator.groups, count),
-      listed(allocator.groups, count - 1) + [allocator.groups.get(count - 1) else Group.new(0)],
+      listed(allocator.groups, count - 1) + [allocator.groups.get(count - 1) else Group.absent()],
     )
   }
 }

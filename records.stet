@@ -439,7 +439,7 @@ pub fn Volume.save(edit self, contents: [u8], file: [u8]) -> RecordNumber fails 
   room = @usage()
   if count + Int(room.free_records == 0) > room.free_blocks { fail Full {} }
 
-  extents = @allocator.allocate_growth(none, count)
+  extents = @allocator.allocate_blocks(count)
   number = @create(contents)
   if file.is_empty() { return number }
   @attach_blocks(number, file.size, extents)
@@ -601,7 +601,11 @@ fn Volume.lengthen_file(edit self, number: RecordNumber, length: Int) fails Full
     @files.has(number, next - 1) and 0 <= next <= @allocator.geometry.block_count
   }
 
-  extents = @allocator.allocate_growth(@files.get(number)?.next_block(), count)
+  extents = match @files.get(number)?.next_block() {
+    some(next) => @allocator.allocate_growth(next, count)
+    none => @allocator.allocate_blocks(count)
+  }
+
   prove @has_same_records(old self) and @has_same_files(old self)
   @attach_blocks(number, length, extents)
 }

@@ -496,17 +496,18 @@ fn Allocator.release_group(edit self, index: Size) -> GroupBlocks {
   blocks
 }
 
+// Takes blocks for data, in as few extents as the free space allows.
 pub fn Allocator.allocate_blocks(edit self, count: Int) -> List<Extent> fails Full {
   require count >= 0
 
   claim never panics
   claim fails == (count > old @space.count)
   claim if succeeds {
-    @space.count == old @space.count - count and every extent in result { extent.count > 0 }
+    @space.count == old @space.count - count and are_nonempty_and_disjoint(result)
   }
 
   claim if fails { identical(self, old self) }
-  claim identical(@groups, old @groups)
+  claim identical(self, Allocator { ..old self, space: @space })
   claim if succeeds {
     result.sum(extent => extent.count) == count and every block: Int {
       if any_has(result, block) {
@@ -533,9 +534,9 @@ pub fn Allocator.allocate_blocks(edit self, count: Int) -> List<Extent> fails Fu
 }
 
 // Takes blocks for a file to grow by, in the file's order. `next` is the block after its last one.
-pub fn Allocator.allocate_growth(edit self, next: Size?, count: Int) -> List<Extent> fails Full {
-  require count >= 0
-  require if next is some(start) { start <= @geometry.block_count }
+// The free blocks from there on come first, and the rest are placed as `allocate_blocks` would.
+pub fn Allocator.allocate_growth(edit self, next: Size, count: Int) -> List<Extent> fails Full {
+  require count >= 0, next <= @geometry.block_count
 
   claim never panics
   claim fails == (count > old @space.count)
@@ -558,8 +559,7 @@ pub fn Allocator.allocate_growth(edit self, next: Size?, count: Int) -> List<Ext
   }
 
   if count > @space.count { fail Full {} }
-  start = next else return @space.take_extents(count)
-  adjoining = @space.take_from(start, count)
+  adjoining = @space.take_from(next, count)
   var extents = @space.take_extents(count - adjoining.count)
   if adjoining.count == 0 { return extents }
   prove every extent in extents {

@@ -116,5 +116,11 @@ test "growth takes the blocks straight after a file, and then the rest as a requ
 
   expect allocator.allocate_growth(50, 6).map(extent => (extent.start, extent.count))
     == [(50, 2), (3, 1), (20, 3)]
-  expect allocator.allocate_growth(each(none, 23), 1) == [Extent { start: 70, count: 1 }]
+  last = if each(true, false) {
+    allocator.allocate_growth(23, 1)
+  } else {
+    allocator.allocate_blocks(1)
+  }
+
+  expect last == [Extent { start: 70, count: 1 }]
 }

@@ -3,6 +3,9 @@
 // Records and data blocks share one simulated disk. Records come in groups of 64, which take blocks
 // when there's no free record and give them back when they're empty. Each record owns a file, which
 // is empty at first. A call that fails changes nothing.
+//
+// This file has the public calls, each with its claims and then its code. Their private steps, and
+// the terms that the claims use, are in core/volume/.
 
 pub module
 
@@ -15,7 +18,7 @@ import ./core/file_bytes { ReadSize, blocks_touched, byte_at, max_read_size }
 import ./core/files { Files }
 import ./core/geometry { group_of }
 
-part core/proofs/volume
+part core/volume/checks, core/volume/file_steps, core/volume/terms, core/proofs/volume
 
 pub type RecordNumber = geometry.RecordNumber
 pub type Location = geometry.Location
@@ -584,170 +587,6 @@ pub fn Volume.set_file_length(edit self, number: RecordNumber, length: Int) fail
   if length > old_length { @lengthen_file(number, length) }
 }
 
-fn Volume.lengthen_file(edit self, number: RecordNumber, length: Int) fails Full {
-  proved require @allocator.is_live(number) and length > @file_size(number)
-
-  claim never panics
-  claim succeeds == (old self).has_room_for(number, length)
-  claim if succeeds { @has_resized(old self, number, length) } else { identical(self, old self) }
-  claim @has_only_changed_file(old self, number) and identical(@disk, old @disk)
-
-  proof file_bytes.blocks_for(length, @block_size())
-  proof file_bytes.blocks_for(@file_size(number), @block_size())
-  proof allocator.usage_shows_room(@allocator)
-  count = length.ceil_div(@block_size()) - @files.block_count(number)
-  prove count >= 0
-  prove if @files.get(number) is some(file) and file.next_block() is some(next) {
-    @files.has(number, next - 1) and 0 <= next <= @allocator.geometry.block_count
-  }
-
-  extents = match @files.get(number)?.next_block() {
-    some(next) => @allocator.allocate_growth(next, count)
-    none => @allocator.allocate_blocks(count)
-  }
-
-  prove @has_same_records(old self) and @has_same_files(old self)
-  @attach_blocks(number, length, extents)
-}
-
-// Lengthens a file with blocks that have just been allocated. They're blank, and so is the rest of
-// its last block, so there's nothing to write.
-fn Volume.attach_blocks(edit self, number: RecordNumber, length: Length, extents: [Extent]) {
-  proved require @allocator.is_live(number) and length > @file_size(number)
-  proved require @file_blocks(number).size + extents.sum(extent => extent.count)
-    == length.ceil_div(@block_size())
-  proved require are_nonempty_and_disjoint(extents) and every block: Int {
-    if any_has(extents, block) { @is_by_hand(block) and @disk.is_blank(block) }
-  }
-
-  claim never panics
-  claim identical(@allocator, old @allocator) and identical(@disk, old @disk)
-  claim @has_resized(old self, number, length) and @has_same_other_files(old self, number)
-  claim (old self).file_blocks(number).is_prefix_of(@file_blocks(number))
-  claim every block: Int {
-    @files.has(number, block) == ((old @files).has(number, block) or any_has(extents, block))
-      and @files.owns(block) == ((old @files).owns(block) or any_has(extents, block))
-  }
-
-  spec fewer = @file_blocks(number)
-  @files.lengthen(number, length)
-  for at, extent in extents {
-    invariant @files.disk_size() == (old @files).disk_size()
-      and @files.differs_only_in(old @files, number)
-    invariant @files.length(number) == length and fewer.is_prefix_of(@files.blocks(number))
-    invariant @files.blocks(number).size == fewer.size + extents[..at].sum(each => each.count)
-    invariant every block: Int {
-      @files.has(number, block)
-          == ((old @files).has(number, block) or any_has(extents[..at], block))
-        and @files.owns(block) == ((old @files).owns(block) or any_has(extents[..at], block))
-    }
-
-    prove any_has(extents, extent.start)
-    prove any_has(extents, min(extent.start + extent.count - 1, @allocator.geometry.block_count))
-    prove every block: Int {
-      if extent.has(block) {
-        any_has(extents, block) and not any_has(extents[..at], block) and not @files.owns(block)
-      }
-    }
-
-    // allow(slow-guard): It reads a word for each 64 new blocks, as marking them does.
-    @files.append(number, extent)
-  }
-
-  spec more = @files.blocks(number)
-  prove every i in fewer.size..more.size {
-    @files.has(number, more[i]) and not fewer.has(more[i]) and any_has(extents, more[i])
-  }
-
-  proof file_bytes.blank_blocks_add_zeros(@disk, fewer, more)
-}
-
-fn Volume.overwrite_file(edit self, number: RecordNumber, offset: Length, bytes: [u8]) {
-  proved require bytes.size > 0 and offset + bytes.size <= @file_size(number)
-
-  claim never panics except [counter_is_full]
-  claim @has_put(old self, number, offset, bytes) and @has_only_changed_file(old self, number)
-  claim identical(@allocator, old @allocator) and identical(@files, old @files)
-  claim @reads() == (old self).reads()
-  claim @writes() == (old self).writes() + blocks_touched(offset, bytes.size, @block_size())
-
-  file = @files.get(number) else panic("the file reaches the end of the bytes")
-  proof has_room_for_itself(self, number)
-  file_bytes.write(edit @disk, file, offset, bytes)
-  proof only_its_blocks_were_written(@disk, old self, number)
-}
-
-fn Volume.cut_file(edit self, number: RecordNumber, length: Length) {
-  proved require length < @file_size(number)
-
-  claim @has_resized(old self, number, length) and @has_only_changed_file(old self, number)
-  claim @allocator.has_same_groups(old @allocator) and @reads() == (old self).reads()
-  claim @writes() == (old self).writes() + Int(length % @block_size() > 0)
-
-  dropped = @detach_blocks(number, length)
-  @release_each(dropped)
-}
-
-// Cuts a file, and returns the blocks that it no longer needs, which are still allocated.
-fn Volume.detach_blocks(edit self, number: RecordNumber, length: Length) -> List<Extent> {
-  proved require length < @file_size(number)
-
-  claim @has_resized(old self, number, length) and @has_same_other_files(old self, number)
-  claim @has_same_records(old self) and identical(@allocator, old @allocator)
-  claim @file_blocks(number).is_prefix_of((old self).file_blocks(number))
-  claim are_nonempty_and_disjoint(result) and every block: Int {
-    any_has(result, block) == ((old @files).has(number, block) and not @files.has(number, block))
-  }
-
-  claim every block: Int {
-    if any_has(result, block) { @is_by_hand(block) } else { @data(block) == (old self).data(block) }
-  }
-
-  claim @reads() == (old self).reads()
-  claim @writes() == (old self).writes() + Int(length % @block_size() > 0)
-
-  proof file_bytes.blocks_for(length, @block_size())
-  proof file_bytes.blocks_for(@file_size(number), @block_size())
-  count = length.ceil_div(@block_size())
-  file = @files.get(number) else panic("a file that's cut isn't empty")
-  file_bytes.clear_rest_of_block(edit @disk, file, length)
-  proof only_its_blocks_were_written(@disk, old self, number)
-  proof file_bytes.first_blocks_have_first_bytes(@disk, file.blocks(), count)
-  @files.cut(number, length, count)
-}
-
-fn Volume.release_each(edit self, extents: [Extent]) {
-  proved require are_nonempty_and_disjoint(extents) and every block: Int {
-    if any_has(extents, block) { @is_by_hand(block) }
-  }
-
-  claim never panics
-  claim terminates
-  claim @has_released(old self, extents)
-
-  for at, extent in extents {
-    invariant @has_released(old self, extents[..at])
-
-    prove every block: Int {
-      if extent.has(block) {
-        any_has(extents, block) and not any_has(extents[..at], block) and @is_by_hand(block)
-      }
-    }
-
-    prove extent.has(extent.start)
-      and extent.has(min(extent.start + extent.count - 1, @allocator.geometry.block_count))
-    @release_blocks(extent) catch _ { panic("the blocks that a file gives up are data") }
-  }
-}
-
-// A wrong number is rejected even if the call also has a negative argument.
-fn Volume.is_rejected(self, number: RecordNumber) -> Bool {
-  claim result == not @allocator.is_live(number)
-
-  _ = @locate(number) catch _ { return true }
-  false
-}
-
 // Takes `count` free blocks for you to use by hand, in as few extents as the free space allows.
 // They read as zeros until they're written.
 pub fn Volume.allocate_blocks(edit self, count: Int) -> List<Extent> fails Full {
@@ -885,156 +724,5 @@ pub fn Volume.write_block(edit self, block: Int, contents: [u8]) fails BadBlock 
   proof no_file_was_written(@disk, old self)
   prove every number: RecordNumber { @record(number) == (old self).record(number) } by {
     allocator.live_record_has_its_block(old @allocator, number)
-  }
-}
-
-// To the allocator, a file's blocks are data like any other.
-fn Volume.check_is_in_no_file(self, extent: Extent) fails BadBlock {
-  if is_on_disk(extent, @allocator.geometry.block_count) and @files.overlaps(extent) {
-    fail :belongs_to_file
-  }
-}
-
-fn check_fits(contents: [u8], limit: Int) {
-  if contents.size > limit { fail TooLarge { size: contents.size, limit } }
-}
-
-// The claims are written in these terms.
-
-// The bytes of the record with this number, if there is one.
-pub spec fn Volume.record(self, number: RecordNumber) -> [u8]? {
-  if not @allocator.is_live(number) { return none }
-  location = @allocator.geometry.locate(number)
-  @disk.bytes(location.block)[location.offset..location.offset + @record_size()]
-}
-
-// The bytes of this block, if it was allocated by hand.
-pub spec fn Volume.data(self, block: Int) -> [u8]? {
-  if @is_by_hand(block) { @disk.bytes(block) } else { none }
-}
-
-spec fn Volume.is_by_hand(self, block: Int) -> Bool {
-  @allocator.holds_data(block) and not @files.owns(block)
-}
-
-// The length of this number's file. A number that isn't a record's has an empty one.
-pub spec fn Volume.file_size(self, number: RecordNumber) -> Int { @files.length(number) }
-
-// A byte of this number's file, or zero outside it.
-pub spec fn Volume.file_byte(self, number: RecordNumber, at: Int) -> u8 {
-  byte_at(@disk, @file_blocks(number), at)
-}
-
-// Each block of this number's file in turn.
-pub spec fn Volume.file_blocks(self, number: RecordNumber) -> [Int] { @files.blocks(number) }
-
-pub spec fn Volume.is_free(self, block: Int) -> Bool { @allocator.is_free(block) }
-
-spec fn TooLarge.explains(self, contents: [u8], limit: Int) -> Bool {
-  @size == contents.size and @limit == limit and contents.size > limit
-}
-
-// Whether a reason for refusing these blocks is true of them. More than one may be.
-spec fn Volume.explains_extent(self, why: BadBlock, extent: Extent) -> Bool {
-  if why == :belongs_to_file {
-    @overlaps_a_file(extent)
-  } else {
-    @allocator.explains_extent(why, extent)
-  }
-}
-
-spec fn Volume.overlaps_a_file(self, extent: Extent) -> Bool {
-  any block: Int { extent.has(block) and @files.owns(block) }
-}
-
-// The blocks that this file has, and all that are free, would hold so many bytes.
-spec fn Volume.has_room_for(self, number: RecordNumber, length: Int) -> Bool {
-  length <= (@file_blocks(number).size + @usage().free_blocks) * @block_size()
-}
-
-// The group whose span of the disk has this block.
-spec fn Volume.span_of(self, block: Int) -> Int { @allocator.geometry.span_of(block) }
-
-spec fn Volume.has_same_records(self, other: Volume) -> Bool {
-  every number: RecordNumber { @record(number) == other.record(number) }
-}
-
-spec fn Volume.has_same_data(self, other: Volume) -> Bool {
-  every block: Int { @data(block) == other.data(block) }
-}
-
-spec fn Volume.has_same_contents(self, other: Volume) -> Bool {
-  identical(@allocator, other.allocator)
-    and @has_same_records(other)
-    and @has_same_data(other)
-    and @has_same_files(other)
-}
-
-spec fn Volume.has_same_files(self, other: Volume) -> Bool {
-  identical(@files, other.files) and every number: RecordNumber { @has_same_bytes(other, number) }
-}
-
-spec fn Volume.has_same_other_files(self, other: Volume, changed: RecordNumber) -> Bool {
-  @files.differs_only_in(other.files, changed)
-    and every number: RecordNumber { number == changed or @has_same_bytes(other, number) }
-}
-
-spec fn Volume.has_same_bytes(self, other: Volume, number: RecordNumber) -> Bool {
-  every at: Int { @file_byte(number, at) == other.file_byte(number, at) }
-}
-
-// Blocks have only passed between this file's end and the free space, and nobody else's bytes have
-// changed.
-spec fn Volume.has_only_changed_file(self, before: Volume, number: RecordNumber) -> Bool {
-  @has_same_records(before)
-    and @has_same_data(before)
-    and @has_same_other_files(before, number)
-    and (before.file_blocks(number).is_prefix_of(@file_blocks(number))
-      or @file_blocks(number).is_prefix_of(before.file_blocks(number)))
-    and every block: Int {
-      (@is_free(block) or @file_blocks(number).has(block))
-        == (before.is_free(block) or before.file_blocks(number).has(block))
-    }
-}
-
-// These extents have come free, and nothing else has changed.
-spec fn Volume.has_released(self, before: Volume, extents: [Extent]) -> Bool {
-  @has_same_files(before)
-    and @has_same_records(before)
-    and @allocator.has_same_groups(before.allocator)
-    and @reads() == before.reads()
-    and @writes() == before.writes()
-    and every block: Int {
-      if any_has(extents, block) {
-        @is_free(block)
-      } else {
-        @is_free(block) == before.is_free(block) and @data(block) == before.data(block)
-      }
-    }
-}
-
-// The file has this length, with the bytes that it had and then zeros.
-spec fn Volume.has_resized(self, before: Volume, number: RecordNumber, length: Int) -> Bool {
-  @file_size(number) == length and every at: Int {
-    @file_byte(number, at)
-      == if at < min(length, before.file_size(number)) { before.file_byte(number, at) } else { 0 }
-  }
-}
-
-// The file has these bytes at this offset, and elsewhere what it had, which past its end is zeros.
-spec fn Volume.has_put(
-  self,
-  before: Volume,
-  number: RecordNumber,
-  offset: Int,
-  bytes: [u8],
-) -> Bool {
-  every at: Int {
-    @file_byte(number, at)
-      == if offset <= at < offset + bytes.size {
-        bytes[at - offset]
-      } else {
-        before.file_byte(number, at)
-      }
   }
 }

@@ -18,7 +18,8 @@ import ./core/file_bytes { ReadSize, blocks_touched, byte_at, max_read_size }
 import ./core/files { Files }
 import ./core/geometry { group_of }
 
-part core/volume/checks, core/volume/file_steps, core/volume/terms, core/proofs/volume
+part core/volume/checks, core/volume/file_steps, core/volume/record_steps, core/volume/terms
+part core/proofs/volume
 
 pub type RecordNumber = geometry.RecordNumber
 pub type Location = geometry.Location
@@ -155,10 +156,6 @@ pub fn Volume.create(edit self, contents: [u8]) -> RecordNumber fails TooLarge |
   claim if succeeds { @record(result) == padded(contents, @record_size()) }
   claim every other: RecordNumber {
     (succeeds and other == result) or @record(other) == before.record(other)
-  } by {
-    if succeeds and @allocator.is_live(other) and other != result {
-      geometry.records_never_overlap(@allocator.geometry, result, other)
-    }
   }
 
   claim @has_same_data(before) and @has_same_files(before)
@@ -180,10 +177,7 @@ pub fn Volume.create(edit self, contents: [u8]) -> RecordNumber fails TooLarge |
   number = @allocator.allocate_record()
   proof allocator.backed_by_its_block(@allocator, number)
   prove @allocator.is_backed(number) and @allocator.is_live(number)
-  proof allocator.live_record_has_its_block(@allocator, number)
-  location = @allocator.geometry.locate(number)
-  @disk.write(location.block, location.offset, @record_size(), contents)
-  proof no_file_was_written(@disk, old self)
+  @write_record(number, contents)
   number
 }
 
@@ -218,10 +212,6 @@ pub fn Volume.restore(edit self, number: RecordNumber, contents: [u8]) fails Bad
   // No record is overwritten, and none comes or goes but this one.
   claim every other: RecordNumber {
     (other == number and before.record(other) is none) or @record(other) == before.record(other)
-  } by {
-    if succeeds and @allocator.is_live(other) and other != number {
-      geometry.records_never_overlap(@allocator.geometry, number, other)
-    }
   }
 
   claim @has_same_data(before) and @has_same_files(before)
@@ -246,10 +236,7 @@ pub fn Volume.restore(edit self, number: RecordNumber, contents: [u8]) fails Bad
   @allocator.check_is_available(number)
   check_fits(contents, @record_size())
   @allocator.allocate_record_at(number)
-  proof allocator.live_record_has_its_block(@allocator, number)
-  location = @allocator.geometry.locate(number)
-  @disk.write(location.block, location.offset, @record_size(), contents)
-  proof no_file_was_written(@disk, old self)
+  @write_record(number, contents)
 }
 
 // Says where a record is, without reading the disk.
@@ -305,10 +292,6 @@ pub fn Volume.update(edit self, number: RecordNumber, contents: [u8]) fails BadN
   claim if succeeds { @record(number) == padded(contents, @record_size()) }
   claim every other: RecordNumber {
     other == number or @record(other) == (old self).record(other)
-  } by {
-    if succeeds and @allocator.is_live(other) and other != number {
-      geometry.records_never_overlap(@allocator.geometry, number, other)
-    }
   }
 
   claim @has_same_data(old self)
@@ -316,10 +299,9 @@ pub fn Volume.update(edit self, number: RecordNumber, contents: [u8]) fails BadN
     and identical(@allocator, old @allocator)
   claim @reads() == (old self).reads() and @writes() == (old self).writes() + Int(succeeds)
 
-  location = @locate(number)
+  _ = @locate(number)
   check_fits(contents, @record_size())
-  @disk.write(location.block, location.offset, @record_size(), contents)
-  proof no_file_was_written(@disk, old self)
+  @write_record(number, contents)
 }
 
 // Frees a record and its file, and its group's blocks if it was the last one there. Blocks that you

@@ -117,16 +117,14 @@ pub fn Volume.writes(self) -> Int { @disk.writes }
 
 // Stores a new record, padded with zeros. The number may be one that a removed record had.
 pub fn Volume.create(edit self, contents: [u8]) -> RecordNumber fails TooLarge | Full {
-  spec before = old self
-
   claim never panics except [counter_is_full]
   claim before counter_is_full() { (old self).writes() == Int.max_value() }
   claim terminates
 
   // It's refused only if the contents don't fit, or there's neither a free record nor a free block.
-  claim if contents.size > before.record_size() {
+  claim if contents.size > (old self).record_size() {
     fails TooLarge
-  } else if before.usage().free_records > 0 or before.usage().free_blocks > 0 {
+  } else if (old self).usage().free_records > 0 or (old self).usage().free_blocks > 0 {
     succeeds
   } else {
     fails Full
@@ -135,41 +133,37 @@ pub fn Volume.create(edit self, contents: [u8]) -> RecordNumber fails TooLarge |
   claim if fails TooLarge(why) { why.explains(contents, @record_size()) }
 
   // No block is taken while a record is free.
-  claim if before.usage().free_records > 0 { @allocator.has_same_owners(before.allocator) }
+  claim if (old self).usage().free_records > 0 { @allocator.has_same_owners(old @allocator) }
 
   // Otherwise they're taken for this record's group, which is whole if there's room for that.
   claim every block: Int {
-    @is_free(block) == before.is_free(block)
+    @is_free(block) == (old self).is_free(block)
       or (succeeds and @allocator.holds_records(block) and @span_of(block) == group_of(result))
   }
 
-  claim if succeeds and before.usage().free_records == 0 and before.allocator.has_free_span() {
+  claim if succeeds and (old self).usage().free_records == 0 and (old @allocator).has_free_span() {
     @allocator.has_whole_group(group_of(result))
   }
 
   // The lowest comes first.
   claim if succeeds { @allocator.is_lowest_record(result) }
-  claim if succeeds and before.usage().free_records == 0 {
-    before.allocator.is_lowest_span(group_of(result))
+  claim if succeeds and (old self).usage().free_records == 0 {
+    (old @allocator).is_lowest_span(group_of(result))
   }
 
-  claim if succeeds { @record(result) == padded(contents, @record_size()) }
-  claim every other: RecordNumber {
-    (succeeds and other == result) or @record(other) == before.record(other)
-  }
-
-  claim @has_same_data(before) and @has_same_files(before)
-  claim if succeeds { @file_size(result) == 0 }
-  claim @reads() == before.reads() and @writes() == before.writes() + Int(succeeds)
-
+  // The number was nobody's, and no other record changes, comes or goes.
   claim if succeeds {
     not (old @allocator).is_live(result) and @allocator.is_live(result)
   }
 
+  claim if succeeds { @record(result) == padded(contents, @record_size()) }
   claim every other: RecordNumber {
-    (succeeds and other == result) or @allocator.is_live(other) == (old @allocator).is_live(other)
+    (succeeds and other == result) or @record(other) == (old self).record(other)
   }
 
+  claim @has_same_data(old self) and @has_same_files(old self)
+  claim if succeeds { @file_size(result) == 0 }
+  claim @reads() == (old self).reads() and @writes() == (old self).writes() + Int(succeeds)
   claim if fails { identical(self, old self) }
 
   check_fits(contents, @record_size())
@@ -184,23 +178,21 @@ pub fn Volume.create(edit self, contents: [u8]) -> RecordNumber fails TooLarge |
 // Stores a new record under exactly this number, padded with zeros and with an empty file. If the
 // number has no group, one is made, provided that its block is free and that no record is.
 pub fn Volume.restore(edit self, number: RecordNumber, contents: [u8]) fails BadNumber | TooLarge {
-  spec before = old self
-
   claim never panics except [counter_is_full]
-  claim before counter_is_full() { before.writes() == Int.max_value() }
+  claim before counter_is_full() { (old self).writes() == Int.max_value() }
   claim terminates
-  claim if not before.allocator.is_available(number) {
+  claim if not (old @allocator).is_available(number) {
     fails BadNumber
-  } else if contents.size > before.record_size() {
+  } else if contents.size > (old self).record_size() {
     fails TooLarge
   } else {
     succeeds
   }
 
-  claim if before.allocator.is_in_gap(number) { fails BadNumber.gap }
+  claim if (old @allocator).is_in_gap(number) { fails BadNumber.gap }
   claim (fails BadNumber.free_records_first)
-    == (before.usage().free_records > 0 and before.allocator.only_lacks_group(number))
-  claim if fails BadNumber(why) { before.allocator.explains_unavailable(why, number) }
+    == ((old self).usage().free_records > 0 and (old @allocator).only_lacks_group(number))
+  claim if fails BadNumber(why) { (old @allocator).explains_unavailable(why, number) }
   claim if fails TooLarge(why) { why.explains(contents, @record_size()) }
   claim if fails { identical(self, old self) }
 
@@ -211,22 +203,23 @@ pub fn Volume.restore(edit self, number: RecordNumber, contents: [u8]) fails Bad
 
   // No record is overwritten, and none comes or goes but this one.
   claim every other: RecordNumber {
-    (other == number and before.record(other) is none) or @record(other) == before.record(other)
+    (other == number and (old self).record(other) is none)
+      or @record(other) == (old self).record(other)
   }
 
-  claim @has_same_data(before) and @has_same_files(before)
-  claim @reads() == before.reads() and @writes() == before.writes() + Int(succeeds)
+  claim @has_same_data(old self) and @has_same_files(old self)
+  claim @reads() == (old self).reads() and @writes() == (old self).writes() + Int(succeeds)
 
   // No block is taken while a record is free.
-  claim if before.usage().free_records > 0 { @allocator.has_same_owners(before.allocator) }
+  claim if (old self).usage().free_records > 0 { @allocator.has_same_owners(old @allocator) }
 
   // A group that's made gets all the free blocks of its span. No other block is taken or freed.
-  spec makes_group = succeeds and not before.allocator.has_group(group_of(number))
+  spec makes_group = succeeds and not (old @allocator).has_group(group_of(number))
   claim every block: Int {
-    if makes_group and before.is_free(block) and @span_of(block) == group_of(number) {
+    if makes_group and (old self).is_free(block) and @span_of(block) == group_of(number) {
       @allocator.holds_records(block)
     } else {
-      @is_free(block) == before.is_free(block)
+      @is_free(block) == (old self).is_free(block)
     }
   }
 
@@ -264,10 +257,8 @@ pub fn Volume.find(edit self, number: RecordNumber) -> List<u8> fails BadNumber 
   claim if (old @allocator).is_in_gap(number) { fails BadNumber.gap }
   claim if fails BadNumber(why) { (old @allocator).explains_number(why, number) }
   claim if succeeds { @reads() == (old self).reads() + 1 } else { identical(self, old self) }
-  claim if succeeds {
-    (old self).record(number) == result and result.size <= 1 << 30
-  }
-
+  claim if succeeds { (old self).record(number) == result }
+  claim if succeeds { result.size <= read_limit() }  // Every read claims this, however small it is.
   claim @has_same_contents(old self) and @writes() == (old self).writes()
   claim before Disk.read(_, block, offset, size) {
     block == Int(number) / (old self).records_per_block()
@@ -369,17 +360,16 @@ pub fn Volume.remove(edit self, number: RecordNumber) fails BadNumber {
 
 // Stores a new record together with its file. The file's blocks are placed first.
 pub fn Volume.save(edit self, contents: [u8], file: [u8]) -> RecordNumber fails TooLarge | Full {
-  spec before = old self
-  spec needed = file.size.ceil_div(before.block_size())
+  spec needed = file.size.ceil_div((old self).block_size())
 
   claim never panics except [counter_is_full]
-  claim before counter_is_full() { before.writes() + 1 + needed > Int.max_value() }
+  claim before counter_is_full() { (old self).writes() + 1 + needed > Int.max_value() }
   claim terminates
 
   // It's only full if there are too few blocks for the file, and for the record if none is free.
-  claim if contents.size > before.record_size() {
+  claim if contents.size > (old self).record_size() {
     fails TooLarge
-  } else if before.usage().free_blocks >= needed + Int(before.usage().free_records == 0) {
+  } else if (old self).usage().free_blocks >= needed + Int((old self).usage().free_records == 0) {
     succeeds
   } else {
     fails Full
@@ -388,7 +378,7 @@ pub fn Volume.save(edit self, contents: [u8], file: [u8]) -> RecordNumber fails 
   claim if fails TooLarge(why) { why.explains(contents, @record_size()) }
   claim if fails { identical(self, old self) }
   claim if succeeds {
-    before.record(result) is none
+    (old self).record(result) is none
       and @record(result) == padded(contents, @record_size())
       and @allocator.is_lowest_record(result)
   }
@@ -398,24 +388,26 @@ pub fn Volume.save(edit self, contents: [u8], file: [u8]) -> RecordNumber fails 
   }
 
   claim if succeeds {
-    @has_same_data(before)
-      and @has_same_other_files(before, result)
-      and every other: RecordNumber { other == result or @record(other) == before.record(other) }
+    @has_same_data(old self)
+      and @has_same_other_files(old self, result)
+      and every other: RecordNumber {
+        other == result or @record(other) == (old self).record(other)
+      }
   }
 
   // Blocks are only taken for the file, and for the record's group if no record was free.
   claim if succeeds {
     every block: Int {
-      @is_free(block) == before.is_free(block)
+      @is_free(block) == (old self).is_free(block)
         or @file_blocks(result).has(block)
-        or (before.usage().free_records == 0
+        or ((old self).usage().free_records == 0
           and @allocator.holds_records(block)
           and @span_of(block) == group_of(result))
     }
   }
 
   claim if succeeds {
-    @reads() == before.reads() and @writes() == before.writes() + 1 + needed
+    @reads() == (old self).reads() and @writes() == (old self).writes() + 1 + needed
   }
 
   proof allocator.usage_shows_room(@allocator)
@@ -473,7 +465,7 @@ pub fn Volume.read_file(edit self, number: RecordNumber, offset: Int, count: Int
   claim terminates
   claim if not (old @allocator).is_live(number) {
     fails BadNumber
-  } else if size > 1 << 30 {
+  } else if size > read_limit() {
     fails TooLarge
   } else {
     succeeds
@@ -481,12 +473,12 @@ pub fn Volume.read_file(edit self, number: RecordNumber, offset: Int, count: Int
 
   claim if (old @allocator).is_in_gap(number) { fails BadNumber.gap }
   claim if fails BadNumber(why) { (old @allocator).explains_number(why, number) }
-  claim if fails TooLarge(why) { why.size == size and why.limit == 1 << 30 }
+  claim if fails TooLarge(why) { why.size == size and why.limit == read_limit() }
   claim if succeeds {
     result.size == size and every at, byte in result { byte == @file_byte(number, offset + at) }
   }
 
-  claim if succeeds { result.size <= 1 << 30 }
+  claim if succeeds { result.size <= read_limit() }
   claim if succeeds { @reads() == (old self).reads() + touched } else { identical(self, old self) }
   claim @has_same_contents(old self) and @writes() == (old self).writes()
 
@@ -499,21 +491,22 @@ pub fn Volume.read_file(edit self, number: RecordNumber, offset: Int, count: Int
   file_bytes.read(edit @disk, file, offset, allowed)
 }
 
-// Puts bytes in a record's file, and lengthens it if they pass its end. Any gap reads as zeros.
+// Puts bytes in a record's file, and lengthens it if they pass its end. Any that are skipped
+// read as zeros.
 pub fn Volume.write_file(edit self, number: RecordNumber, offset: Int, bytes: [u8])
     fails BadNumber | Full {
   require offset >= 0 or @is_rejected(number)
 
-  spec before = old self
-  spec size = max(before.file_size(number), if bytes.is_empty() { 0 } else { offset + bytes.size })
-  spec touched = blocks_touched(offset, bytes.size, before.block_size())
+  spec size =
+    max((old self).file_size(number), if bytes.is_empty() { 0 } else { offset + bytes.size })
+  spec touched = blocks_touched(offset, bytes.size, (old self).block_size())
 
   claim never panics except [counter_is_full]
-  claim before counter_is_full() { before.writes() + touched > Int.max_value() }
+  claim before counter_is_full() { (old self).writes() + touched > Int.max_value() }
   claim terminates
-  claim if not before.allocator.is_live(number) {
+  claim if not (old @allocator).is_live(number) {
     fails BadNumber
-  } else if before.has_room_for(number, size) {
+  } else if (old self).has_room_for(number, size) {
     succeeds
   } else {
     fails Full
@@ -523,12 +516,12 @@ pub fn Volume.write_file(edit self, number: RecordNumber, offset: Int, bytes: [u
   claim if fails BadNumber(why) { (old @allocator).explains_number(why, number) }
   claim if fails or bytes.is_empty() { identical(self, old self) }
   claim if succeeds {
-    @file_size(number) == size and @has_put(before, number, offset, bytes)
+    @file_size(number) == size and @has_put(old self, number, offset, bytes)
   }
 
-  claim @has_only_changed_file(before, number)
+  claim @has_only_changed_file(old self, number)
   claim if succeeds {
-    @reads() == before.reads() and @writes() == before.writes() + touched
+    @reads() == (old self).reads() and @writes() == (old self).writes() + touched
   }
 
   length = @file_length(number)
@@ -543,14 +536,12 @@ pub fn Volume.write_file(edit self, number: RecordNumber, offset: Int, bytes: [u
 pub fn Volume.set_file_length(edit self, number: RecordNumber, length: Int) fails BadNumber | Full {
   require length >= 0 or @is_rejected(number)
 
-  spec before = old self
-
   claim never panics except [counter_is_full]
-  claim before counter_is_full() { before.writes() == Int.max_value() }
+  claim before counter_is_full() { (old self).writes() == Int.max_value() }
   claim terminates
-  claim if not before.allocator.is_live(number) {
+  claim if not (old @allocator).is_live(number) {
     fails BadNumber
-  } else if before.has_room_for(number, length) {
+  } else if (old self).has_room_for(number, length) {
     succeeds
   } else {
     fails Full
@@ -559,9 +550,10 @@ pub fn Volume.set_file_length(edit self, number: RecordNumber, length: Int) fail
   claim if (old @allocator).is_in_gap(number) { fails BadNumber.gap }
   claim if fails BadNumber(why) { (old @allocator).explains_number(why, number) }
   claim if fails { identical(self, old self) }
-  claim if succeeds { @has_resized(before, number, length) }
-  claim @has_only_changed_file(before, number)
-  claim @reads() == before.reads() and before.writes() <= @writes() <= before.writes() + 1
+  claim if succeeds { @has_resized(old self, number, length) }
+  claim @has_only_changed_file(old self, number)
+  claim @reads() == (old self).reads()
+    and (old self).writes() <= @writes() <= (old self).writes() + 1
 
   old_length = @file_length(number)
   proof has_room_for_itself(self, number)
@@ -660,12 +652,13 @@ pub fn Volume.release_blocks(edit self, extent: Extent) fails BadBlock {
   }
 }
 
+// Returns all the bytes of a block that was allocated by hand.
 pub fn Volume.read_block(edit self, block: Int) -> List<u8> fails BadBlock {
   claim never panics except [counter_is_full]
   claim before counter_is_full() { (old self).reads() == Int.max_value() }
   claim terminates
   claim if (old self).data(block) is some(bytes) { succeeds and result == bytes } else { fails }
-  claim if succeeds { result.size <= 1 << 30 }
+  claim if succeeds { result.size <= read_limit() }  // Every read claims this, however small it is.
   claim if fails BadBlock(why) {
     (old self).explains_extent(why, Extent { start: block, count: 1 })
   }

@@ -30,6 +30,11 @@ pub spec fn Volume.file_blocks(self, number: RecordNumber) -> [Int] { @files.blo
 
 pub spec fn Volume.is_free(self, block: Int) -> Bool { @allocator.is_free(block) }
 
+// No read returns more bytes than this. Only `read_file` has to refuse any, since a record or a
+// block is far smaller. But `find` and `read_block` claim the limit too, so that the rule is proved
+// of every read, and a change that allowed larger blocks couldn't break it unnoticed.
+spec fn read_limit() -> Int { 1 << 30 }
+
 spec fn TooLarge.explains(self, contents: [u8], limit: Int) -> Bool {
   @size == contents.size and @limit == limit and contents.size > limit
 }

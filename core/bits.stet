@@ -4,8 +4,8 @@ part proofs/bits
 pub type Position = Int where 0 <= it < 64
 pub type Count = Int where 0 <= it <= 64
 
-// A mask can be seen as runs of 2^shift bits, each of which starts at a multiple of its length.
-pub type RunShift = Int where 0 <= it <= 6
+// A mask can be seen as fields of 2^shift bits, each of which starts at a multiple of its length.
+pub type FieldShift = Int where 0 <= it <= 6
 
 pub fn bit(position: Position) -> u64 { u64(1) << position }
 
@@ -47,8 +47,8 @@ pub fn first(count: Count) -> u64 {
   if count == 64 { u64.max_value() } else { bit(count) - 1 }
 }
 
-// The first bit of each run, for each RunShift.
-const run_starts: [u64; 7] = [
+// The first bit of each field, for each FieldShift.
+const field_starts: [u64; 7] = [
   0xffff_ffff_ffff_ffff,
   0x5555_5555_5555_5555,
   0x1111_1111_1111_1111,
@@ -58,8 +58,8 @@ const run_starts: [u64; 7] = [
   0x0000_0000_0000_0001,
 ]
 
-// Returns the first bit of each run whose bits are all set.
-pub fn full_runs(mask: u64, shift: RunShift) -> u64 {
+// Returns the first bit of each field whose bits are all set.
+pub fn full_fields(mask: u64, shift: FieldShift) -> u64 {
   claim every at in 0..64 {
     has_bit(result, at)
       == (at % (1 << shift) == 0 and (mask >> at) & first(1 << shift) == first(1 << shift))
@@ -67,7 +67,7 @@ pub fn full_runs(mask: u64, shift: RunShift) -> u64 {
 
   var folded = mask
   for step in 0..shift {
-    // A bit is left where a row of 2^step set bits starts.
+    // A bit is left where a run of 2^step set bits starts.
     invariant every at in 0..64 {
       has_bit(folded, at) == ((mask >> at) & first(1 << step) == first(1 << step))
     }
@@ -75,42 +75,42 @@ pub fn full_runs(mask: u64, shift: RunShift) -> u64 {
     folded &= folded >> (1 << step)
   }
 
-  folded & run_starts[shift]
+  folded & field_starts[shift]
 }
 
-// Turns bit i into all of run i, as from a mask of blocks to a mask of the records in them.
-pub fn widen(mask: u64, shift: RunShift) -> u64 {
+// Turns bit i into all of field i, as from a mask of blocks to a mask of the records in them.
+pub fn widen(mask: u64, shift: FieldShift) -> u64 {
   require mask <= first(64 >> shift)
 
   claim never panics
   claim every at in 0..64 { has_bit(result, at) == has_bit(mask, at >> shift) }
 
   var wide: u64 = 0
-  for run in positions(mask) {
+  for field in positions(mask) {
     invariant _rest.left & ~mask == 0
     invariant every at in 0..64 {
       has_bit(wide, at) == has_bit(mask & ~_rest.left, at >> shift)
     }
 
-    prove run < 64 >> shift
-    proof run_fits(1 << shift, run << shift)
-    wide |= first(1 << shift) << (run << shift)
+    prove field < 64 >> shift
+    proof field_fits(1 << shift, field << shift)
+    wide |= first(1 << shift) << (field << shift)
   }
 
   wide
 }
 
 // Undoes `widen`.
-pub fn narrow(wide: u64, shift: RunShift) -> u64 {
-  claim every run in 0..64 { has_bit(result, run) == has_bit(wide, run << shift) }
+pub fn narrow(wide: u64, shift: FieldShift) -> u64 {
+  claim every field in 0..64 { has_bit(result, field) == has_bit(wide, field << shift) }
 
   var mask: u64 = 0
-  for run in 0..(64 >> shift) {
+  for field in 0..(64 >> shift) {
     invariant every at in 0..64 {
-      has_bit(mask, at) == (at < run and has_bit(wide, at << shift))
+      has_bit(mask, at) == (at < field and has_bit(wide, at << shift))
     }
 
-    mask |= ((wide >> (run << shift)) & 1) << run
+    mask |= ((wide >> (field << shift)) & 1) << field
   }
 
   mask

@@ -4,7 +4,7 @@ test first {
   64 => 0xffff_ffff_ffff_ffff
 }
 
-test full_runs {
+test full_fields {
   0b0110, 0                => 0b0110
   0b0110, 1                => 0
   0b1101, 1                => 0b0100
@@ -13,18 +13,18 @@ test full_runs {
   0xffff_ffff_ffff_ffff, 6 => 1
 }
 
-test "a run is full unless it has a hole" {
+test "a field is full unless it has a hole" {
   shift = each(0..=6)
   size = 1 << shift
   for hole in 0..64 {
-    runs = full_runs(~bit(hole), shift)
+    fields = full_fields(~bit(hole), shift)
     for at in 0..64 {
-      expect has(runs, at) == (at % size == 0 and at / size != hole / size)
+      expect has(fields, at) == (at % size == 0 and at / size != hole / size)
     }
   }
 }
 
-test "widen repeats each bit, and narrow undoes it" (any_mask: u64, shift: RunShift) {
+test "widen repeats each bit, and narrow undoes it" (any_mask: u64, shift: FieldShift) {
   mask = any_mask & first(64 >> shift)
   wide = widen(mask, shift)
   for at in 0..64 { expect has(wide, at) == has(mask, at / (1 << shift)) }

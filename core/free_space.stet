@@ -1,6 +1,6 @@
 // Which blocks are free, and where there's room for a whole group.
 import ./bit_tree { BitTree }
-import ./bits { RunShift }
+import ./bits { FieldShift }
 import ./extent {
   Extent, any_has, are_nonempty_and_disjoint, are_spaced_in_order, are_spaced_in_any_order,
   is_on_disk,
@@ -18,7 +18,7 @@ pub type FreeSpace {
   // The leaves of `blocks` that have room for a whole group. A span never crosses two leaves.
   roomy_leaves: BitTree,
   pub readonly block_count: BlockCount,
-  pub readonly group_shift: RunShift,
+  pub readonly group_shift: FieldShift,
   pub readonly count: Int,
 }
   claim @blocks.leaves().size == max(@block_count.ceil_div(64), 1)
@@ -123,11 +123,11 @@ fn FreeSpace.lowest_whole_span(self) -> Int? {
   claim every group: Int {
     if @is_wholly_free(group) { result is some(block) and block >> @group_shift <= group }
   } by {
-    whole_span_is_full_run(self, group)
+    whole_span_is_full_field(self, group)
   }
 
   leaf = try @roomy_leaves.lowest()
-  block = leaf * 64 + bits.lowest(bits.full_runs(@blocks.leaf(leaf), @group_shift))
+  block = leaf * 64 + bits.lowest(bits.full_fields(@blocks.leaf(leaf), @group_shift))
   prove (block >> @group_shift) << @group_shift == block
   block
 }
@@ -238,7 +238,7 @@ fn FreeSpace.take_run(edit self, wanted: Size) -> Extent {
   extent
 }
 
-// Takes the free blocks in a row from `start`, as many as are wanted or there are.
+// Takes the run of free blocks that begins at `start`, as many as are wanted or there are.
 pub fn FreeSpace.take_from(edit self, start: Size, wanted: Size) -> Extent {
   require start <= @block_count
 
@@ -255,7 +255,7 @@ pub fn FreeSpace.take_from(edit self, start: Size, wanted: Size) -> Extent {
   extent
 }
 
-// How many blocks in a row are free from `start`. It looks no further than `limit` of them.
+// The length of the run of free blocks that begins at `start`. It looks no further than `limit`.
 fn FreeSpace.count_from(self, start: Size, limit: Size) -> Int {
   require start <= @block_count
 
@@ -355,7 +355,7 @@ fn FreeSpace.take_from_leaf(edit self, leaf: Int, mask: u64) {
   proof fewer_blocks_have_less_room(free, @blocks.leaf(leaf), @group_shift)
   @blocks.set_leaf(leaf, free)
   @count -= mask.count_ones()
-  if bits.full_runs(free, @group_shift) == 0 { @roomy_leaves.remove(leaf) }
+  if bits.full_fields(free, @group_shift) == 0 { @roomy_leaves.remove(leaf) }
 }
 
 fn FreeSpace.return_to_leaf(edit self, leaf: Int, mask: u64) {
@@ -377,7 +377,7 @@ fn FreeSpace.return_to_leaf(edit self, leaf: Int, mask: u64) {
   proof fewer_blocks_have_less_room(@blocks.leaf(leaf), free, @group_shift)
   @blocks.set_leaf(leaf, free)
   @count += mask.count_ones()
-  if bits.full_runs(free, @group_shift) != 0 { @roomy_leaves.add(leaf) }
+  if bits.full_fields(free, @group_shift) != 0 { @roomy_leaves.add(leaf) }
 }
 
 // The claims are written in these terms.
@@ -430,7 +430,7 @@ pub spec fn FreeSpace.takes_longest_first(self, extents: [Extent]) -> Bool {
 spec fn FreeSpace.are_longest_runs(self, extents: [Extent], rest: Extent?) -> Bool {
   every run in extents {
     run == rest
-      or (@is_run(run) and every other: Extent {
+      or (@is_whole_run(run) and every other: Extent {
         if @is_left_by(extents, rest, other) {
           other.count < run.count or (other.count == run.count and run.start < other.start)
         }
@@ -451,16 +451,17 @@ spec fn FreeSpace.is_left_by(self, extents: [Extent], rest: Extent?, blocks: Ext
     and every run in extents { run == rest or not run.has(blocks.start) }
 }
 
-spec fn FreeSpace.is_run(self, extent: Extent) -> Bool {
+// These blocks are free, and the run can't be made longer at either end.
+spec fn FreeSpace.is_whole_run(self, extent: Extent) -> Bool {
   @is_all_free(extent)
     and not @is_free(extent.start - 1)
     and not @is_free(extent.start + extent.count)
 }
 
-pub spec fn GroupBlocks.has(self, block: Int, group_shift: RunShift) -> Bool {
+pub spec fn GroupBlocks.has(self, block: Int, group_shift: FieldShift) -> Bool {
   has_bit(@mask, block - (@group << group_shift))
 }
 
-spec fn has_room(leaves: [u64], leaf: Int, group_shift: RunShift) -> Bool {
-  0 <= leaf < leaves.size and bits.full_runs(leaves[leaf], group_shift) != 0
+spec fn has_room(leaves: [u64], leaf: Int, group_shift: FieldShift) -> Bool {
+  0 <= leaf < leaves.size and bits.full_fields(leaves[leaf], group_shift) != 0
 }

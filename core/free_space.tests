@@ -45,7 +45,7 @@ test "an extent overlaps free space if even one of its blocks is free" {
   expect not space.overlaps(Extent { start: 131, count: 169 })
 }
 
-test "blocks in a row are taken up to what's wanted, a block in use, or the end of the disk" {
+test "a run is taken up to what's wanted, a block in use, or the end of the disk" {
   block_count = each(300, 320)
   var space = space_with(block_count, [(60, 140), (290, block_count - 290)])
   expect space.take_from(59, 5) == Extent { start: 59, count: 0 }

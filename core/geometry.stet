@@ -3,7 +3,7 @@
 // A number is the record's position if the whole disk were records. Its low bits are its place in
 // its block, and the rest are the block. Read another way, its low six bits are its slot in its
 // group, and the rest are the group. A group's span is the blocks that its numbers lie in.
-import ./bits { Position, RunShift }
+import ./bits { Position, FieldShift }
 
 // A group has a slot for each bit of its masks.
 pub const records_per_group = 64
@@ -41,7 +41,7 @@ pub type Geometry {
   pub readonly block_size: BlockSize,
   pub readonly record_size: Int,
   // A block holds 2^record_shift records.
-  pub readonly record_shift: RunShift,
+  pub readonly record_shift: FieldShift,
 }
   claim @record_size > 0 and @record_size * (1 << @record_shift) == @block_size
 
@@ -75,7 +75,7 @@ pub fn Geometry.records_per_block(self) -> Int {
 }
 
 // A whole group has 2^group_shift blocks.
-pub fn Geometry.group_shift(self) -> RunShift {
+pub fn Geometry.group_shift(self) -> FieldShift {
   claim @records_per_block() << result == records_per_group
 
   slot_bits - @record_shift

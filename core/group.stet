@@ -1,5 +1,5 @@
 // A group of 64 record slots, of which only some may have blocks behind them.
-import ./bits { Position, RunShift }
+import ./bits { Position, FieldShift }
 
 pub type SlotState = gap | free | used
 
@@ -102,12 +102,12 @@ pub fn Group.back(edit self, slots: u64) {
 }
 
 // Whether the group has the block at this position in its span.
-pub spec fn Group.has_block(self, position: Int, record_shift: RunShift) -> Bool {
+pub spec fn Group.has_block(self, position: Int, record_shift: FieldShift) -> Bool {
   has_bit(@backed, position << record_shift)
 }
 
 // A block's slots are all backed, or all gaps.
-pub spec fn Group.is_in_whole_blocks(self, record_shift: RunShift) -> Bool {
+pub spec fn Group.is_in_whole_blocks(self, record_shift: FieldShift) -> Bool {
   every slot in 0..64 {
     has_bit(@backed, slot) == @has_block(slot >> record_shift, record_shift)
   }

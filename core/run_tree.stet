@@ -5,7 +5,7 @@
 // So a volume's groups can come and go without paying for searches that they never make.
 import ./bit_tree { BitTree }
 import ./bits
-import ./runs { Runs, has_row, joined }
+import ./runs { Runs, has_run, joined }
 
 part proofs/run_tree
 
@@ -166,7 +166,7 @@ fn RunTree.lowest_run(self, length: Int) -> Int {
 
   proof leaves_are_described(self, at)
   start = before.start_of_run(@leaf(at), length)
-  proof rows_are_members(self, at)
+  proof bits_are_members(self, at)
   start
 }
 
@@ -193,7 +193,7 @@ pub spec fn RunTree.has_all(self, start: Int, count: Int) -> Bool {
   every number in start..start + count { @has(number) }
 }
 
-// No row of `count` members starts before this one.
+// No run of `count` members starts before this one.
 pub spec fn RunTree.is_lowest_run(self, start: Int, count: Int) -> Bool {
   @has_all(start, count) and every other: Int {
     if @has_all(other, count) { start <= other }

@@ -1,4 +1,5 @@
-// Sums up the runs of set bits in a stretch of bits, so that a search can pass over it at once.
+// Sums up the runs of set bits in a stretch of bits, so that a search can pass over it at once. A
+// run is any neighboring set bits, wherever they start, unlike the aligned fields in bits.stet.
 import ./bits
 
 part proofs/runs
@@ -18,24 +19,24 @@ pub fn Runs.of_word(word: u64) -> Runs {
   claim never panics
   claim terminates
   claim result.size == 64
-  claim has_row(word, 0, result.head) and not has_bit(word, result.head)
-  claim has_row(word, 64 - result.tail, result.tail) and not has_bit(word, 63 - result.tail)
-  claim any start in 0..64 { has_row(word, start, result.longest) }
-  claim every start in 0..64 { not has_row(word, start, result.longest + 1) }
+  claim has_run(word, 0, result.head) and not has_bit(word, result.head)
+  claim has_run(word, 64 - result.tail, result.tail) and not has_bit(word, 63 - result.tail)
+  claim any start in 0..64 { has_run(word, start, result.longest) }
+  claim every start in 0..64 { not has_run(word, start, result.longest + 1) }
 
   if word == u64.max_value() { return Runs { size: 64, head: 64, tail: 64, longest: 64 } }
 
   // Each pass takes one bit off every run.
   var longest = 0, rest = word
   while rest != 0 {
-    // A bit is left wherever a row of more than `longest` bits starts.
-    invariant 0 <= longest <= 64 and marks_rows(rest, word, longest + 1)
+    // A bit is left wherever a run of more than `longest` bits starts.
+    invariant 0 <= longest <= 64 and marks_runs(rest, word, longest + 1)
 
-    // Some row has `longest` bits.
-    invariant any start in 0..64 { has_row(word, start, longest) }
+    // Some run has `longest` bits.
+    invariant any start in 0..64 { has_run(word, start, longest) }
     decreases 64 - longest
 
-    proof rows_grow(rest, word, longest + 1)
+    proof runs_grow(rest, word, longest + 1)
     rest &= rest >> 1
     longest += 1
   }
@@ -61,19 +62,19 @@ pub fn Runs.start_of_run(self, word: u64, length: Int) -> Int {
 
   claim never panics
   claim @size - @tail <= result < @size + 64
-  claim has_row(word, max(result - @size, 0), length - max(@size - result, 0))
+  claim has_run(word, max(result - @size, 0), length - max(@size - result, 0))
   claim every start in @size - @tail..result {
-    not has_row(word, max(start - @size, 0), length - max(@size - start, 0))
+    not has_run(word, max(start - @size, 0), length - max(@size - start, 0))
   }
 
   if @tail + (~word).trailing_zeros() >= length { return @size - @tail }
 
   var starts = word
   for done in 1..length {
-    // A bit is left wherever a row of `done` set bits starts.
-    invariant marks_rows(starts, word, done)
+    // A bit is left wherever a run of `done` set bits starts.
+    invariant marks_runs(starts, word, done)
 
-    proof rows_grow(starts, word, done)
+    proof runs_grow(starts, word, done)
     starts &= starts >> 1
   }
 
@@ -82,6 +83,6 @@ pub fn Runs.start_of_run(self, word: u64, length: Int) -> Int {
 
 // The claims are written in these terms.
 
-pub spec fn has_row(word: u64, start: Int, length: Int) -> Bool {
+pub spec fn has_run(word: u64, start: Int, length: Int) -> Bool {
   every at in start..start + length { has_bit(word, at) }
 }

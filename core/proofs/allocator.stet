@@ -74,7 +74,7 @@ proof fn block_is_in_its_span(sizes: Geometry, number: RecordNumber) {
   claim every count: Int { (0 <= block < count) == (0 <= Int(number) < count << shift) }
 }
 
-proof fn blocks_lie_in_their_span(blocks: GroupBlocks, group_shift: bits.RunShift) {
+proof fn blocks_lie_in_their_span(blocks: GroupBlocks, group_shift: bits.FieldShift) {
   require blocks.mask <= bits.first(1 << group_shift)
 
   claim every block: Int {

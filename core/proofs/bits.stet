@@ -56,35 +56,35 @@ pub proof fn nothing_above(mask: u64, size: Count) {
 }
 
 // A mask that repeats each bit of another has that many times its bits.
-pub proof fn wide_count(wide: u64, mask: u64, shift: RunShift) {
+pub proof fn wide_count(wide: u64, mask: u64, shift: FieldShift) {
   require mask <= first(64 >> shift),
     every at in 0..64 { has_bit(wide, at) == has_bit(mask, at >> shift) }
 
   claim wide.count_ones() == mask.count_ones() << shift
 
-  wide_count_of_runs(wide, mask, shift, 64 >> shift)
+  wide_count_of_fields(wide, mask, shift, 64 >> shift)
   prove wide & first(64) == wide and mask & first(64 >> shift) == mask by bits
 }
 
-proof fn wide_count_of_runs(wide: u64, mask: u64, shift: RunShift, runs: Int) {
-  require 0 <= runs <= 64 >> shift,
+proof fn wide_count_of_fields(wide: u64, mask: u64, shift: FieldShift, fields: Int) {
+  require 0 <= fields <= 64 >> shift,
     every at in 0..64 { has_bit(wide, at) == has_bit(mask, at >> shift) }
-  decreases runs
+  decreases fields
 
-  claim runs << shift <= 64
-    and (wide & first(runs << shift)).count_ones() == (mask & first(runs)).count_ones() << shift
+  claim fields << shift <= 64
+    and (wide & first(fields << shift)).count_ones() == (mask & first(fields)).count_ones() << shift
 
-  if runs > 0 {
-    wide_count_of_runs(wide, mask, shift, runs - 1)
-    count_one_more(mask, runs - 1)
-    prove runs << shift <= 64
-    prove every at in (runs - 1) << shift..runs << shift { at >> shift == runs - 1 }
+  if fields > 0 {
+    wide_count_of_fields(wide, mask, shift, fields - 1)
+    count_one_more(mask, fields - 1)
+    prove fields << shift <= 64
+    prove every at in (fields - 1) << shift..fields << shift { at >> shift == fields - 1 }
 
-    count_one_run(wide, (runs - 1) << shift, runs << shift, has_bit(mask, runs - 1))
+    count_one_field(wide, (fields - 1) << shift, fields << shift, has_bit(mask, fields - 1))
   }
 }
 
-proof fn count_one_run(mask: u64, from: Int, to: Int, is_set: Bool) {
+proof fn count_one_field(mask: u64, from: Int, to: Int, is_set: Bool) {
   require 0 <= from <= to <= 64, every at in from..to { has_bit(mask, at) == is_set }
   decreases to
 
@@ -92,12 +92,12 @@ proof fn count_one_run(mask: u64, from: Int, to: Int, is_set: Bool) {
     == (mask & first(from)).count_ones() + if is_set { to - from } else { 0 }
 
   if to > from {
-    count_one_run(mask, from, to - 1, is_set)
+    count_one_field(mask, from, to - 1, is_set)
     count_one_more(mask, to - 1)
   }
 }
 
-pub proof fn run_fits(size: Count, start: Position) {
+pub proof fn field_fits(size: Count, start: Position) {
   require start + size <= 64
 
   claim first(size) << start <= u64.max_value() by { cases start }

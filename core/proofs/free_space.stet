@@ -1,11 +1,11 @@
 // Lemmas about the leaves of a FreeSpace.
 part of free_space
 
-proof fn fewer_blocks_have_less_room(fewer: u64, more: u64, group_shift: RunShift) {
+proof fn fewer_blocks_have_less_room(fewer: u64, more: u64, group_shift: FieldShift) {
   require fewer & ~more == 0
 
-  claim if bits.full_runs(more, group_shift) == 0 {
-    bits.full_runs(fewer, group_shift) == 0
+  claim if bits.full_fields(more, group_shift) == 0 {
+    bits.full_fields(fewer, group_shift) == 0
   } by bits
 }
 
@@ -21,16 +21,18 @@ proof fn count_of_full_leaves(leaves: [u64], block_count: Int) {
 }
 
 // A last leaf has room unless the end of the disk leaves it less than a span.
-proof fn room_in_first_blocks(count: bits.Count, group_shift: RunShift) {
-  claim (bits.full_runs(bits.first(count), group_shift) != 0) == (count >= 1 << group_shift)
+proof fn room_in_first_blocks(count: bits.Count, group_shift: FieldShift) {
+  claim (bits.full_fields(bits.first(count), group_shift) != 0) == (count >= 1 << group_shift)
 
-  prove has_bit(bits.full_runs(bits.first(count), group_shift), 0)
+  prove has_bit(bits.full_fields(bits.first(count), group_shift), 0)
     == (count >= 1 << group_shift) by bits
-  prove if count < 1 << group_shift { bits.full_runs(bits.first(count), group_shift) == 0 } by bits
+  prove if count < 1 << group_shift {
+    bits.full_fields(bits.first(count), group_shift) == 0
+  } by bits
 }
 
 // A span lies within one leaf.
-pub proof fn span_is_aligned(group: Int, group_shift: RunShift) {
+pub proof fn span_is_aligned(group: Int, group_shift: FieldShift) {
   spec start = group << group_shift
 
   claim start % 64 + (1 << group_shift) <= 64
@@ -84,24 +86,27 @@ pub proof fn count_is_exact(space: FreeSpace) {
   )
 }
 
-// A span is wholly free exactly if its leaf has a full run there.
-proof fn whole_span_is_full_run(space: FreeSpace, group: Int) {
+// A span is wholly free exactly if its leaf has a full field there.
+proof fn whole_span_is_full_field(space: FreeSpace, group: Int) {
   spec start = group << space.group_shift
 
   claim space.is_wholly_free(group)
     == (0 <= start < space.blocks.leaves().size * 64
-      and has_bit(bits.full_runs(space.blocks.leaves()[start / 64], space.group_shift), start % 64))
+      and has_bit(
+        bits.full_fields(space.blocks.leaves()[start / 64], space.group_shift),
+        start % 64,
+      ))
 
   span_is_aligned(group, space.group_shift)
   if 0 <= start < space.blocks.leaves().size * 64 {
     spec word = space.blocks.leaves()[start / 64]
     prove start % 64 % (1 << space.group_shift) == 0
-    run_is_full(word, start % 64, 1 << space.group_shift)
+    field_is_full(word, start % 64, 1 << space.group_shift)
     prove every at in 0..64 { has_bit(word, at) == space.is_free(start / 64 * 64 + at) }
   }
 }
 
-proof fn run_is_full(word: u64, offset: bits.Position, size: bits.Count) {
+proof fn field_is_full(word: u64, offset: bits.Position, size: bits.Count) {
   require offset + size <= 64
 
   claim ((word >> offset) & bits.first(size) == bits.first(size)) == every at in 0..64 {

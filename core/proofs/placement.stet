@@ -12,7 +12,7 @@ spec fn FreeSpace.has_given(self, extents: [Extent], after: FreeSpace) -> Bool {
 spec fn FreeSpace.is_next_run(self, next: Extent, wanted: Int) -> Bool {
   0 < next.count <= wanted
     and @is_all_free(next)
-    and (next.count == wanted or @is_run(next))
+    and (next.count == wanted or @is_whole_run(next))
     and every other: Extent {
       if @is_all_free(other) and other.count >= next.count {
         next.start <= other.start and (next.count == wanted or other.count == next.count)
@@ -73,9 +73,9 @@ proof fn next_run_keeps_rule(
   if next.count == wanted { prove space.is_lowest_fit(all, next) }
 }
 
-// Free blocks in a row are either within a run, or clear of it.
-proof fn run_is_whole(space: FreeSpace, run: Extent, other: Extent) {
-  require space.is_run(run), run.count > 0, space.is_all_free(other), other.count > 0
+// Any run of free blocks is either within a whole run, or spaced from it.
+proof fn whole_run_contains_or_avoids(space: FreeSpace, run: Extent, other: Extent) {
+  require space.is_whole_run(run), run.count > 0, space.is_all_free(other), other.count > 0
 
   claim if run.has(other.start) {
     other.start + other.count <= run.start + run.count
@@ -185,7 +185,7 @@ proof fn choice_is_limited(
     excess_grows(longest, shortest.count, last.start, last.start + last.count)
     excess_grows(longest, shortest.count, last.start + last.count, end)
     if longest.first_where(run => run.has(last.start)) is some(run) {
-      run_is_whole(space, run, last)
+      whole_run_contains_or_avoids(space, run, last)
     } else {
       prove space.is_left_by(longest, none, last)
     }

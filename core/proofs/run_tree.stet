@@ -87,21 +87,21 @@ proof fn leaves_are_described(tree: RunTree, count: Int) {
 
   if count > 0 {
     leaves_are_described(tree, count - 1)
-    rows_are_members(tree, count - 1)
+    bits_are_members(tree, count - 1)
     spec word = tree.leaves()[count - 1]
     spec last = Runs.of_word(word)
     spec edge = end - 64
 
-    // A longer row can't lie within the last leaf.
+    // A longer run can't lie within the last leaf.
     prove every start in edge..end {
       not tree.has_all(start, sum.longest + 1) or start + sum.longest >= end
     } by {
-      prove not has_row(word, start - edge, last.longest + 1)
+      prove not has_run(word, start - edge, last.longest + 1)
     }
   }
 }
 
-proof fn rows_are_members(tree: RunTree, index: Int) {
+proof fn bits_are_members(tree: RunTree, index: Int) {
   require 0 <= index < tree.leaves().size
 
   claim every at in 0..64 {

@@ -41,13 +41,13 @@ pub proof fn joined_in_two(parts: [Runs], middle: Int) {
   if middle < parts.size { joined_in_two(parts[..parts.size - 1], middle) }
 }
 
-// There's a bit wherever a row of this length starts.
-spec fn marks_rows(starts: u64, word: u64, length: Int) -> Bool {
-  every start in 0..64 { has_bit(starts, start) == has_row(word, start, length) }
+// There's a bit wherever a run of this length starts.
+spec fn marks_runs(starts: u64, word: u64, length: Int) -> Bool {
+  every start in 0..64 { has_bit(starts, start) == has_run(word, start, length) }
 }
 
-proof fn rows_grow(starts: u64, word: u64, length: Int) {
-  require length > 0, marks_rows(starts, word, length)
+proof fn runs_grow(starts: u64, word: u64, length: Int) {
+  require length > 0, marks_runs(starts, word, length)
 
-  claim marks_rows(starts & (starts >> 1), word, length + 1)
+  claim marks_runs(starts & (starts >> 1), word, length + 1)
 }

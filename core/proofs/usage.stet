@@ -126,7 +126,7 @@ proof fn count_backed(allocator: Allocator, block_count: Int, limit: Size) {
       backed_by_its_block(allocator, RecordNumber(n))
     }
 
-    count_run(
+    count_same_answer(
       start,
       limit,
       n => allocator.is_backed(RecordNumber(n)),
@@ -135,14 +135,14 @@ proof fn count_backed(allocator: Allocator, block_count: Int, limit: Size) {
   }
 }
 
-proof fn count_run(start: Size, end: Size, passes: fn(Int) -> Bool, answer: Bool) {
+proof fn count_same_answer(start: Size, end: Size, passes: fn(Int) -> Bool, answer: Bool) {
   require start <= end, every n in start..end { passes(n) == answer }
   decreases end
 
   claim range_list(0, end).count(passes)
     == range_list(0, start).count(passes) + if answer { end - start } else { 0 }
 
-  if end > start { count_run(start, end - 1, passes, answer) }
+  if end > start { count_same_answer(start, end - 1, passes, answer) }
 }
 
 proof fn count_of_rest(size: Size, whole: fn(Int) -> Bool, piece: fn(Int) -> Bool) {

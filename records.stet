@@ -77,7 +77,7 @@ pub fn Volume.new(block_count: Int, block_size: Int = 4096, record_size: Int = 2
       and result.writes() == 0
       and (every block: Int { result.is_free(block) == (0 <= block < block_count) })
       and every number: RecordNumber {
-        result.record(number) is none and result.file_size(number) == 0
+        result.record(number) is none and result.file_length_or_zero(number) == 0
       }
   }
 
@@ -162,7 +162,7 @@ pub fn Volume.create(edit self, contents: [u8]) -> RecordNumber fails TooLarge |
   }
 
   claim @has_same_data(old self) and @has_same_files(old self)
-  claim if succeeds { @file_size(result) == 0 }
+  claim if succeeds { @file_length_or_zero(result) == 0 }
   claim @reads() == (old self).reads() and @writes() == (old self).writes() + Int(succeeds)
   claim if fails { identical(self, old self) }
 
@@ -198,7 +198,7 @@ pub fn Volume.restore(edit self, number: RecordNumber, contents: [u8]) fails Bad
 
   // Nothing of a removed record or its file comes back.
   claim if succeeds {
-    @record(number) == padded(contents, @record_size()) and @file_size(number) == 0
+    @record(number) == padded(contents, @record_size()) and @file_length_or_zero(number) == 0
   }
 
   // No record is overwritten, and none comes or goes but this one.
@@ -318,7 +318,7 @@ pub fn Volume.remove(edit self, number: RecordNumber) fails BadNumber {
     and @reads() == (old self).reads()
     and @writes() == (old self).writes()
 
-  claim @file_size(number) == 0 and @has_same_other_files(old self, number)
+  claim @file_length_or_zero(number) == 0 and @has_same_other_files(old self, number)
 
   // All of its file's blocks come free, and so do a group's with its last record. No other does.
   claim if succeeds {
@@ -384,7 +384,8 @@ pub fn Volume.save(edit self, contents: [u8], file: [u8]) -> RecordNumber fails 
   }
 
   claim if succeeds {
-    @file_size(result) == file.size and every at, byte in file { @file_byte(result, at) == byte }
+    @file_length_or_zero(result) == file.size
+      and every at, byte in file { @file_byte(result, at) == byte }
   }
 
   claim if succeeds {
@@ -431,7 +432,7 @@ pub fn Volume.file_length(self, number: RecordNumber) -> Int fails BadNumber {
   claim succeeds == @allocator.is_live(number)
   claim if @allocator.is_in_gap(number) { fails BadNumber.gap }
   claim if fails BadNumber(why) { @allocator.explains_number(why, number) }
-  claim if succeeds { result == @file_size(number) }
+  claim if succeeds { result == @file_length_or_zero(number) }
 
   _ = @locate(number)
   @files.length(number)
@@ -457,7 +458,7 @@ pub fn Volume.read_file(edit self, number: RecordNumber, offset: Int, count: Int
     fails BadNumber | TooLarge {
   require (offset >= 0 and count >= 0) or @is_rejected(number)
 
-  spec size = max(min(count, (old self).file_size(number) - offset), 0)
+  spec size = max(min(count, (old self).file_length_or_zero(number) - offset), 0)
   spec touched = blocks_touched(offset, size, (old self).block_size())
 
   claim never panics except [counter_is_full]
@@ -497,8 +498,10 @@ pub fn Volume.write_file(edit self, number: RecordNumber, offset: Int, bytes: [u
     fails BadNumber | Full {
   require offset >= 0 or @is_rejected(number)
 
-  spec size =
-    max((old self).file_size(number), if bytes.is_empty() { 0 } else { offset + bytes.size })
+  spec new_length = max(
+    (old self).file_length_or_zero(number),
+    if bytes.is_empty() { 0 } else { offset + bytes.size },
+  )
   spec touched = blocks_touched(offset, bytes.size, (old self).block_size())
 
   claim never panics except [counter_is_full]
@@ -506,7 +509,7 @@ pub fn Volume.write_file(edit self, number: RecordNumber, offset: Int, bytes: [u
   claim terminates
   claim if not (old @allocator).is_live(number) {
     fails BadNumber
-  } else if (old self).has_room_for(number, size) {
+  } else if (old self).has_room_for(number, new_length) {
     succeeds
   } else {
     fails Full
@@ -516,7 +519,7 @@ pub fn Volume.write_file(edit self, number: RecordNumber, offset: Int, bytes: [u
   claim if fails BadNumber(why) { (old @allocator).explains_number(why, number) }
   claim if fails or bytes.is_empty() { identical(self, old self) }
   claim if succeeds {
-    @file_size(number) == size and @has_put(old self, number, offset, bytes)
+    @file_length_or_zero(number) == new_length and @has_put(old self, number, offset, bytes)
   }
 
   claim @has_only_changed_file(old self, number)

@@ -47,9 +47,9 @@ proof fn no_file_was_written(disk: Disk, before: Volume) {
 proof fn has_room_for_itself(volume: Volume, number: RecordNumber) {
   spec room = volume.file_blocks(number).size * volume.block_size()
 
-  claim volume.file_size(number) <= room <= 1 << 56
+  claim volume.file_length_or_zero(number) <= room <= 1 << 56
   claim every length: Int {
-    if length <= volume.file_size(number) { volume.has_room_for(number, length) }
+    if length <= volume.file_length_or_zero(number) { volume.has_room_for(number, length) }
   }
 
   claim not volume.has_room_for(number, Int.max_value())

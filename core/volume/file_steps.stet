@@ -2,7 +2,7 @@
 part of records
 
 fn Volume.lengthen_file(edit self, number: RecordNumber, length: Int) fails Full {
-  proved require @allocator.is_live(number) and length > @file_size(number)
+  proved require @allocator.is_live(number) and length > @file_length_or_zero(number)
 
   claim never panics
   claim succeeds == (old self).has_room_for(number, length)
@@ -10,7 +10,7 @@ fn Volume.lengthen_file(edit self, number: RecordNumber, length: Int) fails Full
   claim @has_only_changed_file(old self, number) and identical(@disk, old @disk)
 
   proof file_bytes.blocks_for(length, @block_size())
-  proof file_bytes.blocks_for(@file_size(number), @block_size())
+  proof file_bytes.blocks_for(@file_length_or_zero(number), @block_size())
   proof allocator.usage_shows_room(@allocator)
   count = length.ceil_div(@block_size()) - @files.block_count(number)
   prove count >= 0
@@ -30,7 +30,7 @@ fn Volume.lengthen_file(edit self, number: RecordNumber, length: Int) fails Full
 // Lengthens a file with blocks that have just been allocated. They're blank, and so is the rest of
 // its last block, so there's nothing to write.
 fn Volume.attach_blocks(edit self, number: RecordNumber, length: Length, extents: [Extent]) {
-  proved require @allocator.is_live(number) and length > @file_size(number)
+  proved require @allocator.is_live(number) and length > @file_length_or_zero(number)
   proved require @file_blocks(number).size + extents.sum(extent => extent.count)
     == length.ceil_div(@block_size())
   proved require are_nonempty_and_disjoint(extents) and every block: Int {
@@ -80,7 +80,7 @@ fn Volume.attach_blocks(edit self, number: RecordNumber, length: Length, extents
 }
 
 fn Volume.overwrite_file(edit self, number: RecordNumber, offset: Length, bytes: [u8]) {
-  proved require bytes.size > 0 and offset + bytes.size <= @file_size(number)
+  proved require bytes.size > 0 and offset + bytes.size <= @file_length_or_zero(number)
 
   claim never panics except [counter_is_full]
   claim @has_put(old self, number, offset, bytes) and @has_only_changed_file(old self, number)
@@ -95,7 +95,7 @@ fn Volume.overwrite_file(edit self, number: RecordNumber, offset: Length, bytes:
 }
 
 fn Volume.cut_file(edit self, number: RecordNumber, length: Length) {
-  proved require length < @file_size(number)
+  proved require length < @file_length_or_zero(number)
 
   claim @has_resized(old self, number, length) and @has_only_changed_file(old self, number)
   claim @allocator.has_same_groups(old @allocator) and @reads() == (old self).reads()
@@ -107,7 +107,7 @@ fn Volume.cut_file(edit self, number: RecordNumber, length: Length) {
 
 // Cuts a file, and returns the blocks that it no longer needs, which are still allocated.
 fn Volume.detach_blocks(edit self, number: RecordNumber, length: Length) -> List<Extent> {
-  proved require length < @file_size(number)
+  proved require length < @file_length_or_zero(number)
 
   claim @has_resized(old self, number, length) and @has_same_other_files(old self, number)
   claim @has_same_records(old self) and identical(@allocator, old @allocator)
@@ -124,7 +124,7 @@ fn Volume.detach_blocks(edit self, number: RecordNumber, length: Length) -> List
   claim @writes() == (old self).writes() + Int(length % @block_size() > 0)
 
   proof file_bytes.blocks_for(length, @block_size())
-  proof file_bytes.blocks_for(@file_size(number), @block_size())
+  proof file_bytes.blocks_for(@file_length_or_zero(number), @block_size())
   count = length.ceil_div(@block_size())
   file = @files.get(number) else panic("a file that's cut isn't empty")
   file_bytes.clear_rest_of_block(edit @disk, file, length)

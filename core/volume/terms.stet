@@ -17,8 +17,11 @@ spec fn Volume.is_by_hand(self, block: Int) -> Bool {
   @allocator.holds_data(block) and not @files.owns(block)
 }
 
-// The length of this number's file. A number that isn't a record's has an empty one.
-pub spec fn Volume.file_size(self, number: RecordNumber) -> Int { @files.length(number) }
+// What `file_length` returns, or zero for a number that it rejects.
+pub spec fn Volume.file_length_or_zero(self, number: RecordNumber) -> Int { @files.length(number) }
+
+// The earlier name of `file_length_or_zero`, which importers' claims may still use.
+pub spec fn Volume.file_size(self, number: RecordNumber) -> Int { @file_length_or_zero(number) }
 
 // A byte of this number's file, or zero outside it.
 pub spec fn Volume.file_byte(self, number: RecordNumber, at: Int) -> u8 {
@@ -120,9 +123,13 @@ spec fn Volume.has_released(self, before: Volume, extents: [Extent]) -> Bool {
 
 // The file has this length, with the bytes that it had and then zeros.
 spec fn Volume.has_resized(self, before: Volume, number: RecordNumber, length: Int) -> Bool {
-  @file_size(number) == length and every at: Int {
+  @file_length_or_zero(number) == length and every at: Int {
     @file_byte(number, at)
-      == if at < min(length, before.file_size(number)) { before.file_byte(number, at) } else { 0 }
+      == if at < min(length, before.file_length_or_zero(number)) {
+        before.file_byte(number, at)
+      } else {
+        0
+      }
   }
 }
 

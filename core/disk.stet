@@ -81,7 +81,7 @@ pub fn counter_is_full() -> never { panic("the disk has been read or written 2^6
 pub spec fn Disk.bytes(self, block: Int) -> [u8] {
   claim result.size == @block_size
 
-  if Int.min_value() <= block <= Int.max_value() and @blocks.get(block) is some(bytes) {
+  if fits_in_code(block) and @blocks.get(block) is some(bytes) {
     bytes
   } else {
     repeated_byte(0, @block_size)
@@ -98,8 +98,12 @@ pub spec fn Disk.has_same_block(self, other: Disk, block: Int) -> Bool {
 
 // The block takes memory.
 pub spec fn Disk.stores(self, block: Int) -> Bool {
-  Int.min_value() <= block <= Int.max_value() and @blocks.get(block) is not none
+  fits_in_code(block) and @blocks.get(block) is not none
 }
+
+// A claim's Ints have no limit, but `@blocks.get` is ordinary code, and can only be given 64 bits.
+// Without this test, the proofs in test/importer.sh fail.
+spec fn fits_in_code(block: Int) -> Bool { Int.min_value() <= block <= Int.max_value() }
 
 pub spec fn Disk.has_only_been_read(self, before: Disk) -> Bool {
   identical(self, Disk { ..before, reads: @reads })

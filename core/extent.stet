@@ -12,11 +12,11 @@ pub fn is_on_disk(extent: Extent, block_count: BlockCount) -> Bool {
 // `first_word()..end_word()`, and `mask_in` gives its bits in each.
 //
 // These aren't `pub`, which would show them to the programs that import Extent.
-internal fn Extent.first_word(self) -> Int { @start >> 6 }
+internal inline fn Extent.first_word(self) -> Int { @start >> 6 }
 
-internal fn Extent.end_word(self) -> Int { (@start + @count).ceil_div(64) }
+internal inline fn Extent.end_word(self) -> Int { (@start + @count).ceil_div(64) }
 
-internal fn Extent.mask_in(self, word: Int) -> u64 {
+internal inline fn Extent.mask_in(self, word: Int) -> u64 {
   claim every at in 0..64 { has_bit(result, at) == @has(word * 64 + at) }
 
   bits.first(min(@start + @count - word * 64, 64)) & ~bits.first(max(@start - word * 64, 0))

@@ -109,14 +109,14 @@ pub fn Geometry.locate(self, number: RecordNumber) -> Location {
 }
 
 // Returns a number's group, and its slot in that group.
-pub fn split_number(number: RecordNumber) -> (Int, Position) {
+pub inline fn split_number(number: RecordNumber) -> (Int, Position) {
   claim if Int(number) >= 0 { result == (group_of(number), slot_of(number)) }
 
   (Int(number) >> slot_bits, Int(number) & (records_per_group - 1))
 }
 
 // Undoes `split_number`.
-pub fn join_number(group: Int, slot: Position) -> RecordNumber {
+pub inline fn join_number(group: Int, slot: Position) -> RecordNumber {
   claim result == number_in(group, slot)
 
   RecordNumber(group * records_per_group + slot)

@@ -1,7 +1,7 @@
 // The step by which a Volume writes a record, whether it's new, restored or updated.
 part of records
 
-fn Volume.write_record(edit self, number: RecordNumber, contents: [u8]) {
+inline fn Volume.write_record(edit self, number: RecordNumber, contents: [u8]) {
   proved require @allocator.is_live(number) and contents.size <= @record_size()
 
   claim never panics except [counter_is_full]

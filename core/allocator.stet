@@ -185,6 +185,15 @@ pub fn Allocator.allocate_record(edit self) -> RecordNumber fails Full {
   if not group.has_free() { @groups_with_free.remove(index) }
   @record_count += 1
   proof one_group_changed(old @groups, @groups, @geometry.group_count(), index)
+
+  // Any record that's still free is in a later group, or later in this one.
+  prove every other: RecordNumber {
+    if @is_free_record(other) {
+      @groups_with_free.has(group_of(other))
+        and (index < group_of(other) or (index == group_of(other) and slot < slot_of(other)))
+    }
+  }
+
   join_number(index, slot)
 }
 

@@ -14,6 +14,7 @@ fn Volume.lengthen_file(edit self, number: RecordNumber, length: Int) fails Full
   proof allocator.usage_shows_room(@allocator)
   count = length.ceil_div(@block_size()) - @files.block_count(number)
   prove count >= 0
+  prove @has_room_for(number, length) == (count <= @usage().free_blocks)
   prove if @files.get(number) is some(file) and file.next_block() is some(next) {
     @files.has(number, next - 1) and 0 <= next <= @allocator.geometry.block_count
   }

@@ -163,7 +163,7 @@ proof fn group_is_on_disk(allocator: Allocator, index: Size) {
     spec slot = bits.lowest(group.backed)
     spec shift = allocator.geometry.record_shift
     spec block = allocator.geometry.block_in(index, slot >> shift)
-    prove allocator.geometry.span_of(block) == index by { cases shift }
+    prove allocator.geometry.span_of(block) == index
     prove allocator.holds_records(block)
   }
 }

@@ -1,12 +1,15 @@
 // Asks for data on a disk that starts with two million holes, checks the answers, and limits the
 // time. A search that looked at every hole would take minutes.
-import records { Extent }
+import records { Extent, Volume }
 import ../support/checks { timed, verify }
-import ../support/volumes { extents_of, lone_holes, volume_with_free }
 
 fn pass_over_holes_and_fill_them() {
-  holes = lone_holes(2_000_000)
-  var volume = volume_with_free(1 << 23, holes + [(4_000_000, 4_388_608)])
+  // `volume_with_free` would also take and release the rest of the disk, within the time limit.
+  var volume = Volume.new(1 << 23)
+  _ = volume.allocate_blocks(4_000_000)
+  holes = List.filled_by(2_000_000, i => Extent { start: 2 * i, count: 1 })
+  for hole in holes { volume.release_blocks(hole) }
+
   timed("  pass over the holes", steps: 200_000, () => {
     for start in 4_000_000..4_400_000 by 2 {
       verify(volume.allocate_blocks(2) == [Extent { start, count: 2 }], "a pair passes every hole")
@@ -16,7 +19,7 @@ fn pass_over_holes_and_fill_them() {
   rest = Extent { start: 4_400_000, count: 3_988_608 }
   verify(volume.allocate_blocks(rest.count) == [rest], "the rest of the disk is one extent")
   timed("  fill them", steps: holes.size, () => {
-    verify(volume.allocate_blocks(holes.size) == extents_of(holes), "every hole is used, in order")
+    verify(volume.allocate_blocks(holes.size) == holes, "every hole is used, in order")
   })
 }
 

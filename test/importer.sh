@@ -43,5 +43,6 @@ fn main() {
 }
 END
 
-stet prove --thorough
+# The prover uses every core, and would push the scripts beside it past their time limits.
+nice -n 19 stet prove --thorough
 test "$(stet run src/main.stet)" = "$(printf 'oak!\na map of the elms\n0')"
